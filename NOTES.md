@@ -1,0 +1,17 @@
+# Notes
+
+## Open questions about the spec
+- **What is "one answer" to a tie?** Every way of filling the tied bits counts as an answer, and not
+  just the copies that arrived. The tie is broken only if exactly one of them passes the checksum.
+- **May a checksum overrule a majority?** The spec only lets it break ties. So a message whose vote
+  fails its checksum is lost, even if an outvoted copy would have passed.
+
+## Rules that must always hold
+1. Each bit of a recovered message is the one that most of its copies have.
+2. A tied vote is never guessed. It stays unresolved unless the checksum picks out one answer.
+3. A message that fails its checksum never gives a position.
+4. An offset is only ever added to its own anchor. If that is missing, lost or in doubt, the offset
+   is withheld with a reason.
+5. The order of the input never changes the output.
+6. Each animal's track is in time order.
+7. Nothing vanishes: every reception is counted, and whatever isn't in a track is in the account.
