@@ -1,0 +1,41 @@
+// Settles the copies of one message, by a vote on each bit.
+import ./bits { Bits }
+
+// What most of the copies have at each position, or none where they are evenly split.
+pub type Tally = List<Bool?>
+
+pub spec fn votes_for(copies: [Bits], position: Int, value: Bool) -> Int {
+  copies.count(bits => bits.get(position) == value)
+}
+
+pub spec fn has_majority(copies: [Bits], position: Int, value: Bool) -> Bool {
+  2 * votes_for(copies, position, value) > copies.size
+}
+
+fn majority_at(copies: [Bits], position: Size) -> Bool? {
+  require copies.all(bits => position < bits.size)
+  claim (result == true) == has_majority(copies, position, true)
+  claim (result == false) == has_majority(copies, position, false)
+
+  var ones = 0
+  for done, bits in copies {
+    invariant ones == votes_for(copies[..done], position, true)
+    invariant done - ones == votes_for(copies[..done], position, false)
+
+    if bits[position] { ones += 1 }
+  }
+
+  zeros = copies.size - ones
+  if ones == zeros { none } else { ones > zeros }
+}
+
+pub fn tally(copies: [Bits], size: Size) -> Tally {
+  require copies.all(bits => bits.size == size)
+  claim result.size == size
+  claim every position in 0..size {
+    (result[position] == true) == has_majority(copies, position, true)
+      and (result[position] == false) == has_majority(copies, position, false)
+  }
+
+  List.filled_by(size, position => majority_at(copies, position))
+}
