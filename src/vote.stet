@@ -1,8 +1,12 @@
 // Settles the copies of one message, by a vote on each bit.
 import ./bits { Bits }
+import ./checksum { Checksum }
+import ./ties
+
+pub type Verdict = settled(bits: Bits, broken_ties: Size) | tied(ties: Size) | fails_checksum
 
 // What most of the copies have at each position, or none where they are evenly split.
-pub type Tally = List<Bool?>
+type Tally = List<Bool?>
 
 pub spec fn votes_for(copies: [Bits], position: Int, value: Bool) -> Int {
   copies.count(bits => bits.get(position) == value)
@@ -29,7 +33,7 @@ fn majority_at(copies: [Bits], position: Size) -> Bool? {
   if ones == zeros { none } else { ones > zeros }
 }
 
-pub fn tally(copies: [Bits], size: Size) -> Tally {
+fn tally(copies: [Bits], size: Size) -> Tally {
   require copies.all(bits => bits.size == size)
   claim result.size == size
   claim every position in 0..size {
@@ -38,4 +42,26 @@ pub fn tally(copies: [Bits], size: Size) -> Tally {
   }
 
   List.filled_by(size, position => majority_at(copies, position))
+}
+
+pub fn settle(copies: [Bits], size: Size, checksum: Checksum?) -> Verdict {
+  require copies.all(bits => bits.size == size)
+
+  votes = tally(copies, size)
+  tied = List.filled_by(size, position => position).filter(position => votes[position] is none)
+  if tied.is_empty() {
+    bits = filled(votes, [])
+    if checksum is some(rule) and not rule.passes(bits) { return :fails_checksum }
+    return :settled(bits, 0)
+  }
+
+  rule = checksum else return :tied(tied.size)
+  ones = ties.only_filling(rule, filled(votes, []), tied) else return :tied(tied.size)
+  bits = filled(votes, ones)
+  if not rule.passes(bits) { panic("the filling that was found passes the checksum") }
+  :settled(bits, tied.size)
+}
+
+fn filled(votes: Tally, ones: ties.Filling) -> Bits {
+  List.filled_by(votes.size, position => votes[position] else ones.has(position))
 }
