@@ -1,0 +1,48 @@
+// What a layout file declares. The notation module reads one.
+import ./bits { Bits }
+import ./checksum { Checksum }
+import ./field { Field }
+
+pub data Layout { epoch: Moment, kinds: List<Kind> }
+
+// One kind of message.
+pub data Kind {
+  name: Text,
+  size: Size,  // in bits
+  role: Role,
+  animal: Field,
+  constants: List<Field>,
+  identifying: List<Int>,  // the positions of the bits that tell one message from another
+  checksum: Checksum?,
+}
+
+pub type Role = anchor(PositionFields) | other
+
+pub data PositionFields { time: Field, latitude: Field, longitude: Field }
+
+// Whether a reception of this many bits is the right length. A receiver pads a message to a whole
+// hex digit or a whole byte.
+pub fn Kind.fits(self, size: Int) -> Bool { size == @size.round_up(4) or size == @size.round_up(8) }
+
+pub fn Kind.matches(self, received: Bits) -> Bool {
+  @fits(received.size) and @constants.all(field => field.constant == field.span.read(received))
+}
+
+// Whether some reception would match both kinds.
+pub fn Kind.overlaps(self, other: Kind) -> Bool {
+  if not @fits(other.size.round_up(4)) and not @fits(other.size.round_up(8)) { return false }
+  theirs = other.constant_bits()
+  @constant_bits().all((position, bit) => theirs.get(position) != (not bit))
+}
+
+fn Kind.constant_bits(self) -> Map<Int, Bool> {
+  var bits = Map<Int, Bool>()
+  for field in @constants {
+    value = field.constant else panic("a constant has a value")
+    for position in field.span.positions() {
+      bits[position] = ((value >> (field.span.end() - 1 - position)) & 1) == 1
+    }
+  }
+
+  bits
+}
