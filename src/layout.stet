@@ -3,7 +3,7 @@ import ./bits { Bits }
 import ./checksum { Checksum }
 import ./field { Field }
 
-pub data Layout { epoch: Moment, kinds: List<Kind> }
+pub data Layout { epoch: Moment, min_copies: Int?, kinds: List<Kind> }
 
 // One kind of message.
 pub data Kind {
@@ -12,7 +12,8 @@ pub data Kind {
   role: Role,
   animal: Field,
   constants: List<Field>,
-  identifying: List<Int>,  // the positions of the bits that tell one message from another
+  naming: List<Field>,  // the fields that tell one message from another, beginning with the animal
+  identifying: List<Int>,  // the positions of their bits, and of the constants'
   checksum: Checksum?,
 }
 
@@ -26,6 +27,22 @@ pub fn Kind.fits(self, size: Int) -> Bool { size == @size.round_up(4) or size ==
 
 pub fn Kind.matches(self, received: Bits) -> Bool {
   @fits(received.size) and @constants.all(field => field.constant == field.span.read(received))
+}
+
+pub fn Kind.identity(self, message: [Bool]) -> Bits {
+  @identifying.map(position => message[position])
+}
+
+// Whether one copy that passes the checksum is good evidence that the message was sent, and under
+// this identity. Damage gets past a shorter checksum too often.
+pub fn Kind.is_self_checking(self) -> Bool {
+  checksum = @checksum else return false
+  checksum.stored.width >= 8 and @identifying.all(position => checksum.covered.has(position))
+}
+
+// How many copies it takes to rule out that a message is one damaged copy of another.
+pub fn Kind.copies_to_confirm(self) -> Int {
+  if @is_self_checking() { 1 } else { 2 }
 }
 
 // Whether some reception would match both kinds.

@@ -7,7 +7,7 @@ import ./layout { Kind, Layout, PositionFields, Role }
 import ./statement { LayoutError, Statement, at_most_one }
 
 const headings: List<Text> = ["anchor", "other"]
-const setting_keywords: List<Text> = ["epoch"]
+const setting_keywords: List<Text> = ["epoch", "min-copies"]
 const kind_keywords: List<Text> = ["field", "checksum", "animal", "identify", "position"]
 
 // The lines that describe one kind of message, and the bits that they lay out.
@@ -53,7 +53,7 @@ pub fn parse(text: Str) -> Layout {
     kinds.push(kind)
   }
 
-  Layout { epoch: parse_epoch(settings), kinds }
+  Layout { epoch: parse_epoch(settings), min_copies: parse_min_copies(settings), kinds }
 }
 
 // Names are printed in CSV cells and in the account, so they are kept plain.
@@ -70,6 +70,12 @@ fn parse_epoch(settings: [Statement]) -> Moment {
   line = at_most_one(settings, "epoch") else return Moment.epoch()
   if line.words is [word] and time.parse(word) is some(epoch) { return epoch }
   fail line.expected("2026-01-01T00:00:00Z")
+}
+
+fn parse_min_copies(settings: [Statement]) -> Int? {
+  line = try at_most_one(settings, "min-copies")
+  if line.words is [word] and word.parse_digits(10) is some(count) and count >= 1 { return count }
+  fail line.error("expected `min-copies N`, where N is at least 1")
 }
 
 fn Section.add(edit self, line: Statement) {
@@ -145,8 +151,9 @@ fn Section.kind(self) -> Kind {
   if line.words.is_empty() { fail line.expected("FIELD...") }
 
   // Copies from two animals, or of two kinds, are never the same message.
-  fields = constants + [animal] + line.words.map(name => @field(line, name))
-  var identifying = fields.flat_map(field => field.span.positions()).sorted()
+  var naming: List<Field> = [animal]
+  for name in line.words { naming.push_unique(@field(line, name)) }
+  var identifying = (constants + naming).flat_map(field => field.span.positions()).sorted()
   identifying.dedup()
   Kind {
     name: @name,
@@ -154,6 +161,7 @@ fn Section.kind(self) -> Kind {
     role: @role(),
     animal,
     constants,
+    naming,
     identifying,
     checksum: @checksum(),
   }

@@ -1,0 +1,62 @@
+// Gathers the copies of each message, and decides which messages were recovered.
+import ./bits { Bits }
+import ./layout { Kind, Layout }
+import ./receptions { Reception }
+import ./vote
+
+pub data Message {
+  kind: Size,        // its index in the layout
+  name: List<i128>,  // what the kind's naming fields hold
+  copies: List<Reception>,
+  outcome: Outcome,
+}
+
+pub type Outcome = recovered(Recovered) | lost(Loss)
+
+pub data Recovered { bits: Bits, broken_ties: Size }
+
+pub type Loss = tied(ties: Size) | fails_checksum | too_few_copies(needed: Int)
+
+pub data Gathered {
+  messages: List<Message> = [],
+  unrecognized: List<Reception> = [],  // those that match no kind
+}
+
+// Copies are only grouped if every identifying bit agrees.
+pub fn gather(layout: Layout, take received: List<Reception>) -> Gathered {
+  var gathered = Gathered {}, groups = Map<(Size, Bits), List<Reception>>()
+  for reception in take received {
+    if layout.kinds.find_where(kind => kind.matches(reception.bits)) is some(index) {
+      identity = layout.kinds[index].identity(reception.bits)
+      groups.get_or_insert((index, identity), []).push(reception)
+    } else {
+      gathered.unrecognized.push(reception)
+    }
+  }
+
+  for (index, _), copies in take groups {
+    gathered.messages.push(Message.of(layout, index, copies))
+  }
+
+  gathered.messages.sort_by(message => (message.name[0], message.kind, message.name[..]))
+  gathered
+}
+
+pub fn Message.of(layout: Layout, index: Size, take copies: List<Reception>) -> Message {
+  kind = layout.kinds[index]
+  name = kind.naming.map(field => field.count(copies[0].bits))
+  unpadded: List<Bits> = copies.map(reception => copy reception.bits[..kind.size])
+  outcome = decide(kind, unpadded, layout.min_copies else kind.copies_to_confirm())
+  Message { kind: index, name, copies, outcome }
+}
+
+pub fn Message.animal(self) -> i128 { @name[0] }
+
+fn decide(kind: Kind, copies: [Bits], min_copies: Int) -> Outcome {
+  match vote.settle(copies, kind.size, kind.checksum) {
+    :tied(ties) => :lost(:tied(ties))
+    :fails_checksum => :lost(:fails_checksum)
+    :settled(_, _) if copies.size < min_copies => :lost(:too_few_copies(min_copies))
+    :settled(bits, broken_ties) => :recovered(Recovered { bits, broken_ties })
+  }
+}

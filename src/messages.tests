@@ -1,0 +1,52 @@
+import ./notation
+import ./samples { Collar, as_lines, flip }
+
+const checked = Collar {}
+const unchecked = Collar { has_checksum: false }
+
+fn gathered(layout: Layout, lines: [Text]) -> Gathered {
+  gather(layout, receptions.parse(as_lines(lines)).receptions)
+}
+
+fn outcomes(layout: Layout, lines: [Text]) -> List<Text> {
+  gathered(layout, lines).messages.map(message => match message.outcome {
+    :recovered(recovered) => bits.to_hex(recovered.bits)
+    :lost(:tied(_)) => "tied"
+    :lost(:fails_checksum) => "fails checksum"
+    :lost(:too_few_copies(_)) => "too few copies"
+  })
+}
+
+test "copies are grouped by their kind, animal and identifying fields" {
+  first = checked.fix(1, 60, 100, 200)
+  second = checked.fix(2, 90, 300, 400)
+  other_animal = Collar { id: 8 }.fix(1, 60, 100, 200)
+  battery = checked.battery(1)
+  lines = [other_animal, flip(first, [20]), second, flip(first, [50]), battery, flip(first, [99])]
+  expect outcomes(checked.layout(), lines) == [first, second, battery, other_animal]
+}
+
+test "padding takes no part in the vote" {
+  battery = unchecked.battery(1)
+  expect outcomes(unchecked.layout(), [battery, flip(battery, [23])]) == [battery]
+}
+
+test "a reception of the wrong length or type is unrecognized" {
+  fix = checked.fix(1, 60, 100, 200)
+  found = gathered(checked.layout(), [each(fix + "0", "{fix[1..]}", flip(fix, [1]))])
+  expect found.messages.is_empty() and found.unrecognized.size == 1
+}
+
+test "a lone copy needs a checksum that vouches for its identity, or the layout's permission" {
+  fix = unchecked.fix(1, 60, 100, 200)
+  expect outcomes(unchecked.layout(), [fix]) == ["too few copies"]
+  expect outcomes(unchecked.layout(), [fix, fix]) == [fix]
+  expect outcomes(unchecked.layout("min-copies 1"), [fix]) == [fix]
+  expect outcomes(checked.layout("min-copies 2"), [checked.fix(1, 0, 0, 0)]) == ["too few copies"]
+}
+
+test "a short checksum, or one that leaves out the identity, doesn't vouch for a lone copy" {
+  checksum = each("checksum xor 4", "checksum xor 8 over minutes..lon")
+  text = unchecked.layout_text().replace("identify number", "identify number\n{checksum}")
+  expect not notation.parse(text).kinds[0].is_self_checking()
+}

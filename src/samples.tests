@@ -1,0 +1,73 @@
+// A sample layout, and a collar that sends its messages. The collar uses none of the program's
+// code.
+import ./layout { Layout }
+import ./notation
+
+const crc_line = "checksum crc 16 poly 0x1021 init 0xffff"
+
+pub data Collar { id: Int = 7, has_checksum: Bool = true }
+
+pub fn Collar.layout_text(self, settings: Str = "") -> Text {
+  checksum = if @has_checksum { crc_line } else { "" }
+  """
+    epoch 2026-01-01T00:00:00Z
+    {settings}
+    anchor fix
+      field type 2 = 1
+      field collar 6
+      field number 8
+      field minutes 21 scale 60
+      field lat 25 signed scale 0.00001 missing 0x1000000
+      field lon 26 signed scale 0.00001
+      {checksum}
+      animal collar
+      identify number
+      position minutes lat lon
+    other battery
+      field type 2 = 3
+      field collar 6
+      field day 8
+      field volts 6
+      {checksum}
+      animal collar
+      identify day
+    """
+}
+
+pub fn Collar.layout(self, settings: Str = "") -> Layout {
+  notation.parse(@layout_text(settings)) catch e { panic("{e}") }
+}
+
+// The position is in hundred-thousandths of a degree.
+pub fn Collar.fix(self, number: Int, minutes: Int, lat: Int, lon: Int) -> Text {
+  @send([(2, 1), (6, @id), (8, number), (21, minutes), (25, lat), (26, lon)])
+}
+
+pub fn Collar.battery(self, day: Int) -> Text { @send([(2, 3), (6, @id), (8, day), (6, 36)]) }
+
+// Packs each (width, value), and returns hex.
+fn Collar.send(self, fields: [(Int, Int)]) -> Text {
+  var binary =
+    fields.map(((width, value)) => value.floor_mod(1 << width).to_radix(2, width)).join("")
+  if @has_checksum {
+    var crc = 0xffff
+    for digit in binary.bytes {
+      crc = (crc * 2 % 0x10000) ^ (if (crc >= 0x8000) != (digit == '1') { 0x1021 } else { 0 })
+    }
+
+    binary += crc.to_radix(2, 16)
+  }
+
+  digits = binary.pad_end(binary.size.round_up(4), '0').bytes
+    .chunks(4)
+    .map(digit => (digit.parse_digits(2) else panic("that's binary")).hex(1))
+  digits.join("").upper_ascii()
+}
+
+pub fn flip(hex: Str, positions: [Int]) -> Text {
+  var digits = hex.bytes.map(digit => digit.to_digit(16) else panic("that's hex"))
+  for position in positions { digits[position / 4] ^= 8 >> (position % 4) }
+  digits.map(digit => Int(digit).hex(1)).join("").upper_ascii()
+}
+
+pub fn as_lines(texts: [Text]) -> List<List<u8>> { texts.map(text => copy text.bytes) }
