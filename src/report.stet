@@ -1,0 +1,109 @@
+// The whole job, from the lines that were received to the text that is printed.
+import codec
+import ./bits
+import ./layout { Layout }
+import ./messages { Gathered, Loss, Message }
+import ./position { degrees_text, time_text }
+import ./receptions { Input }
+import ./tracks { Point, Reason, Tracks }
+
+pub data Report { track: Text, account: Text, has_unreadable_lines: Bool }
+
+pub fn make(layout: Layout, take lines: List<List<u8>>) -> Report {
+  // Nothing after this can depend on the order in which the lines came.
+  lines.sort()
+  of_sorted(layout, lines)
+}
+
+fn of_sorted(layout: Layout, lines: [List<u8>]) -> Report {
+  Input { receptions: received, unreadable } = receptions.parse(lines)
+  gathered = messages.gather(layout, received)
+  built = tracks.build(layout, gathered.messages)
+
+  var track = "animal,time,latitude,longitude,message,copies,checksum\n"
+  for point in built.points { track.add(track_row(layout, gathered.messages, point)) }
+
+  Report {
+    track,
+    account: entries(layout, gathered, built, unreadable)
+      + totals(gathered, built, unreadable.size),
+    has_unreadable_lines: not unreadable.is_empty(),
+  }
+}
+
+// No cell needs quotes, since the layout only allows plain names.
+fn track_row(layout: Layout, all: [Message], point: Point) -> Text {
+  message = all[point.message]
+  :recovered(recovered) = message.outcome else panic("only a recovered message gives a point")
+  checksum = if layout.kinds[message.kind].checksum is none {
+    "none"
+  } else if recovered.broken_ties > 0 {
+    "broke tie"
+  } else {
+    "passed"
+  }
+
+  at = point.position
+  place = "{time_text(at.time)},{degrees_text(at.latitude)},{degrees_text(at.longitude)}"
+  "{point.animal},{place},{label(layout, message)},{message.copies.size},{checksum}\n"
+}
+
+// Names a message by what it holds. A line number would change with the order of the input.
+fn label(layout: Layout, message: Message) -> Text {
+  kind = layout.kinds[message.kind]
+  var text = copy kind.name
+  for index, field in kind.naming { text.add(" {field.name}={message.name[index]}") }
+  text
+}
+
+fn entries(layout: Layout, gathered: Gathered, built: Tracks, unreadable: [List<u8>]) -> Text {
+  var text = ""
+  for message in gathered.messages {
+    :lost(loss) = message.outcome else continue
+    copies = message.copies.size.with_noun("copy", "copies")
+    text.add("lost {label(layout, message)} ({copies}): {loss_text(loss)}\n")
+  }
+
+  for withheld in built.withheld {
+    message = gathered.messages[withheld.message]
+    text.add("withheld {label(layout, message)}: {reason_text(withheld.reason)}\n")
+  }
+
+  for reception in gathered.unrecognized {
+    text.add("unrecognized {bits.to_hex(reception.bits)}: no message has this length and type\n")
+  }
+
+  for line in unreadable {
+    text.add("unreadable \"{codec.escape_bytes(line)}\": expected hex\n")
+  }
+
+  text
+}
+
+fn loss_text(loss: Loss) -> Text {
+  match loss {
+    :tied(ties) => "the vote is tied on {ties.with_noun("bit", "bits")}"
+    :fails_checksum => "it fails its checksum"
+    :too_few_copies(needed) => "it takes {needed} copies to confirm it (see min-copies)"
+  }
+}
+
+fn reason_text(reason: Reason) -> Text {
+  match reason {
+    :no_fix => "the collar marked it as missing"
+    :impossible => "its place or time is out of range"
+  }
+}
+
+fn totals(gathered: Gathered, built: Tracks, unreadable: Size) -> Text {
+  all = gathered.messages
+  recovered = all.count(message => message.outcome is :recovered(_))
+  voted = all.sum(message => message.copies.size)
+  unrecognized = gathered.unrecognized.size
+  """
+    receptions: {voted} voted, {unrecognized} unrecognized, {unreadable} unreadable
+    messages: {recovered} recovered, {all.size - recovered} lost
+    positions: {built.points.size} placed, {built.withheld.size} withheld
+
+    """
+}
