@@ -17,7 +17,15 @@ pub data Kind {
   checksum: Checksum?,
 }
 
-pub type Role = anchor(PositionFields) | other
+pub type Role = anchor(PositionFields) | offset(Link, List<PositionFields>) | other
+
+// How an offset names its anchor. Each of its own fields has to equal the matching one of the
+// anchor's, and the two messages have to be from the same animal.
+pub data Link {
+  anchor: Size,  // the anchor's kind
+  anchor_fields: List<Field>,
+  own_fields: List<Field>,
+}
 
 pub data PositionFields { time: Field, latitude: Field, longitude: Field }
 

@@ -3,7 +3,7 @@ import server/scenarios { CommandResult, run_command, start_command, write_file 
 import ./samples { Collar, flip }
 
 const collar = Collar {}
-const header = "animal,time,latitude,longitude,message,copies,checksum\n"
+const header = "animal,time,latitude,longitude,message,anchor,copies,checksum\n"
 
 fn with_tool(scene: fn()) {
   scenarios.run(main, autostart: false, files: [("layout", collar.layout_text())], scene)
@@ -20,6 +20,9 @@ test "the track goes to standard output, and the account to standard error" with
     flip(tied, [60]),
     flip(collar.fix(200, 180, 0, 0), [40]),
     collar.fix(4, 240, 0x1000000, 0),
+    collar.step(1, 0, 30, 5, -5),
+    collar.step(9, 0, 30, 5, -5),
+    collar.step(200, 0, 30, 5, -5),
     collar.battery(1),
     "FFFF",
   ]
@@ -27,17 +30,20 @@ test "the track goes to standard output, and the account to standard error" with
     write_file("heard", lines.join("\r\n"))
     expect run_command("layout heard") == CommandResult {
       stdout: """
-        {header}7,2026-01-01T01:00:00Z,61.12345,-149.54321,fix collar=7 number=1,3,passed
-        7,2026-01-01T02:00:00Z,61.124,-149.543,fix collar=7 number=2,2,broke tie
+        {header}7,2026-01-01T01:00:00Z,61.12345,-149.54321,fix collar=7 number=1,,3,passed
+        7,2026-01-01T01:30:00Z,61.1235,-149.54326,step collar=7 fix=1 index=0,fix collar=7 number=1,1,passed
+        7,2026-01-01T02:00:00Z,61.124,-149.543,fix collar=7 number=2,,2,broke tie
 
         """,
       stderr: """
         lost fix collar=7 number=200 (1 copy): it fails its checksum
         withheld fix collar=7 number=4: the collar marked it as missing
+        withheld step collar=7 fix=9 index=0: its anchor (fix collar=7 number=9) never arrived
+        withheld step collar=7 fix=200 index=0: its anchor (fix collar=7 number=200) couldn't be recovered
         unrecognized FFFF: no message has this length and type
-        receptions: 8 voted, 1 unrecognized, 0 unreadable
-        messages: 4 recovered, 1 lost
-        positions: 2 placed, 1 withheld
+        receptions: 11 voted, 1 unrecognized, 0 unreadable
+        messages: 7 recovered, 1 lost
+        positions: 3 placed, 3 withheld
 
         """,
     }
@@ -50,7 +56,7 @@ test "copies in several files and on standard input vote together" with scenario
     write_file("a", flip(fix, [20]))
     write_file("b", flip(fix, [30]))
     expect run_command("layout a - b", input: flip(fix, [40])).stdout
-      == "{header}7,2026-01-01T00:00:00Z,0,0,fix collar=7 number=1,3,passed\n"
+      == "{header}7,2026-01-01T00:00:00Z,0,0,fix collar=7 number=1,,3,passed\n"
   })
 }
 

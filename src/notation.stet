@@ -3,12 +3,12 @@ import time
 import ./bits { Span }
 import ./checksum { Checksum, Method }
 import ./field { Field, Scale, Sign }
-import ./layout { Kind, Layout, PositionFields, Role }
+import ./layout { Kind, Layout, Link, PositionFields, Role }
 import ./statement { LayoutError, Statement, at_most_one }
 
-const headings: List<Text> = ["anchor", "other"]
+const headings: List<Text> = ["anchor", "offset", "other"]
 const setting_keywords: List<Text> = ["epoch", "min-copies"]
-const kind_keywords: List<Text> = ["field", "checksum", "animal", "identify", "position"]
+const kind_keywords: List<Text> = ["field", "checksum", "animal", "identify", "from", "position"]
 
 // The lines that describe one kind of message, and the bits that they lay out.
 type Section {
@@ -44,7 +44,7 @@ pub fn parse(text: Str) -> Layout {
 
   var kinds = List<Kind>()
   for section in sections {
-    kind = section.kind()
+    kind = section.kind(sections)
     if kinds.first_where(earlier => earlier.overlaps(kind)) is some(twin) {
       advice = "Give each a field with its own value, as in `field type 2 = 1`"
       fail section.heading.error("`{kind.name}` can't be told from `{twin.name}`. {advice}")
@@ -144,7 +144,7 @@ fn Section.animal(self) -> Field {
   @field(line, name)
 }
 
-fn Section.kind(self) -> Kind {
+fn Section.kind(self, sections: [Section]) -> Kind {
   animal = @animal()
   constants = @fields.filter(field => field.constant is not none)
   line = @required("identify")
@@ -158,7 +158,7 @@ fn Section.kind(self) -> Kind {
   Kind {
     name: @name,
     size: @size,
-    role: @role(),
+    role: @role(sections),
     animal,
     constants,
     naming,
@@ -167,13 +167,59 @@ fn Section.kind(self) -> Kind {
   }
 }
 
-fn Section.role(self) -> Role {
-  if @heading.keyword == "anchor" { return :anchor(@position(@required("position"))) }
-  if @body.first_where(line => line.keyword == "position") is some(line) {
-    fail line.error("an `other` message has no position")
+fn Section.role(self, sections: [Section]) -> Role {
+  match @heading.keyword {
+    "anchor" => {
+      @forbid("from")
+      :anchor(@position(@required("position")))
+    }
+    "offset" => {
+      lines = @body.filter(line => line.keyword == "position")
+      if lines.is_empty() { fail @heading.error("`{@name}` has no `position` line") }
+      :offset(@link(sections), lines.map(line => @position(line)))
+    }
+    else => {
+      @forbid("from")
+      @forbid("position")
+      :other
+    }
+  }
+}
+
+fn Section.forbid(self, keyword: Str) {
+  line = @body.first_where(line => line.keyword == keyword) else return
+  fail line.error("an `{@heading.keyword}` message can't have a `{keyword}` line")
+}
+
+fn Section.link(self, sections: [Section]) -> Link {
+  line = @required("from")
+  form = "ANCHOR ITS_FIELD=OWN_FIELD..."
+  [name, _, ..] = line.words else fail line.expected(form)
+  index = sections.find_where(
+    section => section.name == name and section.heading.keyword == "anchor"
+  ) else fail line.error("there is no anchor named `{name}`")
+  anchor = sections[index]
+  check_comparable(line, anchor.animal(), @animal())
+
+  var link = Link { anchor: index, anchor_fields: [], own_fields: [] }
+  for pair in line.words[1..] {
+    (anchor_name, some(own_name)) = pair.cut('=') else fail line.expected(form)
+    anchor_field = anchor.field(line, anchor_name)
+    own_field = @field(line, own_name)
+    check_comparable(line, anchor_field, own_field)
+    link.anchor_fields.push(anchor_field)
+    link.own_fields.push(own_field)
   }
 
-  :other
+  link
+}
+
+// An offset that held only the low bits of its anchor's number, say, would match the wrong anchor.
+fn check_comparable(line: Statement, anchor_field: Field, own_field: Field) {
+  if own_field.is_coded_like(anchor_field) { return }
+  fail line.error(
+    "`{own_field.name}` needs the same width, sign and scale as the anchor's `{anchor_field.name}`"
+  )
 }
 
 fn Section.position(self, line: Statement) -> PositionFields {

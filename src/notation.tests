@@ -93,3 +93,32 @@ test "so is a line that doesn't belong" {
   )
   expect error_in(fix + line).starts_with(error)
 }
+
+const step = """
+  offset step
+    field type 2 = 2
+    field collar 6
+    field since 8 scale 60
+    field d 8
+    animal collar
+    identify since d
+    from fix time=since
+    position d d d
+
+  """
+
+test "an offset names its anchor by fields that are coded like the anchor's" {
+  expect error_in(step + fix) == "no error"
+  (from, to, error) = each(
+    ("from fix time=since", "", "1: `step` has no `from` line"),
+    ("position d d d", "", "1: `step` has no `position` line"),
+    (" time=since", "", "8: expected `from ANCHOR ITS_FIELD=OWN_FIELD...`"),
+    ("from fix", "from step", "8: there is no anchor named `step`"),
+    ("time=since", "since=time", "8: `fix` has no field named `since`"),
+    ("since 8", "since 4", "8: `since` needs the same width, sign and scale"),
+    ("scale 60", "scale 30", "8: `since` needs the same width, sign and scale"),
+    ("collar 6", "collar 5", "8: `collar` needs the same width, sign and scale"),
+    ("offset step", "anchor step", "8: an `anchor` message can't have a `from` line"),
+  )
+  expect error_in(step.replace(from, to) + fix).starts_with(error)
+}

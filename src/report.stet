@@ -1,11 +1,12 @@
 // The whole job, from the lines that were received to the text that is printed.
 import codec
+import ./anchors { AnchorKey, Trouble }
 import ./bits
-import ./layout { Layout }
+import ./layout { Layout, Link }
 import ./messages { Gathered, Loss, Message }
 import ./position { degrees_text, time_text }
 import ./receptions { Input }
-import ./tracks { Point, Reason, Tracks }
+import ./tracks { Point, Tracks, Withheld }
 
 pub data Report { track: Text, account: Text, has_unreadable_lines: Bool }
 
@@ -20,7 +21,7 @@ fn of_sorted(layout: Layout, lines: [List<u8>]) -> Report {
   gathered = messages.gather(layout, received)
   built = tracks.build(layout, gathered.messages)
 
-  var track = "animal,time,latitude,longitude,message,copies,checksum\n"
+  var track = "animal,time,latitude,longitude,message,anchor,copies,checksum\n"
   for point in built.points { track.add(track_row(layout, gathered.messages, point)) }
 
   Report {
@@ -45,7 +46,8 @@ fn track_row(layout: Layout, all: [Message], point: Point) -> Text {
 
   at = point.position
   place = "{time_text(at.time)},{degrees_text(at.latitude)},{degrees_text(at.longitude)}"
-  "{point.animal},{place},{label(layout, message)},{message.copies.size},{checksum}\n"
+  anchor = if point.anchor is some(index) { label(layout, all[index]) } else { "" }
+  "{point.animal},{place},{label(layout, message)},{anchor},{message.copies.size},{checksum}\n"
 }
 
 // Names a message by what it holds. A line number would change with the order of the input.
@@ -65,8 +67,7 @@ fn entries(layout: Layout, gathered: Gathered, built: Tracks, unreadable: [List<
   }
 
   for withheld in built.withheld {
-    message = gathered.messages[withheld.message]
-    text.add("withheld {label(layout, message)}: {reason_text(withheld.reason)}\n")
+    text.add(withheld_entry(layout, gathered.messages[withheld.message], withheld))
   }
 
   for reception in gathered.unrecognized {
@@ -88,11 +89,33 @@ fn loss_text(loss: Loss) -> Text {
   }
 }
 
-fn reason_text(reason: Reason) -> Text {
-  match reason {
+fn withheld_entry(layout: Layout, message: Message, withheld: Withheld) -> Text {
+  role = layout.kinds[message.kind].role
+  reason = match withheld.reason {
     :no_fix => "the collar marked it as missing"
     :impossible => "its place or time is out of range"
+    :anchor(key, trouble) => {
+      :offset(link, _) = role else panic("only an offset has an anchor")
+      "its anchor ({anchor_label(layout, link, key)}) {trouble_text(trouble)}"
+    }
   }
+
+  has_several = role is :offset(_, slots) and slots.size > 1
+  slot = if has_several { ", position {withheld.slot + 1}" } else { "" }
+  "withheld {label(layout, message)}{slot}: {reason}\n"
+}
+
+fn anchor_label(layout: Layout, link: Link, key: AnchorKey) -> Text {
+  kind = layout.kinds[link.anchor]
+  var text = "{kind.name} {kind.animal.name}={key.animal}"
+  for index, field in link.anchor_fields { text.add(" {field.name}={key.values[index]}") }
+  text
+}
+
+table trouble_text(trouble: Trouble) -> Str {
+  :never_arrived => "never arrived"
+  :not_recovered => "couldn't be recovered"
+  :ambiguous     => "could be any of several messages"
 }
 
 fn totals(gathered: Gathered, built: Tracks, unreadable: Size) -> Text {

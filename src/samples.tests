@@ -23,6 +23,19 @@ pub fn Collar.layout_text(self, settings: Str = "") -> Text {
       animal collar
       identify number
       position minutes lat lon
+    offset step
+      field type 2 = 2
+      field collar 6
+      field fix 8
+      field index 4
+      field minutes 12 signed scale 60
+      field north 12 signed scale 0.00001 missing 0x800
+      field east 12 signed scale 0.00001
+      {checksum}
+      animal collar
+      identify fix index
+      from fix number=fix
+      position minutes north east
     other battery
       field type 2 = 3
       field collar 6
@@ -41,6 +54,10 @@ pub fn Collar.layout(self, settings: Str = "") -> Layout {
 // The position is in hundred-thousandths of a degree.
 pub fn Collar.fix(self, number: Int, minutes: Int, lat: Int, lon: Int) -> Text {
   @send([(2, 1), (6, @id), (8, number), (21, minutes), (25, lat), (26, lon)])
+}
+
+pub fn Collar.step(self, fix: Int, index: Int, minutes: Int, north: Int, east: Int) -> Text {
+  @send([(2, 2), (6, @id), (8, fix), (4, index), (12, minutes), (12, north), (12, east)])
 }
 
 pub fn Collar.battery(self, day: Int) -> Text { @send([(2, 3), (6, @id), (8, day), (6, 36)]) }

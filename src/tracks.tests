@@ -1,5 +1,6 @@
+import ./notation
 import ./receptions
-import ./samples { Collar, as_lines }
+import ./samples { Collar, as_lines, flip }
 
 const collar = Collar {}
 
@@ -13,7 +14,11 @@ fn tracks_of(layout: Layout, lines: [Text]) -> List<Text> {
     "{point.animal} {position.time_text(point.position.time)} {latitude} {longitude}"
   })
 
-  points + tracks.withheld.map(withheld => withheld.reason.name)
+  points + tracks.withheld.map(withheld => match withheld.reason {
+    :no_fix => "no_fix"
+    :impossible => "impossible"
+    :anchor(_, trouble) => "{trouble.name}"
+  })
 }
 
 test "anchors come out by animal, and then by time" {
@@ -33,4 +38,60 @@ test "anchors come out by animal, and then by time" {
 test "an anchor with no fix, or beyond the pole, is withheld" {
   lines = [collar.fix(1, 0, 0x1000000, 0), collar.fix(2, 0, 9_000_001, 0)]
   expect tracks_of(collar.layout(), lines) == ["no_fix", "impossible"]
+}
+
+test "an offset is added to the anchor that it names, and not to the latest" {
+  lines = [
+    collar.fix(1, 60, 1_000_000, 17_999_990),
+    collar.fix(2, 120, 5_000_000, 5_000_000),
+    collar.step(1, 0, 90, -5, 20),
+    collar.step(2, 0, -30, 1, 2),
+  ]
+  expect tracks_of(collar.layout(), lines) == [
+    "7 2026-01-01T01:00:00Z 10 179.9999",
+    "7 2026-01-01T01:30:00Z 50.00001 50.00002",
+    "7 2026-01-01T02:00:00Z 50 50",
+    "7 2026-01-01T02:30:00Z 9.99995 -179.9999",
+  ]
+}
+
+test "an offset doesn't borrow another anchor, or another animal's" {
+  lines = [collar.fix(1, 0, 0, 0), Collar { id: 8 }.fix(2, 0, 0, 0), collar.step(2, 0, 5, 5, 5)]
+  expect tracks_of(collar.layout(), lines)
+    == ["7 2026-01-01T00:00:00Z 0 0", "8 2026-01-01T00:00:00Z 0 0", "never_arrived"]
+}
+
+test "an offset is withheld if its anchor was lost or has no position" {
+  step = collar.step(1, 0, 5, 5, 5)
+  expect tracks_of(collar.layout(), [flip(collar.fix(1, 0, 0, 0), [50]), step]) == ["not_recovered"]
+  expect tracks_of(collar.layout(), [collar.fix(1, 0, 0x1000000, 0), step])
+    == ["no_fix", "not_recovered"]
+}
+
+test "an offset is withheld if two anchors have its number, even if one was lost" {
+  layout = notation.parse(collar.layout_text().replace("identify number", "identify minutes"))
+  first = collar.fix(1, 0, 0, 0)
+  second = collar.fix(1, 1440, 100_000, 0)
+  step = collar.step(1, 0, 5, 5, 5)
+  expect tracks_of(layout, [first, second, step])
+    == ["7 2026-01-01T00:00:00Z 0 0", "7 2026-01-02T00:00:00Z 1 0", "ambiguous"]
+  expect tracks_of(layout, [
+    first,
+    flip(second, [15]),
+    flip(second, [70, 71]),
+    flip(second, [70]),
+    step,
+  ]) == ["7 2026-01-01T00:00:00Z 0 0", "ambiguous"]
+}
+
+test "each of a message's offsets counts from the anchor, and is placed or withheld by itself" {
+  slots = "position minutes north east\nposition index east east"
+  layout = notation.parse(collar.layout_text().replace("position minutes north east", slots))
+  lines = [collar.fix(1, 0, 8_999_990, 0), collar.step(1, 1, 1, 11, 2), collar.step(1, 2, 2, -1, 3)]
+  expect tracks_of(layout, lines)[1..] == [
+    "7 2026-01-01T00:00:01Z 89.99992 0.00002",
+    "7 2026-01-01T00:00:02Z 89.99993 0.00003",
+    "7 2026-01-01T00:02:00Z 89.99989 0.00003",
+    "impossible",
+  ]
 }
