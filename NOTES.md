@@ -5,6 +5,8 @@
   just the copies that arrived. The tie is broken only if exactly one of them passes the checksum.
 - **May a checksum overrule a majority?** The spec only lets it break ties. So a message whose vote
   fails its checksum is lost, even if an outvoted copy would have passed.
+- **Are two sound messages with one identity "copies"?** Not here. If the vote overrules what looks
+  like a message of its own, both are lost, so that neither gets the other's offsets.
 
 ## Rules that must always hold
 1. Each bit of a recovered message is the one that most of its copies have.

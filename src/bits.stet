@@ -22,6 +22,15 @@ pub fn Span.read(self, bits: [Bool]) -> u64 {
 // Returns the largest number that fits in `width` bits.
 pub fn all_ones(width: Width) -> u64 { u64.max_value() >> (64 - width) }
 
+// Counts the bits of `message` that `received` has wrong. `received` may end with padding.
+pub fn distance(message: [Bool], received: [Bool]) -> Int {
+  require message.size <= received.size
+
+  var count = 0
+  for position, bit in message { count += Int(bit != received[position]) }
+  count
+}
+
 pub fn from_hex(digits: [u8]) -> Bits? {
   var bits = Bits()
   for digit in digits {

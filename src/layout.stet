@@ -41,6 +41,8 @@ pub fn Kind.identity(self, message: [Bool]) -> Bits {
   @identifying.map(position => message[position])
 }
 
+pub fn Kind.passes_checksum(self, message: [Bool]) -> Bool { @checksum?.passes(message) else true }
+
 // Whether one copy that passes the checksum is good evidence that the message was sent, and under
 // this identity. Damage gets past a shorter checksum too often.
 pub fn Kind.is_self_checking(self) -> Bool {

@@ -4,6 +4,10 @@ import ./layout { Kind, Layout }
 import ./receptions { Reception }
 import ./vote
 
+// Two strings of bits that differ in no more places than this are taken for one message and a
+// damaged copy of it, when there is reason to ask.
+pub const light_damage = 3
+
 pub data Message {
   kind: Size,        // its index in the layout
   name: List<i128>,  // what the kind's naming fields hold
@@ -15,7 +19,7 @@ pub type Outcome = recovered(Recovered) | lost(Loss)
 
 pub data Recovered { bits: Bits, broken_ties: Size }
 
-pub type Loss = tied(ties: Size) | fails_checksum | too_few_copies(needed: Int)
+pub type Loss = tied(ties: Size) | fails_checksum | too_few_copies(needed: Int) | reused_identity
 
 pub data Gathered {
   messages: List<Message> = [],
@@ -57,6 +61,20 @@ fn decide(kind: Kind, copies: [Bits], min_copies: Int) -> Outcome {
     :tied(ties) => :lost(:tied(ties))
     :fails_checksum => :lost(:fails_checksum)
     :settled(_, _) if copies.size < min_copies => :lost(:too_few_copies(min_copies))
+    :settled(bits, _) if has_rival(kind, copies, bits) => :lost(:reused_identity)
     :settled(bits, broken_ties) => :recovered(Recovered { bits, broken_ties })
   }
+}
+
+// Whether the vote overruled what looks like a sound message of its own, as it does when a collar's
+// counter comes round again. The winner would then be given the other message's offsets.
+fn has_rival(kind: Kind, copies: [Bits], winner: Bits) -> Bool {
+  var counts = Map<Bits, Int>()
+  for version in copies {
+    if bits.distance(winner, version) > light_damage { counts.increment(version) }
+  }
+
+  counts.any(
+    (version, count) => kind.passes_checksum(version) and count >= kind.copies_to_confirm()
+  )
 }

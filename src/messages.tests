@@ -14,6 +14,7 @@ fn outcomes(layout: Layout, lines: [Text]) -> List<Text> {
     :lost(:tied(_)) => "tied"
     :lost(:fails_checksum) => "fails checksum"
     :lost(:too_few_copies(_)) => "too few copies"
+    :lost(:reused_identity) => "reused identity"
   })
 }
 
@@ -49,4 +50,21 @@ test "a short checksum, or one that leaves out the identity, doesn't vouch for a
   checksum = each("checksum xor 4", "checksum xor 8 over minutes..lon")
   text = unchecked.layout_text().replace("identify number", "identify number\n{checksum}")
   expect not notation.parse(text).kinds[0].is_self_checking()
+}
+
+test "one message doesn't outvote another that has the same number" {
+  spring = checked.fix(1, 60, 6_100_000, 200)
+  autumn = checked.fix(1, 250_000, 5_500_000, 9000)
+  expect outcomes(checked.layout(), [spring, spring, spring, autumn]) == ["reused identity"]
+  expect outcomes(checked.layout(), [spring, autumn]) == ["tied"]
+}
+
+test "without a checksum, it takes two equal copies to tell a second message from heavy damage" {
+  spring = unchecked.fix(1, 60, 6_100_000, 200)
+  autumn = unchecked.fix(1, 250_000, 5_500_000, 9000)
+  layout = unchecked.layout()
+  expect outcomes(layout, [spring, spring, spring, autumn]) == [spring]
+  expect outcomes(layout, [spring, spring, spring, autumn, autumn]) == ["reused identity"]
+  damaged = flip(spring, [20, 40, 60])
+  expect outcomes(layout, [spring, spring, spring, damaged, damaged]) == [spring]
 }
