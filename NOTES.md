@@ -7,6 +7,9 @@
   fails its checksum is lost, even if an outvoted copy would have passed.
 - **Are two sound messages with one identity "copies"?** Not here. If the vote overrules what looks
   like a message of its own, both are lost, so that neither gets the other's offsets.
+- **May a collar reuse an anchor's number?** The spec doesn't say, but counters wrap. A layout's
+  `window` tells the rounds apart by when they were heard. Without one, a number is taken to be used
+  once, and a round whose anchor was never heard can't be detected.
 
 ## Rules that must always hold
 1. Each bit of a recovered message is the one that most of its copies have.

@@ -3,7 +3,19 @@ import ./bits { Bits }
 import ./checksum { Checksum }
 import ./field { Field }
 
-pub data Layout { epoch: Moment, min_copies: Int?, kinds: List<Kind> }
+pub data Layout {
+  epoch: Moment,
+  window: Duration?,  // an anchor and its offsets are all heard within this long
+  min_copies: Int?,
+  kinds: List<Kind>,
+}
+
+// Whether two things were heard close enough together for a number to mean the same in both.
+pub fn within_window(window: Duration?, first: Moment?, second: Moment?) -> Bool {
+  limit = window else return true
+  (some(a), some(b)) = (first, second) else return false
+  a - b <= limit and b - a <= limit
+}
 
 // One kind of message.
 pub data Kind {

@@ -1,6 +1,6 @@
 // These tests run the real main on a simulated machine.
 import server/scenarios { CommandResult, run_command, start_command, write_file }
-import ./samples { Collar, flip }
+import ./samples { Collar, flip, heard_on }
 
 const collar = Collar {}
 const header = "animal,time,latitude,longitude,message,anchor,copies,checksum\n"
@@ -92,5 +92,18 @@ test "a track that can't be written ends the run with 3" with scenarios {
     process = start_command("layout heard")
     process.close_output()
     expect process.wait_for_exit(1m) == 3
+  })
+}
+
+test "with a window, each line needs a time, and messages are named with theirs" with scenarios {
+  with_tool(() => {
+    write_file("layout", collar.layout_text("window 2d"))
+    result = run_command("layout", input: "{heard_on(5, collar.step(1, 0, 0, 0, 0))}\nFF\n")
+    expect result.exit_code == 1
+    expect result.stderr.lines()[..2] == [
+      "withheld step collar=7 fix=1 index=0 heard 2026-01-05T00:00:00Z: "
+        + "its anchor (fix collar=7 number=1) never arrived within the window",
+      `unreadable "FF": expected a time and then hex`,
+    ]
   })
 }

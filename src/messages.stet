@@ -1,6 +1,6 @@
 // Gathers the copies of each message, and decides which messages were recovered.
 import ./bits { Bits }
-import ./layout { Kind, Layout }
+import ./layout { Kind, Layout, within_window }
 import ./receptions { Reception }
 import ./vote
 
@@ -9,9 +9,9 @@ import ./vote
 pub const light_damage = 3
 
 pub data Message {
-  kind: Size,        // its index in the layout
-  name: List<i128>,  // what the kind's naming fields hold
-  copies: List<Reception>,
+  kind: Size,               // its index in the layout
+  name: List<i128>,         // what the kind's naming fields hold
+  copies: List<Reception>,  // in the order in which they were heard
   outcome: Outcome,
 }
 
@@ -39,11 +39,26 @@ pub fn gather(layout: Layout, take received: List<Reception>) -> Gathered {
   }
 
   for (index, _), copies in take groups {
-    gathered.messages.push(Message.of(layout, index, copies))
+    for run in take split_at_gaps(copies, layout.window) {
+      gathered.messages.push(Message.of(layout, index, run))
+    }
   }
 
   gathered.messages.sort_by(message => (message.name[0], message.kind, message.name[..]))
   gathered
+}
+
+// A number that is heard again after a silence longer than the window belongs to a new message.
+fn split_at_gaps(take copies: List<Reception>, window: Duration?) -> List<List<Reception>> {
+  copies.sort_by(reception => reception.heard else Moment.epoch())
+  var runs = List<List<Reception>>(), previous: Moment? = none
+  for reception in take copies {
+    if runs.is_empty() or not within_window(window, previous, reception.heard) { runs.push([]) }
+    previous = reception.heard
+    runs[runs.size - 1].push(reception)
+  }
+
+  runs
 }
 
 pub fn Message.of(layout: Layout, index: Size, take copies: List<Reception>) -> Message {
@@ -55,6 +70,9 @@ pub fn Message.of(layout: Layout, index: Size, take copies: List<Reception>) -> 
 }
 
 pub fn Message.animal(self) -> i128 { @name[0] }
+
+// The time of the middle copy, which one misplaced copy can't drag far.
+pub fn Message.heard(self) -> Moment? { @copies[@copies.size / 2].heard }
 
 fn decide(kind: Kind, copies: [Bits], min_copies: Int) -> Outcome {
   match vote.settle(copies, kind.size, kind.checksum) {

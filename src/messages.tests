@@ -1,11 +1,11 @@
 import ./notation
-import ./samples { Collar, as_lines, flip }
+import ./samples { Collar, as_lines, flip, heard_on }
 
 const checked = Collar {}
 const unchecked = Collar { has_checksum: false }
 
 fn gathered(layout: Layout, lines: [Text]) -> Gathered {
-  gather(layout, receptions.parse(as_lines(lines)).receptions)
+  gather(layout, receptions.parse(as_lines(lines), layout.window is not none).receptions)
 }
 
 fn outcomes(layout: Layout, lines: [Text]) -> List<Text> {
@@ -67,4 +67,11 @@ test "without a checksum, it takes two equal copies to tell a second message fro
   expect outcomes(layout, [spring, spring, spring, autumn, autumn]) == ["reused identity"]
   damaged = flip(spring, [20, 40, 60])
   expect outcomes(layout, [spring, spring, spring, damaged, damaged]) == [spring]
+}
+
+test "a window keeps apart the messages that have had one number" {
+  early = checked.fix(1, 60, 6_100_000, 200)
+  late = checked.fix(1, 9000, 5_500_000, 9000)
+  lines = [heard_on(6, late), heard_on(3, flip(early, [20])), heard_on(1, flip(early, [30]))]
+  expect outcomes(checked.layout("window 2d"), lines) == [early, late]
 }

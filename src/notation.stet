@@ -7,7 +7,7 @@ import ./layout { Kind, Layout, Link, PositionFields, Role }
 import ./statement { LayoutError, Statement, at_most_one }
 
 const headings: List<Text> = ["anchor", "offset", "other"]
-const setting_keywords: List<Text> = ["epoch", "min-copies"]
+const setting_keywords: List<Text> = ["epoch", "window", "min-copies"]
 const kind_keywords: List<Text> = ["field", "checksum", "animal", "identify", "from", "position"]
 
 // The lines that describe one kind of message, and the bits that they lay out.
@@ -53,7 +53,12 @@ pub fn parse(text: Str) -> Layout {
     kinds.push(kind)
   }
 
-  Layout { epoch: parse_epoch(settings), min_copies: parse_min_copies(settings), kinds }
+  Layout {
+    epoch: parse_epoch(settings),
+    window: parse_window(settings),
+    min_copies: parse_min_copies(settings),
+    kinds,
+  }
 }
 
 // Names are printed in CSV cells and in the account, so they are kept plain.
@@ -70,6 +75,15 @@ fn parse_epoch(settings: [Statement]) -> Moment {
   line = at_most_one(settings, "epoch") else return Moment.epoch()
   if line.words is [word] and time.parse(word) is some(epoch) { return epoch }
   fail line.expected("2026-01-01T00:00:00Z")
+}
+
+fn parse_window(settings: [Statement]) -> Duration? {
+  line = try at_most_one(settings, "window")
+  if line.words is [word] and time.parse_duration(word) is some(window) and window > 0s {
+    return window
+  }
+
+  fail line.error("expected a length of time, as in `window 36h` or `window 5d`")
 }
 
 fn parse_min_copies(settings: [Statement]) -> Int? {

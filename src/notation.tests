@@ -62,6 +62,7 @@ test "a mistake is reported with its line" {
     ("anchor fix", "anchor =1", "1: `=1` isn't a name"),
     ("anchor fix", "epoch 2026\nanchor fix", "1: expected `epoch 2026-01-01T00:00:00Z`"),
     ("anchor fix", "min-copies 0\nanchor fix", "1: expected `min-copies N`"),
+    ("anchor fix", "window 5\nanchor fix", "1: expected a length of time"),
     ("0b01", "4", "2: expected a number from 0 to 3, but found `4`"),
     ("collar 6", "collar 65", "3: expected a width from 1 to 64 bits, but found `65`"),
     ("collar 6", "type 6", "3: the name `type` is used twice"),

@@ -4,7 +4,7 @@ import ./anchors { AnchorKey, Trouble }
 import ./bits
 import ./layout { Layout, Link }
 import ./messages { Gathered, Loss, Message }
-import ./position { degrees_text, time_text }
+import ./position { degrees_text, moment_text, time_text }
 import ./receptions { Input }
 import ./tracks { Point, Tracks, Withheld }
 
@@ -17,7 +17,7 @@ pub fn make(layout: Layout, take lines: List<List<u8>>) -> Report {
 }
 
 fn of_sorted(layout: Layout, lines: [List<u8>]) -> Report {
-  Input { receptions: received, unreadable } = receptions.parse(lines)
+  Input { receptions: received, unreadable } = receptions.parse(lines, layout.window is not none)
   gathered = messages.gather(layout, received)
   built = tracks.build(layout, gathered.messages)
 
@@ -55,6 +55,7 @@ fn label(layout: Layout, message: Message) -> Text {
   kind = layout.kinds[message.kind]
   var text = copy kind.name
   for index, field in kind.naming { text.add(" {field.name}={message.name[index]}") }
+  if message.heard() is some(heard) { text.add(" heard {moment_text(heard)}") }
   text
 }
 
@@ -74,8 +75,9 @@ fn entries(layout: Layout, gathered: Gathered, built: Tracks, unreadable: [List<
     text.add("unrecognized {bits.to_hex(reception.bits)}: no message has this length and type\n")
   }
 
+  form = if layout.window is none { "hex" } else { "a time and then hex" }
   for line in unreadable {
-    text.add("unreadable \"{codec.escape_bytes(line)}\": expected hex\n")
+    text.add("unreadable \"{codec.escape_bytes(line)}\": expected {form}\n")
   }
 
   text
@@ -86,7 +88,7 @@ fn loss_text(loss: Loss) -> Text {
     :tied(ties) => "the vote is tied on {ties.with_noun("bit", "bits")}"
     :fails_checksum => "it fails its checksum"
     :too_few_copies(needed) => "it takes {needed} copies to confirm it (see min-copies)"
-    :reused_identity => "two different messages have this identity"
+    :reused_identity => "two different messages have this identity (see window)"
   }
 }
 
@@ -97,7 +99,7 @@ fn withheld_entry(layout: Layout, message: Message, withheld: Withheld) -> Text 
     :impossible => "its place or time is out of range"
     :anchor(key, trouble) => {
       :offset(link, _) = role else panic("only an offset has an anchor")
-      "its anchor ({anchor_label(layout, link, key)}) {trouble_text(trouble)}"
+      "its anchor ({anchor_label(layout, link, key)}) {trouble_text(trouble, layout.window is not none)}"
     }
   }
 
@@ -113,10 +115,11 @@ fn anchor_label(layout: Layout, link: Link, key: AnchorKey) -> Text {
   text
 }
 
-table trouble_text(trouble: Trouble) -> Str {
-  :never_arrived => "never arrived"
-  :not_recovered => "couldn't be recovered"
-  :ambiguous     => "could be any of several messages"
+table trouble_text(trouble: Trouble, has_window: Bool) -> Str {
+  :never_arrived | false => "never arrived"
+  :never_arrived | true  => "never arrived within the window"
+  :not_recovered | _     => "couldn't be recovered"
+  :ambiguous     | _     => "could be any of several messages"
 }
 
 fn totals(gathered: Gathered, built: Tracks, unreadable: Size) -> Text {

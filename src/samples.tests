@@ -88,3 +88,5 @@ pub fn flip(hex: Str, positions: [Int]) -> Text {
 }
 
 pub fn as_lines(texts: [Text]) -> List<List<u8>> { texts.map(text => copy text.bytes) }
+
+pub fn heard_on(day: Int, hex: Str) -> Text { "2026-01-{day.zero_pad(2)}T00:00:00Z {hex}" }

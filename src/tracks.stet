@@ -63,7 +63,12 @@ fn Tracks.add_offsets(
     if message.kind != kind { continue }
     :recovered(recovered) = message.outcome else continue
     key = key_in(message, link.own_fields, recovered.bits)
-    anchor = anchors.choose(by_key.get(key) else [], key) catch trouble {
+    anchor = anchors.choose(
+      by_key.get(key) else [],
+      key,
+      message.heard(),
+      layout.window,
+    ) catch trouble {
       for slot in 0..slots.size {
         @withheld.push(Withheld { message: index, slot, reason: :anchor(key, trouble) })
       }
@@ -92,6 +97,7 @@ fn candidates(layout: Layout, messages: [Message], link: Link) -> List<Candidate
   var found = List<Candidate>()
   for index, message in messages {
     if message.kind != link.anchor { continue }
+    heard = message.heard()
     match message.outcome {
       :recovered(recovered) => {
         key = key_in(message, link.anchor_fields, recovered.bits)
@@ -101,13 +107,13 @@ fn candidates(layout: Layout, messages: [Message], link: Link) -> List<Candidate
           none
         }
 
-        found.push(Candidate { message: index, key, position: place })
+        found.push(Candidate { message: index, key, heard, position: place })
       }
       // The copies may disagree about the key, and any of them could be right.
       :lost(_) => {
         keys = message.copies.map(reception => key_in(message, link.anchor_fields, reception.bits))
         for key in Set.of(keys) {
-          found.push(Candidate { message: index, key, position: none })
+          found.push(Candidate { message: index, key, heard, position: none })
         }
       }
     }

@@ -1,12 +1,12 @@
 import ./notation
 import ./receptions
-import ./samples { Collar, as_lines, flip }
+import ./samples { Collar, as_lines, flip, heard_on }
 
 const collar = Collar {}
 
 // The points, and then the reasons for what was withheld.
 fn tracks_of(layout: Layout, lines: [Text]) -> List<Text> {
-  received = receptions.parse(as_lines(lines)).receptions
+  received = receptions.parse(as_lines(lines), layout.window is not none).receptions
   tracks = build(layout, messages.gather(layout, received).messages)
   points = tracks.points.map(point => {
     latitude = position.degrees_text(point.position.latitude)
@@ -94,4 +94,30 @@ test "each of a message's offsets counts from the anchor, and is placed or withh
     "7 2026-01-01T00:02:00Z 89.99989 0.00003",
     "impossible",
   ]
+}
+
+test "when a number comes round again, an offset takes only the anchor that was heard near it" {
+  lines = [
+    heard_on(3, collar.fix(1, 0, 100_000, 0)),
+    heard_on(1, collar.step(1, 0, 1, 1, 0)),
+    heard_on(10, collar.fix(1, 14_400, 200_000, 0)),
+    heard_on(12, collar.step(1, 0, 1, 2, 0)),
+    heard_on(20, collar.step(1, 0, 1, 3, 0)),  // The third anchor with this number was never heard.
+  ]
+  expect tracks_of(collar.layout("window 2d"), lines) == [
+    "7 2026-01-01T00:00:00Z 1 0",
+    "7 2026-01-01T00:01:00Z 1.00001 0",
+    "7 2026-01-11T00:00:00Z 2 0",
+    "7 2026-01-11T00:01:00Z 2.00002 0",
+    "never_arrived",
+  ]
+}
+
+test "an offset that was heard between two anchors with its number takes neither" {
+  lines = [
+    heard_on(1, collar.fix(1, 0, 100_000, 0)),
+    heard_on(2, collar.step(1, 0, 1, 1, 0)),
+    heard_on(4, collar.fix(1, 4320, 200_000, 0)),
+  ]
+  expect tracks_of(collar.layout("window 2d"), lines)[2..] == ["ambiguous"]
 }
