@@ -16,6 +16,7 @@ test "the track goes to standard output, and the account to standard error" with
     flip(mended, [20]),
     flip(mended, [50]),
     flip(mended, [90]),
+    flip(mended, [7]),
     flip(tied, [30]),
     flip(tied, [60]),
     flip(collar.fix(200, 180, 0, 0), [40]),
@@ -40,8 +41,9 @@ test "the track goes to standard output, and the account to standard error" with
         withheld fix collar=7 number=4: the collar marked it as missing
         withheld step collar=7 fix=9 index=0: its anchor (fix collar=7 number=9) never arrived
         withheld step collar=7 fix=200 index=0: its anchor (fix collar=7 number=200) couldn't be recovered
+        stray {flip(mended, [7])}: probably a damaged copy of fix collar=7 number=1
         unrecognized FFFF: no message has this length and type
-        receptions: 11 voted, 1 unrecognized, 0 unreadable
+        receptions: 11 voted, 1 stray, 1 unrecognized, 0 unreadable
         messages: 7 recovered, 1 lost
         positions: 3 placed, 3 withheld
 

@@ -15,6 +15,9 @@ pub data Message {
   outcome: Outcome,
 }
 
+// What a message is called in the output.
+pub data Title { kind: Size, name: List<i128>, heard: Moment? }
+
 pub type Outcome = recovered(Recovered) | lost(Loss)
 
 pub data Recovered { bits: Bits, broken_ties: Size }
@@ -73,6 +76,8 @@ pub fn Message.animal(self) -> i128 { @name[0] }
 
 // The time of the middle copy, which one misplaced copy can't drag far.
 pub fn Message.heard(self) -> Moment? { @copies[@copies.size / 2].heard }
+
+pub fn Message.title(self) -> Title { Title { kind: @kind, name: @name, heard: @heard() } }
 
 fn decide(kind: Kind, copies: [Bits], min_copies: Int) -> Outcome {
   match vote.settle(copies, kind.size, kind.checksum) {

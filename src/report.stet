@@ -3,9 +3,10 @@ import codec
 import ./anchors { AnchorKey, Trouble }
 import ./bits
 import ./layout { Layout, Link }
-import ./messages { Gathered, Loss, Message }
+import ./messages { Loss, Message, Title }
 import ./position { degrees_text, moment_text, time_text }
 import ./receptions { Input }
+import ./strays { Sifted }
 import ./tracks { Point, Tracks, Withheld }
 
 pub data Report { track: Text, account: Text, has_unreadable_lines: Bool }
@@ -18,16 +19,15 @@ pub fn make(layout: Layout, take lines: List<List<u8>>) -> Report {
 
 fn of_sorted(layout: Layout, lines: [List<u8>]) -> Report {
   Input { receptions: received, unreadable } = receptions.parse(lines, layout.window is not none)
-  gathered = messages.gather(layout, received)
-  built = tracks.build(layout, gathered.messages)
+  sifted = strays.set_aside(layout, messages.gather(layout, received))
+  built = tracks.build(layout, sifted.messages)
 
   var track = "animal,time,latitude,longitude,message,anchor,copies,checksum\n"
-  for point in built.points { track.add(track_row(layout, gathered.messages, point)) }
+  for point in built.points { track.add(track_row(layout, sifted.messages, point)) }
 
   Report {
     track,
-    account: entries(layout, gathered, built, unreadable)
-      + totals(gathered, built, unreadable.size),
+    account: entries(layout, sifted, built, unreadable) + totals(sifted, built, unreadable.size),
     has_unreadable_lines: not unreadable.is_empty(),
   }
 }
@@ -46,32 +46,37 @@ fn track_row(layout: Layout, all: [Message], point: Point) -> Text {
 
   at = point.position
   place = "{time_text(at.time)},{degrees_text(at.latitude)},{degrees_text(at.longitude)}"
-  anchor = if point.anchor is some(index) { label(layout, all[index]) } else { "" }
-  "{point.animal},{place},{label(layout, message)},{anchor},{message.copies.size},{checksum}\n"
+  anchor = if point.anchor is some(index) { label(layout, all[index].title()) } else { "" }
+  "{point.animal},{place},{label(layout, message.title())},{anchor},{message.copies.size},{checksum}\n"
 }
 
 // Names a message by what it holds. A line number would change with the order of the input.
-fn label(layout: Layout, message: Message) -> Text {
-  kind = layout.kinds[message.kind]
+fn label(layout: Layout, title: Title) -> Text {
+  kind = layout.kinds[title.kind]
   var text = copy kind.name
-  for index, field in kind.naming { text.add(" {field.name}={message.name[index]}") }
-  if message.heard() is some(heard) { text.add(" heard {moment_text(heard)}") }
+  for index, field in kind.naming { text.add(" {field.name}={title.name[index]}") }
+  if title.heard is some(heard) { text.add(" heard {moment_text(heard)}") }
   text
 }
 
-fn entries(layout: Layout, gathered: Gathered, built: Tracks, unreadable: [List<u8>]) -> Text {
+fn entries(layout: Layout, sifted: Sifted, built: Tracks, unreadable: [List<u8>]) -> Text {
   var text = ""
-  for message in gathered.messages {
+  for message in sifted.messages {
     :lost(loss) = message.outcome else continue
     copies = message.copies.size.with_noun("copy", "copies")
-    text.add("lost {label(layout, message)} ({copies}): {loss_text(loss)}\n")
+    text.add("lost {label(layout, message.title())} ({copies}): {loss_text(loss)}\n")
   }
 
   for withheld in built.withheld {
-    text.add(withheld_entry(layout, gathered.messages[withheld.message], withheld))
+    text.add(withheld_entry(layout, sifted.messages[withheld.message], withheld))
   }
 
-  for reception in gathered.unrecognized {
+  for stray in sifted.strays {
+    original = label(layout, stray.original)
+    text.add("stray {bits.to_hex(stray.reception.bits)}: probably a damaged copy of {original}\n")
+  }
+
+  for reception in sifted.unrecognized {
     text.add("unrecognized {bits.to_hex(reception.bits)}: no message has this length and type\n")
   }
 
@@ -105,7 +110,7 @@ fn withheld_entry(layout: Layout, message: Message, withheld: Withheld) -> Text 
 
   has_several = role is :offset(_, slots) and slots.size > 1
   slot = if has_several { ", position {withheld.slot + 1}" } else { "" }
-  "withheld {label(layout, message)}{slot}: {reason}\n"
+  "withheld {label(layout, message.title())}{slot}: {reason}\n"
 }
 
 fn anchor_label(layout: Layout, link: Link, key: AnchorKey) -> Text {
@@ -122,13 +127,14 @@ table trouble_text(trouble: Trouble, has_window: Bool) -> Str {
   :ambiguous     | _     => "could be any of several messages"
 }
 
-fn totals(gathered: Gathered, built: Tracks, unreadable: Size) -> Text {
-  all = gathered.messages
+fn totals(sifted: Sifted, built: Tracks, unreadable: Size) -> Text {
+  all = sifted.messages
   recovered = all.count(message => message.outcome is :recovered(_))
   voted = all.sum(message => message.copies.size)
-  unrecognized = gathered.unrecognized.size
+  stray = sifted.strays.size
+  unrecognized = sifted.unrecognized.size
   """
-    receptions: {voted} voted, {unrecognized} unrecognized, {unreadable} unreadable
+    receptions: {voted} voted, {stray} stray, {unrecognized} unrecognized, {unreadable} unreadable
     messages: {recovered} recovered, {all.size - recovered} lost
     positions: {built.points.size} placed, {built.withheld.size} withheld
 

@@ -1,0 +1,71 @@
+import ./receptions
+import ./samples { Collar, as_lines, flip, heard_on }
+
+const checked = Collar {}
+const unchecked = Collar { has_checksum: false }
+
+// Positions in a fix.
+const type_bit = 1
+const collar_bit = 4
+const number_bit = 15
+
+// Each message's bits, and then the number of the fix that each stray is a copy of.
+fn sift(layout: Layout, lines: [Text]) -> List<Text> {
+  received = receptions.parse(as_lines(lines), layout.window is not none).receptions
+  sifted = set_aside(layout, messages.gather(layout, received))
+  found: List<Text> = sifted.messages.map(message => match message.outcome {
+    :recovered(recovered) => bits.to_hex(recovered.bits)
+    :lost(_) => "lost"
+  })
+
+  found
+    + sifted.strays.map(stray => "stray of {stray.original.name[1]}")
+    + sifted.unrecognized.map(_ => "unrecognized")
+}
+
+test "a copy with a flipped type, animal or number isn't reported as a lost message" {
+  collar = each(checked, unchecked)
+  fix = collar.fix(2, 60, 6_112_345, 200)
+  stray = flip(fix, [each(type_bit, collar_bit, number_bit), 40, 50])
+  expect sift(collar.layout(), [fix, fix, stray]) == [fix, "stray of 2"]
+}
+
+test "a copy with more damage than that isn't explained away" {
+  fix = checked.fix(2, 60, 6_112_345, 200)
+  stray = each(flip(fix, [number_bit, 40, 50, 60]), flip(fix, [number_bit, collar_bit]))
+  expect sift(checked.layout(), [fix, stray]) == [fix, "lost"]
+}
+
+test "a stray doesn't spoil the vote of the message that it's filed under" {
+  second = checked.fix(2, 60, 6_112_345, 200)
+  third = checked.fix(3, 7000, 5_900_001, -987_654)
+  expect sift(checked.layout(), [second, flip(second, [number_bit]), third])
+    == [second, third, "stray of 2"]
+}
+
+test "copies that share a flipped number don't pose as the anchor that never arrived" {
+  fix = unchecked.fix(2, 60, 6_112_345, 200)
+  echo = flip(fix, [number_bit])
+  expect sift(unchecked.layout(), [fix, fix, fix, echo, echo]) == [fix, "stray of 2", "stray of 2"]
+  expect sift(unchecked.layout("min-copies 1"), [fix, fix, echo]) == [fix, "stray of 2"]
+}
+
+test "the messages of an animal at rest aren't taken for each other's strays" {
+  second = unchecked.fix(2, 2, 6_112_345, 200)
+  third = unchecked.fix(3, 3, 6_112_345, 200)
+  expect sift(unchecked.layout(), [second, second, second, third, third]) == [second, third]
+}
+
+test "a tie isn't broken by calling one side a stray" {
+  second = unchecked.fix(2, 2, 6_112_345, 200)
+  third = unchecked.fix(3, 3, 6_112_345, 200)
+  expect sift(unchecked.layout("min-copies 1"), [second, second, third, flip(third, [50])])
+    == [second, "lost"]
+}
+
+test "a stray has to be heard within the window of its original" {
+  fix = checked.fix(2, 60, 6_112_345, 200)
+  (day, expected) = each((3, "stray of 2"), (4, "lost"))
+  lines = [heard_on(1, fix), heard_on(day, flip(fix, [number_bit]))]
+  expect sift(checked.layout("window 2d"), lines) == [fix, expected]
+}
