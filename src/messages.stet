@@ -22,7 +22,11 @@ pub type Outcome = recovered(Recovered) | lost(Loss)
 
 pub data Recovered { bits: Bits, broken_ties: Size }
 
-pub type Loss = tied(ties: Size) | fails_checksum | too_few_copies(needed: Int) | reused_identity
+pub type Loss =
+  | tied(ties: Size)
+  | fails_checksum
+  | too_few_copies(needed: Int)
+  | reused_identity(winner: Bits)
 
 pub data Gathered {
   messages: List<Message> = [],
@@ -84,7 +88,7 @@ fn decide(kind: Kind, copies: [Bits], min_copies: Int) -> Outcome {
     :tied(ties) => :lost(:tied(ties))
     :fails_checksum => :lost(:fails_checksum)
     :settled(_, _) if copies.size < min_copies => :lost(:too_few_copies(min_copies))
-    :settled(bits, _) if has_rival(kind, copies, bits) => :lost(:reused_identity)
+    :settled(bits, _) if has_rival(kind, copies, bits) => :lost(:reused_identity(bits))
     :settled(bits, broken_ties) => :recovered(Recovered { bits, broken_ties })
   }
 }

@@ -14,7 +14,7 @@ fn outcomes(layout: Layout, lines: [Text]) -> List<Text> {
     :lost(:tied(_)) => "tied"
     :lost(:fails_checksum) => "fails checksum"
     :lost(:too_few_copies(_)) => "too few copies"
-    :lost(:reused_identity) => "reused identity"
+    :lost(:reused_identity(_)) => "reused identity"
   })
 }
 

@@ -42,13 +42,18 @@ pub fn set_aside(layout: Layout, take gathered: Gathered) -> Sifted {
 fn Sifted.add(edit self, layout: Layout, originals: Originals, take message: Message) {
   kind = layout.kinds[message.kind]
   is_self_checking = kind.is_self_checking()
-  echo = not is_self_checking and is_echo(layout, originals, message)
+
+  winner = confirmed_winner(layout, message)
+  is_echo =
+    not is_self_checking and winner is some(voted) and echoes(layout, originals, message, voted)
   var kept = List<Reception>()
-  for index, reception in message.copies {
-    is_vouched_for = is_self_checking and kind.passes_checksum(reception.bits)
+  for reception in message.copies {
+    own = reception.bits[..kind.size]
+    is_vouched_for = is_self_checking and kind.passes_checksum(own)
     if not is_vouched_for
         and resembled(layout, originals, reception) is some(original)
-        and (echo or is_nearer_than_its_fellows(original, message.copies, index, kind.size)) {
+        and (is_echo
+          or not is_at_home(own, distance(original.bits, reception.bits), winner, message.copies)) {
       @strays.push(Stray { reception, original: original.title })
     } else {
       kept.push(reception)
@@ -62,19 +67,23 @@ fn Sifted.add(edit self, layout: Layout, originals: Originals, take message: Mes
   }
 }
 
+// A winner with a rival counts too, since the rival may turn out to be a pair of strays.
+fn confirmed_winner(layout: Layout, message: Message) -> Bits? {
+  if message.copies.size < layout.kinds[message.kind].copies_to_confirm() { return none }
+  match message.outcome {
+    :recovered(recovered) => recovered.bits
+    :lost(:reused_identity(winner)) => winner
+    :lost(_) => none
+  }
+}
+
 fn find_originals(layout: Layout, all: [Message]) -> Originals {
   var originals = Originals()
   for message in all {
-    kind = layout.kinds[message.kind]
-    :recovered(recovered) = message.outcome else continue
-    if message.copies.size < kind.copies_to_confirm() { continue }
-    original = Original {
-      title: message.title(),
-      bits: recovered.bits,
-      copies: message.copies.size,
-    }
-
-    originals.get_or_insert((message.kind, kind.identity(recovered.bits)), []).push(original)
+    winner = confirmed_winner(layout, message) else continue
+    identity = layout.kinds[message.kind].identity(winner)
+    original = Original { title: message.title(), bits: winner, copies: message.copies.size }
+    originals.get_or_insert((message.kind, identity), []).push(original)
   }
 
   originals
@@ -103,28 +112,19 @@ fn resembled(layout: Layout, originals: Originals, reception: Reception) -> Orig
   near.min_by(original => (distance(original.bits, reception.bits), -original.copies))
 }
 
-// An animal at rest sends messages that are much alike, so a resemblance isn't enough by itself.
-fn is_nearer_than_its_fellows(
-  original: Original,
-  copies: [Reception],
-  index: Int,
-  size: Size,
-) -> Bool {
-  own = copies[index].bits
-  gap = distance(original.bits, own)
-  for other, fellow in copies {
-    if other != index and distance(own[..size], fellow.bits) <= gap { return false }
-  }
-
-  true
+// An animal at rest sends messages that are much alike, so a resemblance isn't enough by itself. A
+// copy stays if it's just as near to its own vote's winner, or else to one of the other versions in
+// that vote, which keeps a close tie from being broken by calling one side a stray.
+fn is_at_home(own: [Bool], gap: Int, winner: Bits?, copies: [Reception]) -> Bool {
+  if winner is some(voted) { return distance(own, voted) <= gap }
+  copies.any(fellow => 1 <= distance(own, fellow.bits) <= gap)
 }
 
 // Among many copies, a few can have the same identifying bit flipped. They then agree with each
 // other on a message that equals a better attested one in every other bit.
-fn is_echo(layout: Layout, originals: Originals, message: Message) -> Bool {
-  :recovered(recovered) = message.outcome else return false
-  padding = message.copies[0].bits[recovered.bits.size..]
-  voted = Reception { bits: recovered.bits + padding, heard: message.heard() }
+fn echoes(layout: Layout, originals: Originals, message: Message, winner: Bits) -> Bool {
+  padding = message.copies[0].bits[winner.size..]
+  voted = Reception { bits: winner + padding, heard: message.heard() }
   original = resembled(layout, originals, voted) else return false
   distance(original.bits, voted.bits) == 1 and original.copies > message.copies.size
 }

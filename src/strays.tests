@@ -69,3 +69,18 @@ test "a stray has to be heard within the window of its original" {
   lines = [heard_on(1, fix), heard_on(day, flip(fix, [number_bit]))]
   expect sift(checked.layout("window 2d"), lines) == [fix, expected]
 }
+
+test "two equal strays neither outvote a copy nor pass for a second message" {
+  second = checked.fix(2, 60, 6_112_345, 200)
+  third = checked.fix(3, 7000, 5_900_001, -987_654)
+  stray = flip(second, [number_bit])
+  expect sift(checked.layout(), [second, stray, stray, third])
+    == [second, third, "stray of 2", "stray of 2"]
+
+  a = unchecked.fix(2, 60, 6_112_345, 200)
+  b = unchecked.fix(3, 7000, 5_900_001, -987_654)
+  a_as_b = flip(a, [number_bit])
+  b_as_a = flip(b, [number_bit])
+  expect sift(unchecked.layout(), [a, a, a, b, b, b, a_as_b, a_as_b, b_as_a, b_as_a])
+    == [a, b, "stray of 3", "stray of 3", "stray of 2", "stray of 2"]
+}
