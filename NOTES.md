@@ -3,6 +3,9 @@
 ## Open questions about the spec
 - **What is "one answer" to a tie?** Every way of filling the tied bits counts as an answer, and not
   just the copies that arrived. The tie is broken only if exactly one of them passes the checksum.
+- **Is every tie that the checksum breaks to be believed?** All but one kind: 7 or more tied bits,
+  which leave under 8 bits of the checksum to spare, and no copy within 3 bits of the answer. In
+  simulation such answers were often wrong, so those receptions are not taken for copies.
 - **May a checksum overrule a majority?** The spec only lets it break ties. So a message whose vote
   fails its checksum is lost, even if an outvoted copy would have passed.
 - **Are two sound messages with one identity "copies"?** Not here. If the vote overrules what looks

@@ -26,6 +26,7 @@ pub type Loss =
   | tied(ties: Size)
   | fails_checksum
   | too_few_copies(needed: Int)
+  | too_unlike(ties: Size)
   | reused_identity(winner: Bits)
 
 pub data Gathered {
@@ -89,6 +90,7 @@ fn decide(kind: Kind, copies: [Bits], min_copies: Int) -> Outcome {
     :fails_checksum => :lost(:fails_checksum)
     :settled(_, _) if copies.size < min_copies => :lost(:too_few_copies(min_copies))
     :settled(bits, _) if has_rival(kind, copies, bits) => :lost(:reused_identity(bits))
+    :settled(bits, ties) if is_coincidence(kind, copies, bits, ties) => :lost(:too_unlike(ties))
     :settled(bits, broken_ties) => :recovered(Recovered { bits, broken_ties })
   }
 }
@@ -104,4 +106,15 @@ fn has_rival(kind: Kind, copies: [Bits], winner: Bits) -> Bool {
   counts.any(
     (version, count) => kind.passes_checksum(version) and count >= kind.copies_to_confirm()
   )
+}
+
+// Whether a broken tie is likely to be a mix of different messages. Each tied bit uses up one bit
+// of the checksum, so with 16 of them a 16-bit CRC finds an answer in any two receptions. When the
+// ties are many and leave less than a byte of it, the answer also has to be close to something that
+// arrived.
+fn is_coincidence(kind: Kind, copies: [Bits], answer: Bits, ties: Size) -> Bool {
+  checksum = kind.checksum else return false
+  ties > 2 * light_damage
+    and checksum.stored.width - ties < 8
+    and copies.all(version => bits.distance(answer, version) > light_damage)
 }

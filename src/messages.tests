@@ -14,6 +14,7 @@ fn outcomes(layout: Layout, lines: [Text]) -> List<Text> {
     :lost(:tied(_)) => "tied"
     :lost(:fails_checksum) => "fails checksum"
     :lost(:too_few_copies(_)) => "too few copies"
+    :lost(:too_unlike(_)) => "too unlike"
     :lost(:reused_identity(_)) => "reused identity"
   })
 }
@@ -74,4 +75,13 @@ test "a window keeps apart the messages that have had one number" {
   late = checked.fix(1, 9000, 5_500_000, 9000)
   lines = [heard_on(6, late), heard_on(3, flip(early, [20])), heard_on(1, flip(early, [30]))]
   expect outcomes(checked.layout("window 2d"), lines) == [early, late]
+}
+
+test "a tie that uses up most of the checksum needs a copy near its answer" {
+  fix = checked.fix(1, 60, 6_100_000, 200)
+  layout = checked.layout()
+  expect outcomes(layout, [flip(fix, [20, 21, 22, 23]), flip(fix, [24, 25, 26, 27])]) == [fix]
+  expect outcomes(layout, [flip(fix, [20, 21, 22]), flip(fix, [23, 24, 25, 26, 27, 28])]) == [fix]
+  expect outcomes(layout, [flip(fix, [20, 21, 22, 23]), flip(fix, [24, 25, 26, 27, 28])])
+    == ["too unlike"]
 }

@@ -93,6 +93,7 @@ fn loss_text(loss: Loss) -> Text {
     :tied(ties) => "the vote is tied on {ties.with_noun("bit", "bits")}"
     :fails_checksum => "it fails its checksum"
     :too_few_copies(needed) => "it takes {needed} copies to confirm it (see min-copies)"
+    :too_unlike(ties) => "with {ties} tied bits, these may be copies of different messages"
     :reused_identity(_) => "two different messages have this identity (see window)"
   }
 }
