@@ -85,6 +85,15 @@ pub fn Message.heard(self) -> Moment? { @copies[@copies.size / 2].heard }
 pub fn Message.title(self) -> Title { Title { kind: @kind, name: @name, heard: @heard() } }
 
 fn decide(kind: Kind, copies: [Bits], min_copies: Int) -> Outcome {
+  claim if result is :recovered(recovered) {
+    vote.is_sound(recovered.bits, copies, kind.size, kind.checksum is not none)
+      and copies.size >= min_copies
+  }
+
+  claim if result is :recovered(recovered) and kind.checksum is some(rule) {
+    rule.passes(recovered.bits)
+  }
+
   match vote.settle(copies, kind.size, kind.checksum) {
     :tied(ties) => :lost(:tied(ties))
     :fails_checksum => :lost(:fails_checksum)

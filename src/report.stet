@@ -141,3 +141,10 @@ fn totals(sifted: Sifted, built: Tracks, unreadable: Size) -> Text {
 
     """
 }
+
+pub proof fn order_never_matters(layout: Layout, lines: List<List<u8>>, shuffled: List<List<u8>>) {
+  require is_permutation(lines, shuffled)
+  claim if make(layout, lines) returns first {
+    if make(layout, shuffled) returns second { first == second }
+  }
+}

@@ -16,6 +16,17 @@ pub spec fn has_majority(copies: [Bits], position: Int, value: Bool) -> Bool {
   2 * votes_for(copies, position, value) > copies.size
 }
 
+pub spec fn is_decided(copies: [Bits], position: Int) -> Bool {
+  has_majority(copies, position, true) or has_majority(copies, position, false)
+}
+
+pub spec fn is_sound(bits: [Bool], copies: [Bits], size: Int, may_break_ties: Bool) -> Bool {
+  bits.size == size and every position in 0..size {
+    has_majority(copies, position, bits[position])
+      or (may_break_ties and not is_decided(copies, position))
+  }
+}
+
 fn majority_at(copies: [Bits], position: Size) -> Bool? {
   require copies.all(bits => position < bits.size)
   claim (result == true) == has_majority(copies, position, true)
@@ -47,6 +58,15 @@ fn tally(copies: [Bits], size: Size) -> Tally {
 pub fn settle(copies: [Bits], size: Size, checksum: Checksum?) -> Verdict {
   require copies.all(bits => bits.size == size)
 
+  // No majority is overruled, and no tie is broken without a checksum.
+  claim if result is :settled(bits, _) { is_sound(bits, copies, size, checksum is not none) }
+  claim if result is :settled(bits, _) and checksum is some(rule) { rule.passes(bits) }
+
+  // Only a tie or a checksum can keep a message from being settled.
+  claim if every position in 0..size { is_decided(copies, position) } {
+    result is :settled(_, 0) or (checksum is not none and result is :fails_checksum)
+  }
+
   votes = tally(copies, size)
   tied = List.filled_by(size, position => position).filter(position => votes[position] is none)
   if tied.is_empty() {
@@ -64,4 +84,15 @@ pub fn settle(copies: [Bits], size: Size, checksum: Checksum?) -> Verdict {
 
 fn filled(votes: Tally, ones: ties.Filling) -> Bits {
   List.filled_by(votes.size, position => votes[position] else ones.has(position))
+}
+
+// However the damage is spread, the message that was sent comes back if most copies have each bit
+// right.
+pub proof fn minority_damage_is_mended(sent: Bits, copies: [Bits], checksum: Checksum?) {
+  require copies.all(bits => bits.size == sent.size)
+  require every position in 0..sent.size { has_majority(copies, position, sent[position]) }
+  require checksum is none or (checksum is some(rule) and rule.passes(sent))
+  claim if settle(copies, sent.size, checksum) returns verdict {
+    verdict is :settled(bits, 0) and bits == sent
+  }
 }
