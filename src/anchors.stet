@@ -17,12 +17,42 @@ pub data Anchor { message: Size, position: Position }
 
 pub type Trouble = never_arrived | not_recovered | ambiguous
 
+pub spec fn could_be_meant(
+  candidate: Candidate,
+  key: AnchorKey,
+  heard: Moment?,
+  window: Duration?,
+) -> Bool {
+  candidate.key == key and heard_together(candidate.heard, heard, window)
+}
+
+pub spec fn heard_together(first: Moment?, second: Moment?, window: Duration?) -> Bool {
+  limit = window else return true
+  first is some(a) and second is some(b) and max(a, b) - min(a, b) <= limit
+}
+
 pub fn choose(
   candidates: [Candidate],
   key: AnchorKey,
   heard: Moment?,
   window: Duration?,
 ) -> Anchor {
+  // The anchor is the one that the offset names, and no other candidate could be meant.
+  claim if succeeds {
+    any chosen in candidates {
+      could_be_meant(chosen, key, heard, window)
+        and chosen.message == result.message
+        and chosen.position == result.position
+    }
+  }
+
+  claim succeeds
+    == (candidates.count(candidate => could_be_meant(candidate, key, heard, window)) == 1
+      and candidates.any(
+        candidate => could_be_meant(candidate, key, heard, window)
+          and candidate.position is not none
+      ))
+
   named = candidates.filter(
     candidate => within_window(window, candidate.heard, heard) and candidate.key == key
   )

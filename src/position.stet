@@ -33,6 +33,12 @@ pub fn Shift.read(fields: PositionFields, message: [Bool]) -> Shift? {
 
 // Returns none for a place or a time that can't be real. Longitude wraps at the date line.
 pub fn Position.shifted(self, shift: Shift) -> Position? {
+  claim if result is some(moved) {
+    moved.time == @time + shift.later
+      and moved.latitude == @latitude + shift.north
+      and (@longitude + shift.east - moved.longitude) % full_turn == 0
+  }
+
   if not (-full_turn <= shift.east <= full_turn) { return none }
   Position {
     time: try Time.of(@time + shift.later),
