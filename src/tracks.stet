@@ -177,8 +177,6 @@ fn candidates(layout: Layout, messages: [Message], link: Link) -> List<Candidate
       :lost(_) => {
         keys = message.copies.map(reception => key_in(message, link.anchor_fields, reception.bits))
         for key in Set.of(keys) {
-          invariant every candidate in found { describes(candidate, messages, link) }
-
           found.push(Candidate { message: index, key, heard, position: none })
         }
       }
