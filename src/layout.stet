@@ -55,11 +55,11 @@ pub fn Kind.identity(self, message: [Bool]) -> Bits {
 
 pub fn Kind.passes_checksum(self, message: [Bool]) -> Bool { @checksum?.passes(message) else true }
 
-// Whether one copy that passes the checksum is good evidence that the message was sent, and under
-// this identity. Damage gets past a shorter checksum too often.
+// Whether one copy that passes the checksum is good evidence that the message was sent. The
+// checksum has to cover every field, and damage gets past one of under a byte too often.
 pub fn Kind.is_self_checking(self) -> Bool {
   checksum = @checksum else return false
-  checksum.stored.width >= 8 and @identifying.all(position => checksum.covered.has(position))
+  checksum.stored.width >= 8 and checksum.covered.size + checksum.stored.width == @size
 }
 
 // How many copies it takes to rule out that a message is one damaged copy of another.

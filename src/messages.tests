@@ -47,8 +47,9 @@ test "a lone copy needs a checksum that vouches for its identity, or the layout'
   expect outcomes(checked.layout("min-copies 2"), [checked.fix(1, 0, 0, 0)]) == ["too few copies"]
 }
 
-test "a short checksum, or one that leaves out the identity, doesn't vouch for a lone copy" {
-  checksum = each("checksum xor 4", "checksum xor 8 over minutes..lon")
+test "a short checksum, or one that leaves out a field, doesn't vouch for a lone copy" {
+  checksum =
+    each("checksum xor 4", "checksum xor 8 over minutes..lon", "checksum xor 8 over type..lat")
   text = unchecked.layout_text().replace("identify number", "identify number\n{checksum}")
   expect not notation.parse(text).kinds[0].is_self_checking()
 }
