@@ -46,6 +46,7 @@ fn Sifted.add(edit self, layout: Layout, originals: Originals, take message: Mes
   winner = confirmed_winner(layout, message)
   is_echo =
     not is_self_checking and winner is some(voted) and echoes(layout, originals, message, voted)
+  versions = Set.of(message.copies.map(reception => reception.bits))
   var kept = List<Reception>()
   for reception in message.copies {
     own = reception.bits[..kind.size]
@@ -53,7 +54,7 @@ fn Sifted.add(edit self, layout: Layout, originals: Originals, take message: Mes
     if not is_vouched_for
         and resembled(layout, originals, reception) is some(original)
         and (is_echo
-          or not is_at_home(own, distance(original.bits, reception.bits), winner, message.copies)) {
+          or not is_at_home(own, distance(original.bits, reception.bits), winner, versions)) {
       @strays.push(Stray { reception, original: original.title })
     } else {
       kept.push(reception)
@@ -115,9 +116,9 @@ fn resembled(layout: Layout, originals: Originals, reception: Reception) -> Orig
 // An animal at rest sends messages that are much alike, so a resemblance isn't enough by itself. A
 // copy stays if it's just as near to its own vote's winner, or else to one of the other versions in
 // that vote, which keeps a close tie from being broken by calling one side a stray.
-fn is_at_home(own: [Bool], gap: Int, winner: Bits?, copies: [Reception]) -> Bool {
+fn is_at_home(own: [Bool], gap: Int, winner: Bits?, versions: Set<Bits>) -> Bool {
   if winner is some(voted) { return distance(own, voted) <= gap }
-  copies.any(fellow => 1 <= distance(own, fellow.bits) <= gap)
+  versions.any(version => 1 <= distance(own, version) <= gap)
 }
 
 // Among many copies, a few can have the same identifying bit flipped. They then agree with each

@@ -84,3 +84,9 @@ test "two equal strays neither outvote a copy nor pass for a second message" {
   expect sift(unchecked.layout(), [a, a, a, b, b, b, a_as_b, a_as_b, b_as_a, b_as_a])
     == [a, b, "stray of 3", "stray of 3", "stray of 2", "stray of 2"]
 }
+
+test "a line that is repeated many times isn't compared with each of its repeats" {
+  fix = checked.fix(2, 60, 6_112_345, 200)
+  lines = List.filled(30_000, flip(fix, [number_bit])) + [fix]
+  expect sift(checked.layout(), lines) == [fix] + List<Text>.filled(30_000, "stray of 2")
+}
