@@ -23,3 +23,21 @@
 5. The order of the input never changes the output.
 6. Each animal's track is in time order.
 7. Nothing vanishes: every reception is counted, and whatever isn't in a track is in the account.
+
+## Other rules
+- Every line is one vote, even if it repeats another exactly. So don't pass the same download twice.
+- An outvoted version is a message of its own if it's more than 3 bits from the winner, passes any
+  checksum, and arrived identically as often as the default `min-copies` asks.
+- A stray never votes in the message that it resembles. A copy that passes a checksum of 8 bits or more
+  over all its fields is never a stray. A copy with two identifying bits flipped isn't recognized as
+  one, and usually shows up as a lost message.
+- Without such a checksum, a message that equals one with more copies in all but one identifying bit
+  is taken for strays of it.
+- An anchor that was lost still makes an offset ambiguous, if any of its copies has the offset's number.
+- With a window, a gap longer than the window starts a new message, and a message counts as heard when
+  its middle copy was. Without one, the times of receptions are ignored.
+- Longitude wraps into -180 up to 180. A latitude beyond a pole, a longitude field beyond ±360, or a
+  time outside the years 0 to 9999 is withheld, and so are the offsets of such an anchor.
+- Degrees are printed to at most 9 places, and times in UTC, rounded down to the millisecond.
+- Two positions of one animal at the same time are both printed.
+- The account names things by their contents and never by line number, which depends on the order.

@@ -109,3 +109,18 @@ test "with a window, each line needs a time, and messages are named with theirs"
     ]
   })
 }
+
+const example_layout: [u8] = embed "../examples/caribou.layout"
+const example_receptions: [u8] = embed "../examples/caribou.txt"
+const example_track: [u8] = embed "../examples/track.csv"
+const example_account: [u8] = embed "../examples/account.txt"
+
+test "the README's example" with scenarios {
+  with_tool(() => {
+    write_file("layout", example_layout)
+    write_file("heard", example_receptions)
+    result = run_command("layout heard")
+    expect result.exit_code == 0
+    expect result.stdout.bytes == example_track and result.stderr.bytes == example_account
+  })
+}
