@@ -44,6 +44,26 @@ pub fn Collar.layout_text(self, settings: Str = "") -> Text {
       {checksum}
       animal collar
       identify day
+    offset trail
+      field type 2 = 0
+      field collar 6
+      field from 8
+      field t1 9 scale 60
+      field n1 8 signed scale 0.0001 missing 0x80
+      field e1 8 signed scale 0.0001
+      field t2 9 scale 60
+      field n2 8 signed scale 0.0001 missing 0x80
+      field e2 8 signed scale 0.0001
+      field t3 9 scale 60
+      field n3 8 signed scale 0.0001 missing 0x80
+      field e3 8 signed scale 0.0001
+      {checksum}
+      animal collar
+      identify from
+      from fix number=from
+      position t1 n1 e1
+      position t2 n2 e2
+      position t3 n3 e3
     """
 }
 
@@ -60,7 +80,16 @@ pub fn Collar.step(self, fix: Int, index: Int, minutes: Int, north: Int, east: I
   @send([(2, 2), (6, @id), (8, fix), (4, index), (12, minutes), (12, north), (12, east)])
 }
 
-pub fn Collar.battery(self, day: Int) -> Text { @send([(2, 3), (6, @id), (8, day), (6, 36)]) }
+// Each of its three legs is (minutes, north, east), in ten-thousandths of a degree.
+pub fn Collar.trail(self, fix: Int, legs: [(Int, Int, Int)]) -> Text {
+  var fields: List<(Int, Int)> = [(2, 0), (6, @id), (8, fix)]
+  for (minutes, north, east) in legs { fields.extend([(9, minutes), (8, north), (8, east)]) }
+  @send(fields)
+}
+
+pub fn Collar.battery(self, day: Int, volts: Int = 36) -> Text {
+  @send([(2, 3), (6, @id), (8, day), (6, volts)])
+}
 
 // Packs each (width, value), and returns hex.
 fn Collar.send(self, fields: [(Int, Int)]) -> Text {
