@@ -13,6 +13,9 @@
 - **May a collar reuse an anchor's number?** The spec doesn't say, but counters wrap. A layout's
   `window` tells the rounds apart by when they were heard. Without one, a number is taken to be used
   once, and a round whose anchor was never heard can't be detected.
+- **May two strays pose as a message that never arrived?** Without a checksum of 8 bits or more over
+  all the fields, they can: if they share their other damage, or if their original was lost or has no
+  more copies than they do. Nothing shows that they aren't real. A higher `min-copies` helps.
 
 ## Rules that must always hold
 1. Each bit of a recovered message is the one that most of its copies have.
@@ -32,10 +35,18 @@
   over all its fields is never a stray. A copy with two identifying bits flipped isn't recognized as
   one, and usually shows up as a lost message.
 - Without such a checksum, a message that equals one with more copies in all but one identifying bit
-  is taken for strays of it.
+  is taken for strays of it. So is one whose tie was broken, whatever its checksum. Tied bits aren't
+  compared.
+- Without such a checksum, a message is lost if its vote was tipped: some copies, but not most, differ
+  from the winner in over 6 bits and over an eighth of its bits, and without those copies some bit
+  would lose its majority.
+- Strays are looked for twice, the second time among the messages that voted again without theirs.
 - An anchor that was lost still makes an offset ambiguous, if any of its copies has the offset's number.
 - With a window, a gap longer than the window starts a new message, and a message counts as heard when
-  its middle copy was. Without one, the times of receptions are ignored.
+  its middle copy was. Without one, the times of receptions are ignored. The gaps are measured again
+  once strays are set aside.
+- A message is lost if its copies were heard over more than a window, and two or more of them are over
+  3 bits from the winner, since a stray may have joined two rounds of its number.
 - Longitude wraps into -180 up to 180. A latitude beyond a pole, a longitude field beyond ±360, or a
   time outside the years 0 to 9999 is withheld, and so are the offsets of such an anchor.
 - Degrees are printed to at most 9 places, and times in UTC, rounded down to the millisecond.

@@ -102,8 +102,8 @@ Its `field` and `checksum` lines lay out its bits in order, highest bit first.
 3. A copy is a *stray* if it's within 3 bits of a recovered message, just one of them an identifying
    bit, and doesn't fit its own group as well. It loses its vote, and that group votes again.
 4. A message is also lost if its copies look like different messages: the vote overruled one that is
-   sound by itself, or a tie was so wide that the checksum's answer may be chance. NOTES.md has the
-   limits.
+   sound by itself, was tipped by copies unlike the rest or mixed two rounds of a number, or a tie was
+   so wide that the checksum's answer may be chance. NOTES.md has the limits.
 
 Without a checksum, nothing can show that most copies had the same bit flipped. `min-copies 1` then
 also lets a lone damaged copy pass for another animal's message or another anchor.

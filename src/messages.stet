@@ -28,6 +28,7 @@ pub type Loss =
   | too_few_copies(needed: Int)
   | too_unlike(ties: Size)
   | reused_identity(winner: Bits)
+  | tipped(winner: Bits)
 
 pub data Gathered {
   messages: List<Message> = [],
@@ -46,14 +47,17 @@ pub fn gather(layout: Layout, take received: List<Reception>) -> Gathered {
     }
   }
 
-  for (index, _), copies in take groups {
-    for run in take split_at_gaps(copies, layout.window) {
-      gathered.messages.push(Message.of(layout, index, run))
-    }
-  }
+  for (index, _), copies in take groups { gathered.messages.append(vote_on(layout, index, copies)) }
 
   gathered.messages.sort_by(message => (message.name[0], message.kind, message.name[..]))
   gathered
+}
+
+// Returns the messages that some copies with one identity make up.
+pub fn vote_on(layout: Layout, kind: Size, take copies: List<Reception>) -> List<Message> {
+  var found = List<Message>()
+  for run in take split_at_gaps(copies, layout.window) { found.push(Message.of(layout, kind, run)) }
+  found
 }
 
 // A number that is heard again after a silence longer than the window belongs to a new message.
@@ -69,11 +73,12 @@ fn split_at_gaps(take copies: List<Reception>, window: Duration?) -> List<List<R
   runs
 }
 
-pub fn Message.of(layout: Layout, index: Size, take copies: List<Reception>) -> Message {
+fn Message.of(layout: Layout, index: Size, take copies: List<Reception>) -> Message {
   kind = layout.kinds[index]
   name = kind.naming.map(field => field.count(copies[0].bits))
   unpadded: List<Bits> = copies.map(reception => copy reception.bits[..kind.size])
-  outcome = decide(kind, unpadded, layout.min_copies else kind.copies_to_confirm())
+  is_drawn_out = not within_window(layout.window, copies[0].heard, copies[copies.size - 1].heard)
+  outcome = decide(kind, unpadded, layout.min_copies else kind.copies_to_confirm(), is_drawn_out)
   Message { kind: index, name, copies, outcome }
 }
 
@@ -84,7 +89,7 @@ pub fn Message.heard(self) -> Moment? { @copies[@copies.size / 2].heard }
 
 pub fn Message.title(self) -> Title { Title { kind: @kind, name: @name, heard: @heard() } }
 
-fn decide(kind: Kind, copies: [Bits], min_copies: Int) -> Outcome {
+fn decide(kind: Kind, copies: [Bits], min_copies: Int, is_drawn_out: Bool) -> Outcome {
   claim if result is :recovered(recovered) {
     vote.is_sound(recovered.bits, copies, kind.size, kind.checksum is not none)
       and copies.size >= min_copies
@@ -99,6 +104,9 @@ fn decide(kind: Kind, copies: [Bits], min_copies: Int) -> Outcome {
     :fails_checksum => :lost(:fails_checksum)
     :settled(_, _) if copies.size < min_copies => :lost(:too_few_copies(min_copies))
     :settled(bits, _) if has_rival(kind, copies, bits) => :lost(:reused_identity(bits))
+    :settled(bits, _) if is_drawn_out and has_outsiders(copies, bits) =>
+      :lost(:reused_identity(bits))
+    :settled(bits, _) if was_tipped(kind, copies, bits) => :lost(:tipped(bits))
     :settled(bits, ties) if is_coincidence(kind, copies, bits, ties) => :lost(:too_unlike(ties))
     :settled(bits, broken_ties) => :recovered(Recovered { bits, broken_ties })
   }
@@ -115,6 +123,30 @@ fn has_rival(kind: Kind, copies: [Bits], winner: Bits) -> Bool {
   counts.any(
     (version, count) => kind.passes_checksum(version) and count >= kind.copies_to_confirm()
   )
+}
+
+// A message's own copies are all heard within a window. If they took longer, a stray may have
+// joined two rounds of a number, and the loser's copies and that stray are then both far from the
+// winner.
+fn has_outsiders(copies: [Bits], winner: Bits) -> Bool {
+  copies.count(version => bits.distance(winner, version) > light_damage) >= 2
+}
+
+// Whether some bit was decided by a minority of copies that look nothing like the winner. Two
+// strays that weren't recognized can side with one damaged copy, and a weak checksum often misses
+// that.
+fn was_tipped(kind: Kind, copies: [Bits], winner: Bits) -> Bool {
+  if kind.is_self_checking() { return false }
+  limit = max(2 * light_damage, winner.size / 8)
+  foreign = copies.count(version => bits.distance(winner, version) > limit)
+  if foreign == 0 or 2 * foreign > copies.size { return false }
+
+  alike = copies.filter(version => bits.distance(winner, version) <= limit)
+  for position, bit in winner {
+    if 2 * alike.count(version => version[position] == bit) <= alike.size { return true }
+  }
+
+  false
 }
 
 // Whether a broken tie is likely to be a mix of different messages. Each tied bit uses up one bit

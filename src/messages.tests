@@ -2,7 +2,7 @@ import ./notation
 import ./samples { Collar, as_lines, flip, heard_on }
 
 const checked = Collar {}
-const unchecked = Collar { has_checksum: false }
+const unchecked = Collar { check: none }
 
 fn gathered(layout: Layout, lines: [Text]) -> Gathered {
   gather(layout, receptions.parse(as_lines(lines), layout.window is not none).receptions)
@@ -16,6 +16,7 @@ fn outcomes(layout: Layout, lines: [Text]) -> List<Text> {
     :lost(:too_few_copies(_)) => "too few copies"
     :lost(:too_unlike(_)) => "too unlike"
     :lost(:reused_identity(_)) => "reused identity"
+    :lost(:tipped(_)) => "tipped"
   })
 }
 
@@ -85,4 +86,34 @@ test "a tie that uses up most of the checksum needs a copy near its answer" {
   expect outcomes(layout, [flip(fix, [20, 21, 22]), flip(fix, [23, 24, 25, 26, 27, 28])]) == [fix]
   expect outcomes(layout, [flip(fix, [20, 21, 22, 23]), flip(fix, [24, 25, 26, 27, 28])])
     == ["too unlike"]
+}
+
+test "a round of a number doesn't outvote the next one, if a stray joins them" {
+  collar = each(checked, unchecked)
+  early = collar.fix(1, 60, 6_100_000, 200)
+  stray = heard_on(3, flip(collar.fix(0, 3000, 5_000_000, 77_777), [15]))
+  late = heard_on(5, flip(collar.fix(1, 9000, 5_500_000, 9000), [20]))
+  copies = List.filled(3, heard_on(1, early))
+  layout = collar.layout("window 2d")
+  expect outcomes(layout, copies + [stray, late]) == ["reused identity"]
+
+  // One stray is outvoted, and so are two that were heard within the window.
+  expect outcomes(layout, copies + [heard_on(3, early), late]) == [early]
+  expect outcomes(layout, copies + [stray, late.replace("-05T", "-03T")]) == [early]
+}
+
+test "without a checksum, copies of another message don't get to tip the vote" {
+  fix = unchecked.fix(1, 60, 6_100_000, 200)
+  other = unchecked.fix(1, 250_000, 5_500_000, 9001)
+  foreign = [flip(other, [30]), flip(other, [40])]
+  layout = unchecked.layout()
+  expect outcomes(layout, [fix, fix, flip(fix, [87])] + foreign) == ["tipped"]
+  expect outcomes(layout, [fix, flip(fix, [87]), other]) == ["tipped"]
+  expect outcomes(layout, [fix, fix, flip(fix, [86])] + foreign) == [fix]
+}
+
+test "but many copies that are all heavily damaged still vote" {
+  fix = unchecked.fix(1, 60, 6_100_000, 200)
+  copies = List.filled_by(5, index => flip(fix, List.filled_by(14, at => 16 + 14 * index + at)))
+  expect outcomes(unchecked.layout(), copies) == [fix]
 }

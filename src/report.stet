@@ -95,6 +95,7 @@ fn loss_text(loss: Loss) -> Text {
     :too_few_copies(needed) => "it takes {needed} copies to confirm it (see min-copies)"
     :too_unlike(ties) => "with {ties} tied bits, these may be copies of different messages"
     :reused_identity(_) => "two different messages have this identity (see window)"
+    :tipped(_) => "copies that look like another message decided the vote"
   }
 }
 

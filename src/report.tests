@@ -1,7 +1,7 @@
 // Whole seasons, checked against where the simulated animals really went.
 import random
 import time
-import ./samples { Collar, as_lines, flip }
+import ./samples { Collar, as_lines, crc16_if, flip }
 
 // A message that a collar sent. `place` is how its row in the track begins.
 data Sent { hex: Text, place: Text, anchor: Int?, identifying_bits: Int }
@@ -18,7 +18,7 @@ fn place(id: Int, minutes: Int, lat: Int, lon: Int) -> Text {
 fn season(edit rng: random.Rng, has_checksum: Bool) -> List<Sent> {
   var sent = List<Sent>()
   for id in [2, 3, 10] {
-    collar = Collar { id, has_checksum }
+    collar = Collar { id, check: crc16_if(has_checksum) }
     var numbers: List<Int> = [0, 1, 2, 3]
     rng.shuffle(edit numbers)
     for turn, number in numbers {
@@ -84,7 +84,7 @@ test "the track is every true position whose message and anchor can be recovered
   }
 
   rng.shuffle(edit lines)
-  made = make(Collar { has_checksum }.layout(), as_lines(lines))
+  made = make(Collar { check: crc16_if(has_checksum) }.layout(), as_lines(lines))
   expect places(made) == expected
   expect made.account.lines().count(line => line.starts_with("withheld step")) == withheld
 }

@@ -3,12 +3,22 @@
 import ./layout { Layout }
 import ./notation
 
-const crc_line = "checksum crc 16 poly 0x1021 init 0xffff"
+// The collar works each of these out as a CRC. Parity is the CRC that has one bit.
+pub table Check | width: Int | poly: Int | init: Int | line: Str {
+  crc16         | 16         | 0x1021    | 0xffff    | "checksum crc 16 poly 0x1021 init 0xffff"
+  crc8          | 8          | 0x07      | 0         | "checksum crc 8 poly 0x07"
+  crc4          | 4          | 0x3       | 0         | "checksum crc 4 poly 0x3"
+  parity        | 1          | 1         | 0         | "checksum xor 1"
+}
 
-pub data Collar { id: Int = 7, has_checksum: Bool = true }
+pub data Collar { id: Int = 7, check: Check? = Check.crc16 }
+
+pub fn crc16_if(has_checksum: Bool) -> Check? {
+  if has_checksum { Check.crc16 } else { none }
+}
 
 pub fn Collar.layout_text(self, settings: Str = "") -> Text {
-  checksum = if @has_checksum { crc_line } else { "" }
+  checksum = @check?.line else ""
   """
     epoch 2026-01-01T00:00:00Z
     {settings}
@@ -95,13 +105,14 @@ pub fn Collar.battery(self, day: Int, volts: Int = 36) -> Text {
 fn Collar.send(self, fields: [(Int, Int)]) -> Text {
   var binary =
     fields.map(((width, value)) => value.floor_mod(1 << width).to_radix(2, width)).join("")
-  if @has_checksum {
-    var crc = 0xffff
+  if @check is some(check) {
+    limit = 1 << check.width
+    var crc = check.init
     for digit in binary.bytes {
-      crc = (crc * 2 % 0x10000) ^ (if (crc >= 0x8000) != (digit == '1') { 0x1021 } else { 0 })
+      crc = (crc * 2 % limit) ^ (if (crc * 2 >= limit) != (digit == '1') { check.poly } else { 0 })
     }
 
-    binary += crc.to_radix(2, 16)
+    binary += crc.to_radix(2, check.width)
   }
 
   digits = binary.pad_end(binary.size.round_up(4), '0').bytes

@@ -2,7 +2,7 @@
 import random
 import time
 import ./report
-import ./samples { Collar, as_lines, flip }
+import ./samples { Check, Collar, as_lines, crc16_if, flip }
 
 const window_minutes = 2 * 24 * 60
 
@@ -197,7 +197,7 @@ test "every position is in the track at its true place, or in the account with i
   has_window: Bool,
 ) {
   var rng = random.new(seed)
-  collar = Collar { has_checksum }
+  collar = Collar { check: crc16_if(has_checksum) }
   sent = season(edit rng, collar, if has_window { 3 } else { 1 })
   var lines = List<Text>(), fates = List<Fate>()
   for message in sent {
@@ -234,4 +234,110 @@ test "every position is in the track at its true place, or in the account with i
   expected = forecast(sent, fates, has_window)
   expect found.rows == expected.rows
   expect found.account == expected.account
+}
+
+// Up to two copies with an identifying bit wrong, mostly one that leads to another message of the
+// season, and up to two other bits. No two have the same other bit wrong, since a vote can't see
+// damage that all its copies share. Each comes with the time at which it's heard.
+fn strays_of(edit rng: random.Rng, message: Sent) -> List<(Int, Text)> {
+  // A battery report is too short to resemble just one original.
+  if message.visits.is_empty() { return [] }
+
+  likely: List<Int> = [1, 7, 14, 15, message.identifying_bits - 1]
+  spare = rng.sample(payload(message), 4)
+  var found = List<(Int, Text)>()
+  for at, heard in hearings(edit rng, message, rng.below(3)) {
+    wrong = likely.get(rng.below(6)) else rng.below(message.identifying_bits)
+    found.push((heard, flip(message.hex, spare[2 * at..][..rng.below(3)] + [wrong])))
+  }
+
+  found
+}
+
+fn sound_fate(collar: Collar, label: Text, copies: Int) -> Fate {
+  Fate { label, copies, loss: none, checksum: if collar.check is none { "none" } else { "passed" } }
+}
+
+// The numbers in the line of totals that begins with `name`.
+fn Forecast.total(self, name: Str) -> List<Int> {
+  line = @account.first_where(line => line.starts_with(name)) else panic("it's printed")
+  line.words().filter_map(word => word.to_int())
+}
+
+// Whether the totals count every line, and agree with the rows and entries that were printed.
+fn Forecast.adds_up(self, lines: Int) -> Bool {
+  entries = ["lost ", "withheld ", "stray ", "unrecognized "].map(
+    word => @account.count(line => line.starts_with(word))
+  )
+  (received, positions) = (@total("receptions:"), @total("positions:"))
+  received.sum() == lines
+    and positions[0] == @rows.size
+    and entries == [@total("messages:")[1], positions[1], received[1], received[2]]
+}
+
+test "strays that are outnumbered change nothing in the track, with any checksum or none" (
+  seed: u32,
+  check: Check?,
+) {
+  var rng = random.new(seed)
+  collar = Collar { check }
+  sent = season(edit rng, collar, 1)
+  var lines = List<Text>(), fates = List<Fate>(), filed = Map<Text, Int>()
+  for message in sent {
+    copies = if rng.chance(0.25) { 0 } else { 3 + rng.below(2) }
+    fates.push(sound_fate(collar, message.name, copies))
+    if copies == 0 { continue }
+    lines.grow_by(copies, message.hex)
+    for (_, hex) in strays_of(edit rng, message) {
+      edit under_identity = filed.get_or_insert(hex[..message.identifying_bits / 4], 0)
+      under_identity += 1
+      if under_identity <= 2 { lines.push(hex) }
+    }
+  }
+
+  found = decoded(edit rng, collar, false, lines)
+  expect found.rows == forecast(sent, fates, false).rows
+  expect found.adds_up(lines.size)
+}
+
+// A row's animal, time and place, and the name of its message.
+fn sighting(row: Str) -> Text { row.split(',').list()[..5].join(",").cut_text(" heard").0 }
+
+// Here strays can outnumber a message's own copies, which are damaged too, and can join two rounds
+// of a number. Nothing rules out every false position then, so these are fixed seasons.
+test "a crowd of strays costs a few positions, and gives just one false one in 250 seasons" {
+  check: Check? = each(Check.crc16, Check.crc8, Check.crc4, Check.parity, none)
+  has_window = each(false, true)
+  collar = Collar { check }
+  var placed = 0, recoverable = 0
+  for seed in 0..25 {
+    var rng = random.new(u32(seed))
+    sent = season(edit rng, collar, if has_window { 3 } else { 1 })
+    var lines = List<Text>(), fates = List<Fate>()
+    for message in sent {
+      times = hearings(edit rng, message, if rng.chance(0.25) { 0 } else { 3 + rng.below(2) })
+      fates.push(sound_fate(collar, message.name, times.size))
+      if times.is_empty() { continue }
+      for at, position in rng.sample(payload(message), times.size) {
+        lines.push("{time_text(times[at])} {flip(message.hex, [position])}")
+      }
+
+      for (heard, hex) in strays_of(edit rng, message) { lines.push("{time_text(heard)} {hex}") }
+    }
+
+    found = decoded(edit rng, collar, has_window, lines)
+    true_sightings = Set.of(forecast(sent, fates, has_window).rows.map(row => sighting(row)))
+    false_rows = found.rows.filter(row => not true_sightings.has(sighting(row)))
+
+    // Here two strays pose as a step, since their original is only recovered by the last pass
+    // (NOTES.md, on strays that pose as a message).
+    is_known = check == Check.parity and has_window and seed == 21
+    expect (seed, false_rows.size) == (seed, Int(is_known))
+    expect found.adds_up(lines.size)
+    placed += found.rows.size
+    recoverable += true_sightings.size
+  }
+
+  // Two messages are both lost if each spoils the other's vote with a stray, or joins its rounds.
+  expect 100 * placed >= recoverable * if has_window { 85 } else { 95 }
 }

@@ -23,11 +23,18 @@ data Original { title: Title, bits: Bits, copies: Size }
 // The originals, by their kind and identifying bits.
 type Originals = Map<(Size, Bits), List<Original>>
 
+// It looks twice. A message that is rid of its strays may be confirmed at last, and so give its own
+// strays away, or turn out to be an echo itself. More passes would find few more.
 pub fn set_aside(layout: Layout, take gathered: Gathered) -> Sifted {
-  originals = find_originals(layout, gathered.messages)
-  var sifted = Sifted {}
-  for message in take gathered.messages { sifted.add(layout, originals, message) }
-  for reception in take gathered.unrecognized {
+  unsifted = Sifted { messages: gathered.messages, unrecognized: gathered.unrecognized }
+  sift_once(layout, sift_once(layout, unsifted))
+}
+
+fn sift_once(layout: Layout, take before: Sifted) -> Sifted {
+  originals = find_originals(layout, before.messages)
+  var sifted = Sifted { strays: take before.strays }
+  for message in take before.messages { sifted.add(layout, originals, message) }
+  for reception in take before.unrecognized {
     if resembled(layout, originals, reception) is some(original) {
       sifted.strays.push(Stray { reception, original: original.title })
     } else {
@@ -40,40 +47,53 @@ pub fn set_aside(layout: Layout, take gathered: Gathered) -> Sifted {
 
 // Adds the message without its strays, and takes its vote again if it had any.
 fn Sifted.add(edit self, layout: Layout, originals: Originals, take message: Message) {
-  kind = layout.kinds[message.kind]
-  is_self_checking = kind.is_self_checking()
+  sources = stray_sources(layout, originals, message)
+  if sources.all(source => source is none) {
+    @messages.push(message)
+    return
+  }
 
-  winner = confirmed_winner(layout, message)
-  is_echo =
-    not is_self_checking and winner is some(voted) and echoes(layout, originals, message, voted)
-  versions = Set.of(message.copies.map(reception => reception.bits))
   var kept = List<Reception>()
-  for reception in message.copies {
-    own = reception.bits[..kind.size]
-    is_vouched_for = is_self_checking and kind.passes_checksum(own)
-    if not is_vouched_for
-        and resembled(layout, originals, reception) is some(original)
-        and (is_echo
-          or not is_at_home(own, distance(original.bits, reception.bits), winner, versions)) {
-      @strays.push(Stray { reception, original: original.title })
+  for index, reception in message.copies {
+    if sources[index] is some(original) {
+      @strays.push(Stray { reception, original })
     } else {
       kept.push(reception)
     }
   }
 
-  if kept.size == message.copies.size {
-    @messages.push(message)
-  } else if not kept.is_empty() {
-    @messages.push(Message.of(layout, message.kind, kept))
-  }
+  // A stray may have been all that joined two rounds of a number.
+  @messages.append(messages.vote_on(layout, message.kind, kept))
 }
 
-// A winner with a rival counts too, since the rival may turn out to be a pair of strays.
+// For each of the message's copies, what it's a stray of, or none if it belongs where it is.
+fn stray_sources(layout: Layout, originals: Originals, message: Message) -> List<Title?> {
+  kind = layout.kinds[message.kind]
+  winner = confirmed_winner(layout, message)
+  is_echo = winner is some(voted) and echoes(layout, originals, message, voted)
+  var versions = Set<Bits>()
+  if winner is none {
+    versions.extend(message.copies.map(reception => reception.bits))
+  }
+
+  message.copies.map(reception => {
+    own = reception.bits[..kind.size]
+
+    // No original is nearer than one bit, which spares most copies the search.
+    if not is_echo and winner is not none and is_at_home(own, 1, winner, versions) { return none }
+    if kind.is_self_checking() and kind.passes_checksum(own) { return none }
+    original = try resembled(layout, originals, reception)
+    gap = distance(original.bits, reception.bits)
+    if is_echo or not is_at_home(own, gap, winner, versions) { original.title } else { none }
+  })
+}
+
+// A disputed winner counts too, since the copies that dispute it may turn out to be strays.
 fn confirmed_winner(layout: Layout, message: Message) -> Bits? {
   if message.copies.size < layout.kinds[message.kind].copies_to_confirm() { return none }
   match message.outcome {
     :recovered(recovered) => recovered.bits
-    :lost(:reused_identity(winner)) => winner
+    :lost(:reused_identity(winner) | :tipped(winner)) => winner
     :lost(_) => none
   }
 }
@@ -123,9 +143,30 @@ fn is_at_home(own: [Bool], gap: Int, winner: Bits?, versions: Set<Bits>) -> Bool
 
 // Among many copies, a few can have the same identifying bit flipped. They then agree with each
 // other on a message that equals a better attested one in every other bit.
+//
+// How their ties were broken is left out, since a checksum picks whichever answer hides the flip.
 fn echoes(layout: Layout, originals: Originals, message: Message, winner: Bits) -> Bool {
+  was_tied = message.outcome is :recovered(recovered) and recovered.broken_ties > 0
+  if layout.kinds[message.kind].is_self_checking() and not was_tied { return false }
+
   padding = message.copies[0].bits[winner.size..]
   voted = Reception { bits: winner + padding, heard: message.heard() }
-  original = resembled(layout, originals, voted) else return false
-  distance(original.bits, voted.bits) == 1 and original.copies > message.copies.size
+  is_echo_by(layout, originals, message, voted)
+    or (was_tied and is_echo_by(layout, originals, message, message.copies[0]))
+}
+
+// Whether the message is an echo of the original that `lead` resembles.
+fn is_echo_by(layout: Layout, originals: Originals, message: Message, lead: Reception) -> Bool {
+  original = resembled(layout, originals, lead) else return false
+  copies = message.copies
+  if original.copies <= copies.size { return false }
+
+  var outvoted = 0
+  for position, bit in original.bits {
+    // An original of another kind can be longer than a copy that has less padding than `lead`.
+    against = copies.count(reception => reception.bits.get(position) != bit)
+    outvoted += Int(2 * against > copies.size)
+  }
+
+  outvoted == 1
 }

@@ -1,8 +1,8 @@
 import ./receptions
-import ./samples { Collar, as_lines, flip, heard_on }
+import ./samples { Check, Collar, as_lines, flip, heard_on }
 
 const checked = Collar {}
-const unchecked = Collar { has_checksum: false }
+const unchecked = Collar { check: none }
 
 // Positions in a fix.
 const type_bit = 1
@@ -89,4 +89,63 @@ test "a line that is repeated many times isn't compared with each of its repeats
   fix = checked.fix(2, 60, 6_112_345, 200)
   lines = List.filled(30_000, flip(fix, [number_bit])) + [fix]
   expect sift(checked.layout(), lines) == [fix] + List<Text>.filled(30_000, "stray of 2")
+}
+
+test "another stray doesn't make up the numbers of copies that pose as an anchor" {
+  a = unchecked.fix(2, 60, 6_112_345, 200)
+  b = unchecked.fix(1, 7000, 5_900_001, -987_654)
+  a_as_3 = flip(a, [number_bit])
+  b_as_3 = flip(b, [number_bit - 1])
+  expect sift(unchecked.layout(), [a, a, a, b, b, b, a_as_3, a_as_3, b_as_3])
+    == [b, a, "stray of 1", "stray of 2", "stray of 2"]
+}
+
+test "nor do two strays pose as one because a weak checksum breaks their tie" {
+  collar = Collar { check: Check.parity }
+  fix = collar.fix(2, 60, 6_112_345, 200)
+  second = flip(fix, [number_bit, 50])
+  expect sift(collar.layout(), [fix, fix, fix, flip(fix, [number_bit]), second])
+    == [fix, "stray of 2", "stray of 2"]
+}
+
+test "that holds when the broken tie is far from the original" {
+  collar = Collar { check: Check.crc4 }
+  fix = collar.fix(2, 60, 6_112_345, 200)
+  pair = [flip(fix, [number_bit, 40, 41]), flip(fix, [number_bit, 42, each(43..58)])]
+  expect sift(collar.layout(), [fix, fix, fix] + pair) == [fix, "stray of 2", "stray of 2"]
+}
+
+test "and when the tied bits and the number's spell the polynomial of an 8-bit CRC" {
+  collar = Collar { check: Check.crc8 }
+  fix = collar.fix(2, 60, 6_112_345, 200)
+  pair = [flip(fix, [number_bit, 21, 22]), flip(fix, [number_bit, 23, 50])]
+  expect sift(collar.layout(), [fix, fix, fix] + pair) == [fix, "stray of 2", "stray of 2"]
+}
+
+test "a copy may be shorter than the original that another copy in its vote resembles" {
+  collar = Collar { check: Check.crc4 }
+  trail = collar.trail(2, [(1, 2, 3), (4, 5, 6), (7, 8, 9)])
+  as_fix = flip(trail, [type_bit])
+  cut_short = flip(as_fix[..23], [each(20..35)])
+  expect sift(collar.layout(), [trail, trail, trail, as_fix, cut_short]).has(trail)
+}
+
+test "a message that is rid of a stray gives its own strays away" {
+  a = checked.fix(2, 60, 6_112_345, 200)
+  b = checked.fix(3, 7000, 5_900_001, -987_654)
+  expect sift(checked.layout(), [a, flip(a, [number_bit]), b, flip(b, [collar_bit])])
+    == [a, b, "stray of 2", "stray of 3"]
+}
+
+test "two rounds of a number come apart when the stray that joined them is set aside" {
+  early = checked.fix(3, 60, 6_112_345, 200)
+  between = checked.fix(2, 3000, 5_000_000, 77_777)
+  late = checked.fix(3, 7000, 5_900_001, -987_654)
+  lines = [
+    heard_on(1, early),
+    heard_on(3, between),
+    heard_on(3, flip(between, [number_bit])),
+    heard_on(5, late),
+  ]
+  expect sift(checked.layout("window 2d"), lines) == [between, early, late, "stray of 2"]
 }
