@@ -12,10 +12,24 @@ pub fn Span.end(self) -> Int { @start + @width }
 
 pub fn Span.positions(self) -> List<Int> { List.filled_by(@width, index => @start + index) }
 
-// Reads the number, highest bit first.
+// The number that `width` bits spell in binary, highest bit first.
+pub spec fn number_at(bits: [Bool], start: Int, width: Int) -> Int {
+  claim 0 <= result < (1 << max(width, 0))
+
+  if width <= 0 { return 0 }
+  2 * number_at(bits, start, width - 1) + Int(bits.get(start + width - 1) == true)
+}
+
 pub fn Span.read(self, bits: [Bool]) -> u64 {
+  claim result == number_at(bits, @start, @width)
+
   var number: u64 = 0
-  for bit in bits[@start..@end()] { number = (number <<% 1) | u64(Int(bit)) }
+  for done, bit in bits[@start..@end()] {
+    invariant number == number_at(bits, @start, done)
+
+    number = (number <<% 1) | u64(Int(bit))
+  }
+
   number
 }
 

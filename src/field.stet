@@ -1,5 +1,5 @@
 // A named number in a message, and what its bits mean.
-import ./bits { Span }
+import ./bits { Span, number_at }
 
 pub type Sign = unsigned | twos_complement | sign_magnitude
 
@@ -20,8 +20,40 @@ pub data Field {
   missing: u64? = none,   // what it holds when the collar got no fix
 }
 
+// The whole number that the field holds. The highest bit is worth a negative amount in two's
+// complement, and is just the sign in sign-magnitude.
+pub spec fn number_in(field: Field, message: [Bool]) -> Int {
+  width = field.span.width
+  raw = number_at(message, field.span.start, width)
+  top = 1 << (width - 1)
+  match field.sign {
+    :twos_complement if raw >= top => (raw - top) - top
+    :sign_magnitude if raw >= top => -(raw - top)
+    else => raw
+  }
+}
+
+// The nearest whole number to a fraction, or the even one of two that are as near.
+pub spec fn rounded(numerator: Int, denominator: Int) -> Int {
+  if denominator <= 0 { return 0 }
+  below = numerator.floor_div(denominator)
+  twice_left = 2 * (numerator - below * denominator)
+  below + Int(twice_left > denominator or (twice_left == denominator and below % 2 != 0))
+}
+
+pub spec fn is_missing(field: Field, message: [Bool]) -> Bool {
+  field.missing is some(marker) and marker == number_at(message, field.span.start, field.span.width)
+}
+
+// The field's number × `scale` + `plus`, in billionths.
+pub spec fn value_in(field: Field, message: [Bool]) -> Int {
+  rounded(number_in(field, message) * field.scale.numerator, field.scale.denominator) + field.plus
+}
+
 // The whole number that was sent, before it's scaled.
 pub fn Field.count(self, message: [Bool]) -> i128 {
+  claim result == number_in(self, message)
+
   raw = i128(@span.read(message))
   sign_bit = i128(u64(1) << (@span.width - 1))
   if raw < sign_bit { return raw }
@@ -34,6 +66,9 @@ pub fn Field.count(self, message: [Bool]) -> i128 {
 
 // Returns none if the collar marked the value as missing.
 pub fn Field.value(self, message: [Bool]) -> Billionths? {
+  claim (result is none) == is_missing(self, message)
+  claim if result is some(value) { value == value_in(self, message) }
+
   if @missing == @span.read(message) { return none }
   scaled = @count(message).mul_div(@scale.numerator, @scale.denominator, :half_even)
     else panic("`Scale.parse` refuses a scale that could overflow")

@@ -1,6 +1,6 @@
 // Places and times, in billionths of a degree and of a second.
 import time
-import ./field { Billionths, billion }
+import ./field { Billionths, billion, is_missing, value_in }
 import ./layout { PositionFields }
 
 const quarter_turn = 90 * billion
@@ -15,15 +15,63 @@ pub type Longitude = i128 where -half_turn <= it < half_turn
 pub data Position { time: Time, latitude: Latitude, longitude: Longitude }
 
 // What the position fields of a message hold.
-pub data Shift { later: Billionths, north: Billionths, east: Billionths }
+data Shift { later: Billionths, north: Billionths, east: Billionths }
+
+// Why a message's position fields give no position.
+pub type Flaw = no_fix | impossible
+
+// A position in exact numbers, for claims.
+pub spec data Place { time: Int, latitude: Int, longitude: Int }
+
+pub spec fn Position.place(self) -> Place {
+  Place { time: @time, latitude: @latitude, longitude: @longitude }
+}
+
+pub spec fn start_of(epoch: Moment) -> Place {
+  Place { time: epoch.micros() * 1000, latitude: 0, longitude: 0 }
+}
+
+pub spec fn has_fix(fields: PositionFields, message: [Bool]) -> Bool {
+  not is_missing(fields.time, message)
+    and not is_missing(fields.latitude, message)
+    and not is_missing(fields.longitude, message)
+}
+
+// A place plus what a message's own fields hold. The limits are those in NOTES.md, and are written
+// out again so that they don't move with the code's.
+pub spec fn plus_fields(from: Place, fields: PositionFields, message: [Bool]) -> Place? {
+  when = from.time + value_in(fields.time, message)
+  latitude = from.latitude + value_in(fields.latitude, message)
+  east = value_in(fields.longitude, message)
+  is_real = -719_528 * 86_400 * billion <= when < 2_932_897 * 86_400 * billion
+    and -90 * billion <= latitude <= 90 * billion
+    and -360 * billion <= east <= 360 * billion
+  if not has_fix(fields, message) or not is_real { return none }
+  longitude = (from.longitude + east + 180 * billion).floor_mod(360 * billion) - 180 * billion
+  Place { time: when, latitude, longitude }
+}
+
+// Adds a message's position fields to the position that they count from.
+pub fn locate(from: Position, fields: PositionFields, message: [Bool]) -> Position {
+  claim if succeeds { plus_fields(from.place(), fields, message) == result.place() }
+  claim if fails flaw {
+    plus_fields(from.place(), fields, message) is none
+      and (flaw is :impossible) == has_fix(fields, message)
+  }
+
+  shift = Shift.read(fields, message) else fail Flaw.no_fix
+  from.shifted(shift) else fail Flaw.impossible
+}
 
 // An anchor's fields count from here.
 pub fn origin(epoch: Moment) -> Position {
+  claim result.place() == start_of(epoch)
+
   Position { time: i128(epoch.micros()) * 1000, latitude: 0, longitude: 0 }
 }
 
 // Returns none if the collar marked any part as missing.
-pub fn Shift.read(fields: PositionFields, message: [Bool]) -> Shift? {
+fn Shift.read(fields: PositionFields, message: [Bool]) -> Shift? {
   Shift {
     later: try fields.time.value(message),
     north: try fields.latitude.value(message),
@@ -32,7 +80,7 @@ pub fn Shift.read(fields: PositionFields, message: [Bool]) -> Shift? {
 }
 
 // Returns none for a place or a time that can't be real. Longitude wraps at the date line.
-pub fn Position.shifted(self, shift: Shift) -> Position? {
+fn Position.shifted(self, shift: Shift) -> Position? {
   claim if result is some(moved) {
     moved.time == @time + shift.later
       and moved.latitude == @latitude + shift.north

@@ -3,7 +3,7 @@ import ./anchors { AnchorKey, Candidate, Trouble }
 import ./field { Field }
 import ./layout { Layout, Link, PositionFields }
 import ./messages { Message }
-import ./position { Position, Shift }
+import ./position { Flaw, Position, locate }
 
 // `message` and `anchor` are indexes into the messages. Only an offset has an anchor.
 pub data Point { animal: i128, position: Position, message: Size, anchor: Size? }
@@ -12,7 +12,7 @@ pub data Point { animal: i128, position: Position, message: Size, anchor: Size? 
 // positions it is.
 pub data Withheld { message: Size, slot: Size, reason: Reason }
 
-pub type Reason = no_fix | impossible | anchor(AnchorKey, Trouble)
+pub type Reason = flaw(Flaw) | anchor(AnchorKey, Trouble)
 
 pub data Tracks { points: List<Point> = [], withheld: List<Withheld> = [] }
 
@@ -89,8 +89,8 @@ fn Tracks.add_anchors(
 
     if message.kind != kind { continue }
     :recovered(recovered) = message.outcome else continue
-    place = locate(position.origin(layout.epoch), fields, recovered.bits) catch reason {
-      @withheld.push(Withheld { message: index, slot: 0, reason })
+    place = locate(position.origin(layout.epoch), fields, recovered.bits) catch flaw {
+      @withheld.push(Withheld { message: index, slot: 0, reason: :flaw(flaw) })
       continue
     }
 
@@ -137,8 +137,8 @@ fn Tracks.add_offsets(
     for slot, fields in slots {
       invariant every point in @points { has_own_anchor(layout, messages, point) }
 
-      place = locate(anchor.position, fields, recovered.bits) catch reason {
-        @withheld.push(Withheld { message: index, slot, reason })
+      place = locate(anchor.position, fields, recovered.bits) catch flaw {
+        @withheld.push(Withheld { message: index, slot, reason: :flaw(flaw) })
         continue
       }
 
@@ -190,9 +190,4 @@ fn key_in(message: Message, fields: [Field], bits: [Bool]) -> AnchorKey {
   claim message.name.first() == result.animal
 
   AnchorKey { animal: message.animal(), values: fields.map(field => field.count(bits)) }
-}
-
-fn locate(from: Position, fields: PositionFields, message: [Bool]) -> Position {
-  shift = Shift.read(fields, message) else fail Reason.no_fix
-  from.shifted(shift) else fail Reason.impossible
 }

@@ -15,8 +15,7 @@ fn tracks_of(layout: Layout, lines: [Text]) -> List<Text> {
   })
 
   points + tracks.withheld.map(withheld => match withheld.reason {
-    :no_fix => "no_fix"
-    :impossible => "impossible"
+    :flaw(flaw) => "{flaw.name}"
     :anchor(_, trouble) => "{trouble.name}"
   })
 }
