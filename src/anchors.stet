@@ -37,7 +37,7 @@ pub fn choose(
   heard: Moment?,
   window: Duration?,
 ) -> Anchor {
-  // The anchor is the one that the offset names, and no other candidate could be meant.
+  // The anchor is the one that the offset names, and no other message could be meant.
   claim if succeeds {
     any chosen in candidates {
       could_be_meant(chosen, key, heard, window)
@@ -46,12 +46,27 @@ pub fn choose(
     }
   }
 
-  claim succeeds
-    == (candidates.count(candidate => could_be_meant(candidate, key, heard, window)) == 1
-      and candidates.any(
-        candidate => could_be_meant(candidate, key, heard, window)
-          and candidate.position is not none
-      ))
+  claim if succeeds {
+    every other in candidates {
+      if could_be_meant(other, key, heard, window) { other.message == result.message }
+    }
+  }
+
+  // It's only refused for a reason that's true.
+  claim if fails trouble {
+    match trouble {
+      :never_arrived => every one in candidates { not could_be_meant(one, key, heard, window) }
+      :not_recovered => (any one in candidates { could_be_meant(one, key, heard, window) })
+        and every one in candidates {
+          if could_be_meant(one, key, heard, window) { one.position is none }
+        }
+      :ambiguous => any one in candidates {
+        could_be_meant(one, key, heard, window) and any other in candidates {
+          could_be_meant(other, key, heard, window) and other.message != one.message
+        }
+      }
+    }
+  }
 
   named = candidates.filter(
     candidate => within_window(window, candidate.heard, heard) and candidate.key == key
@@ -61,6 +76,6 @@ pub fn choose(
     named.first_where(candidate => candidate.position is not none) else fail Trouble.not_recovered
 
   // Even an anchor that was lost is a rival, since it may be the one that the offset means.
-  if named.size > 1 { fail Trouble.ambiguous }
+  if named.any(candidate => candidate.message != chosen.message) { fail Trouble.ambiguous }
   Anchor { message: chosen.message, position: chosen.position else panic("it has a position") }
 }

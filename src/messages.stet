@@ -84,8 +84,17 @@ fn Message.of(layout: Layout, index: Size, take copies: List<Reception>) -> Mess
 
 pub fn Message.animal(self) -> i128 { @name[0] }
 
+pub spec fn heard_at(message: Message) -> Moment? {
+  middle = try message.copies.get(message.copies.size / 2)
+  middle.heard
+}
+
 // The time of the middle copy, which one misplaced copy can't drag far.
-pub fn Message.heard(self) -> Moment? { @copies[@copies.size / 2].heard }
+pub fn Message.heard(self) -> Moment? {
+  claim result == heard_at(self)
+
+  @copies[@copies.size / 2].heard
+}
 
 pub fn Message.title(self) -> Title { Title { kind: @kind, name: @name, heard: @heard() } }
 

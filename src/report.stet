@@ -102,8 +102,8 @@ fn loss_text(loss: Loss) -> Text {
 fn withheld_entry(layout: Layout, message: Message, withheld: Withheld) -> Text {
   role = layout.kinds[message.kind].role
   reason = match withheld.reason {
-    :flaw(:no_fix) => "the collar marked it as missing"
-    :flaw(:impossible) => "its place or time is out of range"
+    :flaw(:no_fix, _) => "the collar marked it as missing"
+    :flaw(:impossible, _) => "its place or time is out of range"
     :anchor(key, trouble) => {
       :offset(link, _) = role else panic("only an offset has an anchor")
       "its anchor ({anchor_label(layout, link, key)}) {trouble_text(trouble, layout.window is not none)}"

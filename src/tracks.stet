@@ -1,193 +1,234 @@
 // Turns recovered messages into each animal's track.
-import ./anchors { AnchorKey, Candidate, Trouble }
-import ./field { Field }
+import ./anchors { Anchor, AnchorKey, Candidate, Trouble }
+import ./field { Field, number_in }
 import ./layout { Layout, Link, PositionFields }
-import ./messages { Message }
-import ./position { Flaw, Position, locate }
+import ./messages { Message, heard_at }
+import ./position { Flaw, Place, Position, has_fix, locate, plus_fields, start_of }
 
-// `message` and `anchor` are indexes into the messages. Only an offset has an anchor.
-pub data Point { animal: i128, position: Position, message: Size, anchor: Size? }
+part track_rules
 
-// A position of a recovered message that isn't in the track. `slot` says which of the message's
-// positions it is.
+// `message` and `anchor` are indexes into the messages, and `slot` says which of the message's
+// positions it is. Only an offset has an anchor.
+pub data Point { animal: i128, position: Position, message: Size, slot: Size, anchor: Size? }
+
+// A position of a recovered message that isn't in the track.
 pub data Withheld { message: Size, slot: Size, reason: Reason }
 
-pub type Reason = flaw(Flaw) | anchor(AnchorKey, Trouble)
+pub type Reason = flaw(flaw: Flaw, anchor: Size?) | anchor(AnchorKey, Trouble)
 
 pub data Tracks { points: List<Point> = [], withheld: List<Withheld> = [] }
 
-spec fn is_in_order(first: Point, next: Point) -> Bool {
-  first.animal < next.animal
-    or (first.animal == next.animal and first.position.time <= next.position.time)
-}
-
-// The point is from a recovered message of its animal, and if that is an offset, it counts from the
-// anchor that the offset names.
-spec fn has_own_anchor(layout: Layout, messages: [Message], point: Point) -> Bool {
-  message = messages.get(point.message) else return false
-  kind = layout.kinds.get(message.kind) else return false
-  :recovered(recovered) = message.outcome else return false
-  message.name.first() == point.animal and match kind.role {
-    :anchor(_) => point.anchor is none
-    :offset(link, _) => point.anchor is some(index)
-      and messages.get(index) is some(anchor)
-      and answers_to(anchor, link, key_in(message, link.own_fields, recovered.bits))
-      and anchors.heard_together(anchor.heard(), message.heard(), layout.window)
-    :other => false
-  }
-}
-
-spec fn answers_to(anchor: Message, link: Link, key: AnchorKey) -> Bool {
-  anchor.kind == link.anchor
-    and anchor.outcome is :recovered(recovered)
-    and key_in(anchor, link.anchor_fields, recovered.bits) == key
-}
-
-spec fn describes(candidate: Candidate, messages: [Message], link: Link) -> Bool {
-  candidate.position is none
-    or (messages.get(candidate.message) is some(anchor)
-      and answers_to(anchor, link, candidate.key)
-      and candidate.heard == anchor.heard())
-}
+// The anchors that one kind of offset might mean.
+type ByKey = Map<AnchorKey, List<Candidate>>
 
 pub fn build(layout: Layout, messages: [Message]) -> Tracks {
   claim every index in 1..result.points.size {
     is_in_order(result.points[index - 1], result.points[index])
   }
 
-  claim every point in result.points { has_own_anchor(layout, messages, point) }
+  claim every point in result.points { is_rightly_placed(layout, messages, point) }
+  claim every withheld in result.withheld { is_rightly_withheld(layout, messages, withheld) }
+
+  by_kind = layout.kinds.map(kind => if kind.role is :offset(link, _) {
+    index_anchors(layout, messages, link)
+  } else {
+    ByKey()
+  })
 
   var tracks = Tracks {}
-  for kind_index, kind in layout.kinds {
-    invariant every point in tracks.points { has_own_anchor(layout, messages, point) }
+  for index, message in messages {
+    invariant every point in tracks.points { is_rightly_placed(layout, messages, point) }
+    invariant every withheld in tracks.withheld { is_rightly_withheld(layout, messages, withheld) }
 
-    match kind.role {
-      :anchor(fields) => tracks.add_anchors(layout, messages, kind_index, fields)
-      :offset(link, slots) => tracks.add_offsets(layout, messages, kind_index, link, slots)
-      :other => {}
+    for slot in 0..position_count(layout, message) {
+      invariant every point in tracks.points { is_rightly_placed(layout, messages, point) }
+      invariant every withheld in tracks.withheld {
+        is_rightly_withheld(layout, messages, withheld)
+      }
+
+      match resolve(layout, messages, by_kind[message.kind], index, slot) {
+        :placed(point) => tracks.points.push(point)
+        :withheld(withheld) => tracks.withheld.push(withheld)
+      }
     }
   }
 
   tracks.points.sort_by(point => (point.animal, point.position.time))
-  tracks.withheld.sort_by(withheld => withheld.message)
   tracks
 }
 
-fn Tracks.add_anchors(
-  edit self,
-  layout: Layout,
-  messages: [Message],
-  kind: Int,
-  fields: PositionFields,
-) {
-  proved require 0 <= kind < layout.kinds.size and layout.kinds[kind].role is :anchor(_)
-  proved require every point in @points { has_own_anchor(layout, messages, point) }
-  claim every point in @points { has_own_anchor(layout, messages, point) }
-
-  for index, message in messages {
-    invariant every point in @points { has_own_anchor(layout, messages, point) }
-
-    if message.kind != kind { continue }
-    :recovered(recovered) = message.outcome else continue
-    place = locate(position.origin(layout.epoch), fields, recovered.bits) catch flaw {
-      @withheld.push(Withheld { message: index, slot: 0, reason: :flaw(flaw) })
-      continue
-    }
-
-    @points.push(Point { animal: message.animal(), position: place, message: index, anchor: none })
+fn position_count(layout: Layout, message: Message) -> Size {
+  if message.outcome is :lost(_) { return 0 }
+  match layout.kinds[message.kind].role {
+    :anchor(_) => 1
+    :offset(_, slots) => slots.size
+    :other => 0
   }
 }
 
-fn Tracks.add_offsets(
-  edit self,
+type Fate = placed(Point) | withheld(Withheld)
+
+fn resolve(layout: Layout, messages: [Message], by_key: ByKey, index: Size, slot: Size) -> Fate {
+  proved require index < messages.size and fields_of(layout, messages[index], slot) is not none
+  proved require if layout.kinds[messages[index].kind].role is :offset(link, _) {
+    is_index(by_key, layout, messages, link)
+  }
+
+  claim match result {
+    :placed(point) => is_rightly_placed(layout, messages, point)
+    :withheld(withheld) => is_rightly_withheld(layout, messages, withheld)
+  }
+
+  message = messages[index]
+  :recovered(recovered) = message.outcome else panic("only a recovered message has positions")
+  var base = position.origin(layout.epoch), anchor: Size? = none
+  fields = match layout.kinds[message.kind].role {
+    :anchor(own) => own
+    :offset(link, slots) => {
+      key = key_in(message, link.own_fields, recovered.bits)
+      found = find_anchor(layout, messages, by_key, message, key) catch trouble {
+        return :withheld(Withheld { message: index, slot, reason: :anchor(key, trouble) })
+      }
+
+      (base, anchor) = (found.position, found.message)
+      slots[slot]
+    }
+    :other => panic("it has no positions")
+  }
+
+  prove base_of(layout, messages, message, anchor) == base.place()
+  place = locate(base, fields, recovered.bits) catch flaw {
+    return :withheld(Withheld { message: index, slot, reason: :flaw(flaw, anchor) })
+  }
+
+  :placed(Point { animal: message.animal(), position: place, message: index, slot, anchor })
+}
+
+fn find_anchor(
   layout: Layout,
   messages: [Message],
-  kind: Int,
-  link: Link,
-  slots: [PositionFields],
-) {
-  proved require 0 <= kind < layout.kinds.size
-  proved require layout.kinds[kind].role is :offset(declared, _) and declared == link
-  proved require every point in @points { has_own_anchor(layout, messages, point) }
-  claim every point in @points { has_own_anchor(layout, messages, point) }
-
-  by_key = candidates(layout, messages, link).group_by(candidate => candidate.key)
-  for index, message in messages {
-    invariant every point in @points { has_own_anchor(layout, messages, point) }
-
-    if message.kind != kind { continue }
-    :recovered(recovered) = message.outcome else continue
-    key = key_in(message, link.own_fields, recovered.bits)
-    anchor = anchors.choose(
-      by_key.get(key) else [],
-      key,
-      message.heard(),
-      layout.window,
-    ) catch trouble {
-      for slot in 0..slots.size {
-        invariant every point in @points { has_own_anchor(layout, messages, point) }
-
-        @withheld.push(Withheld { message: index, slot, reason: :anchor(key, trouble) })
-      }
-
-      continue
-    }
-
-    prove answers_to(messages[anchor.message], link, key)
-    for slot, fields in slots {
-      invariant every point in @points { has_own_anchor(layout, messages, point) }
-
-      place = locate(anchor.position, fields, recovered.bits) catch flaw {
-        @withheld.push(Withheld { message: index, slot, reason: :flaw(flaw) })
-        continue
-      }
-
-      @points.push(Point {
-        animal: message.animal(),
-        position: place,
-        message: index,
-        anchor: anchor.message,
-      })
-    }
+  by_key: ByKey,
+  offset: Message,
+  key: AnchorKey,
+) -> Anchor {
+  proved require layout.kinds.get(offset.kind) is some(kind)
+    and kind.role is :offset(link, _)
+    and offset.outcome is :recovered(recovered)
+    and is_key(key, offset, link.own_fields, recovered.bits)
+    and is_index(by_key, layout, messages, link)
+  claim if succeeds {
+    means_only(layout, messages, offset, result.message)
+      and anchor_place(layout, messages[result.message]) == result.position.place()
   }
+
+  claim if fails trouble { has_trouble(layout, messages, offset, trouble) }
+
+  anchors.choose(by_key.get(key) else [], key, offset.heard(), layout.window)
+}
+
+spec fn has_key(anchor: Message, link: Link, key: AnchorKey) -> Bool {
+  anchor.name.first() == key.animal and has_numbers(anchor, link, key.values)
+}
+
+spec fn describes(candidate: Candidate, layout: Layout, messages: [Message], link: Link) -> Bool {
+  anchor = messages.get(candidate.message) else return false
+  has_key(anchor, link, candidate.key)
+    and candidate.heard == heard_at(anchor)
+    and match candidate.position {
+      some(known) => anchor_place(layout, anchor) == known.place()
+      none => anchor_place(layout, anchor) is none
+    }
+}
+
+// Under each key is every anchor that has it, and nothing else.
+spec fn is_index(by_key: ByKey, layout: Layout, messages: [Message], link: Link) -> Bool {
+  every key: AnchorKey {
+    are_candidates(by_key.get(key) else [], key, layout, messages, link)
+  }
+}
+
+spec fn are_candidates(
+  found: [Candidate],
+  key: AnchorKey,
+  layout: Layout,
+  messages: [Message],
+  link: Link,
+) -> Bool {
+  (every candidate in found {
+    candidate.key == key and describes(candidate, layout, messages, link)
+  })
+    and every index in 0..messages.size {
+      if has_key(messages[index], link, key) {
+        any candidate in found { candidate.message == index }
+      }
+    }
+}
+
+fn index_anchors(layout: Layout, messages: [Message], link: Link) -> ByKey {
+  claim is_index(result, layout, messages, link)
+
+  candidates(layout, messages, link).group_by(candidate => candidate.key)
 }
 
 fn candidates(layout: Layout, messages: [Message], link: Link) -> List<Candidate> {
-  claim every candidate in result { describes(candidate, messages, link) }
+  claim every candidate in result { describes(candidate, layout, messages, link) }
+  claim every key: AnchorKey {
+    every index in 0..messages.size {
+      if has_key(messages[index], link, key) {
+        any candidate in result { candidate.message == index and candidate.key == key }
+      }
+    }
+  }
 
-  :anchor(fields) = layout.kinds[link.anchor].role else panic("an offset counts from an anchor")
   var found = List<Candidate>()
   for index, message in messages {
-    invariant every candidate in found { describes(candidate, messages, link) }
-
-    if message.kind != link.anchor { continue }
-    heard = message.heard()
-    match message.outcome {
-      :recovered(recovered) => {
-        key = key_in(message, link.anchor_fields, recovered.bits)
-
-        // `add_anchors` reports why a recovered anchor has no position.
-        place: Position? = locate(position.origin(layout.epoch), fields, recovered.bits) catch _ {
-          none
-        }
-
-        found.push(Candidate { message: index, key, heard, position: place })
-      }
-      // The copies may disagree about the key, and any of them could be right.
-      :lost(_) => {
-        keys = message.copies.map(reception => key_in(message, link.anchor_fields, reception.bits))
-        for key in Set.of(keys) {
-          found.push(Candidate { message: index, key, heard, position: none })
+    invariant every candidate in found { describes(candidate, layout, messages, link) }
+    invariant every key: AnchorKey {
+      every done in 0..index {
+        if has_key(messages[done], link, key) {
+          any candidate in found { candidate.message == done and candidate.key == key }
         }
       }
     }
+
+    if message.kind != link.anchor { continue }
+    (heard, place) = (message.heard(), usable_fix(layout, message))
+    found.append(keys_of(message, link)
+      .map(key => Candidate { message: index, key, heard, position: place }))
   }
 
   found
 }
 
+// `resolve` reports why a recovered anchor has no position.
+fn usable_fix(layout: Layout, anchor: Message) -> Position? {
+  claim match result {
+    some(known) => anchor_place(layout, anchor) == known.place()
+    none => anchor_place(layout, anchor) is none
+  }
+
+  :anchor(fields) = layout.kinds[anchor.kind].role else panic("an offset counts from an anchor")
+  :recovered(recovered) = anchor.outcome else return none
+  locate(position.origin(layout.epoch), fields, recovered.bits) catch _ { none }
+}
+
+fn keys_of(anchor: Message, link: Link) -> List<AnchorKey> {
+  proved require anchor.kind == link.anchor
+  claim every key in result { has_key(anchor, link, key) }
+  claim every key: AnchorKey {
+    if has_key(anchor, link, key) { result.has(key) }
+  }
+
+  match anchor.outcome {
+    :recovered(recovered) => [key_in(anchor, link.anchor_fields, recovered.bits)]
+    // The copies may disagree about the key, and any of them could be right.
+    :lost(_) =>
+      Set.of(anchor.copies.map(version => key_in(anchor, link.anchor_fields, version.bits))).keys()
+  }
+}
+
 fn key_in(message: Message, fields: [Field], bits: [Bool]) -> AnchorKey {
-  claim message.name.first() == result.animal
+  claim is_key(result, message, fields, bits)
 
   AnchorKey { animal: message.animal(), values: fields.map(field => field.count(bits)) }
 }

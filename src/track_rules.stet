@@ -1,0 +1,119 @@
+// What the claims about a track mean. These read the messages' bits for themselves, and call none
+// of the code that builds the track.
+part of tracks
+
+spec fn is_in_order(first: Point, next: Point) -> Bool {
+  first.animal < next.animal
+    or (first.animal == next.animal and first.position.time <= next.position.time)
+}
+
+// Where an anchor says that the animal was, if it was recovered and has a usable fix.
+spec fn anchor_place(layout: Layout, anchor: Message) -> Place? {
+  kind = try layout.kinds.get(anchor.kind)
+  :anchor(fields) = kind.role else return none
+  :recovered(recovered) = anchor.outcome else return none
+  plus_fields(start_of(layout.epoch), fields, recovered.bits)
+}
+
+spec fn numbers_in(fields: [Field], bits: [Bool]) -> [Int] {
+  fields.map(field => number_in(field, bits))
+}
+
+// Whether the message is an anchor with these numbers. A lost one has the numbers of all its
+// copies.
+spec fn has_numbers(anchor: Message, link: Link, numbers: [Int]) -> Bool {
+  anchor.kind == link.anchor and match anchor.outcome {
+    :recovered(recovered) => numbers_in(link.anchor_fields, recovered.bits) == numbers
+    :lost(_) => any version in anchor.copies {
+      numbers_in(link.anchor_fields, version.bits) == numbers
+    }
+  }
+}
+
+// Whether a recovered offset could mean this anchor, going by its animal, its `from` line and any
+// window.
+spec fn could_mean(layout: Layout, offset: Message, anchor: Message) -> Bool {
+  kind = layout.kinds.get(offset.kind) else return false
+  :offset(link, _) = kind.role else return false
+  :recovered(recovered) = offset.outcome else return false
+  anchor.name.first() == offset.name.first()
+    and has_numbers(anchor, link, numbers_in(link.own_fields, recovered.bits))
+    and anchors.heard_together(heard_at(anchor), heard_at(offset), layout.window)
+}
+
+// Whether the offset could mean the message at `index`, and no other of all the messages.
+spec fn means_only(layout: Layout, messages: [Message], offset: Message, index: Int) -> Bool {
+  0 <= index < messages.size
+    and could_mean(layout, offset, messages[index])
+    and every other in 0..messages.size {
+      if could_mean(layout, offset, messages[other]) { other == index }
+    }
+}
+
+// What a message's position fields are added to: the epoch for an anchor, and for an offset the
+// place of its one possible anchor.
+spec fn base_of(layout: Layout, messages: [Message], message: Message, anchor: Size?) -> Place? {
+  kind = try layout.kinds.get(message.kind)
+  index = anchor else return if kind.role is :anchor(_) { start_of(layout.epoch) } else { none }
+  if not means_only(layout, messages, message, index) { return none }
+  anchor_place(layout, messages[index])
+}
+
+// The fields of one of a message's positions.
+spec fn fields_of(layout: Layout, message: Message, slot: Int) -> PositionFields? {
+  kind = try layout.kinds.get(message.kind)
+  match kind.role {
+    :anchor(fields) => if slot == 0 { fields } else { none }
+    :offset(_, slots) => slots.get(slot)
+    :other => none
+  }
+}
+
+// The point is from a recovered message of its animal, and its place and time are that message's
+// own fields plus what they count from.
+spec fn is_rightly_placed(layout: Layout, messages: [Message], point: Point) -> Bool {
+  message = messages.get(point.message) else return false
+  :recovered(recovered) = message.outcome else return false
+  fields = fields_of(layout, message, point.slot) else return false
+  base = base_of(layout, messages, message, point.anchor) else return false
+  message.name.first() == point.animal
+    and plus_fields(base, fields, recovered.bits) == point.position.place()
+}
+
+// The position is one of a recovered message's, and the reason that's given for it is true.
+spec fn is_rightly_withheld(layout: Layout, messages: [Message], withheld: Withheld) -> Bool {
+  message = messages.get(withheld.message) else return false
+  :recovered(recovered) = message.outcome else return false
+  fields = fields_of(layout, message, withheld.slot) else return false
+  match withheld.reason {
+    :flaw(flaw, anchor) => base_of(layout, messages, message, anchor) is some(base)
+      and plus_fields(base, fields, recovered.bits) is none
+      and (flaw is :impossible) == has_fix(fields, recovered.bits)
+    :anchor(key, trouble) => layout.kinds[message.kind].role is :offset(link, _)
+      and is_key(key, message, link.own_fields, recovered.bits)
+      and has_trouble(layout, messages, message, trouble)
+  }
+}
+
+spec fn is_key(key: AnchorKey, message: Message, fields: [Field], bits: [Bool]) -> Bool {
+  message.name.first() == key.animal and numbers_in(fields, bits) == key.values
+}
+
+spec fn has_trouble(
+  layout: Layout,
+  messages: [Message],
+  offset: Message,
+  trouble: Trouble,
+) -> Bool {
+  match trouble {
+    :never_arrived => every one in messages { not could_mean(layout, offset, one) }
+    :not_recovered => (any one in messages { could_mean(layout, offset, one) })
+      and every one in messages {
+        if could_mean(layout, offset, one) { anchor_place(layout, one) is none }
+      }
+    :ambiguous => any at, one in messages {
+      could_mean(layout, offset, one)
+        and any other_at, other in messages { could_mean(layout, offset, other) and other_at != at }
+    }
+  }
+}
