@@ -117,3 +117,13 @@ spec fn has_trouble(
     }
   }
 }
+
+// How often one position of one message appears, whether it was placed or withheld.
+pub spec fn Tracks.mentions(self, message: Int, slot: Int) -> Int {
+  @points.count(point => point.message == message and point.slot == slot)
+    + @withheld.count(withheld => withheld.message == message and withheld.slot == slot)
+}
+
+pub spec fn holds_position(layout: Layout, message: Message, slot: Int) -> Bool {
+  message.outcome is :recovered(_) and fields_of(layout, message, slot) is not none
+}

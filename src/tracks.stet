@@ -29,6 +29,14 @@ pub fn build(layout: Layout, messages: [Message]) -> Tracks {
   claim every point in result.points { is_rightly_placed(layout, messages, point) }
   claim every withheld in result.withheld { is_rightly_withheld(layout, messages, withheld) }
 
+  // Each position of each recovered message is placed or withheld, just once. Since the reason has
+  // to be true, whatever can be placed is.
+  claim every index in 0..messages.size {
+    every slot: Size {
+      result.mentions(index, slot) == Int(holds_position(layout, messages[index], slot))
+    }
+  }
+
   by_kind = layout.kinds.map(kind => if kind.role is :offset(link, _) {
     index_anchors(layout, messages, link)
   } else {
@@ -39,8 +47,23 @@ pub fn build(layout: Layout, messages: [Message]) -> Tracks {
   for index, message in messages {
     invariant every point in tracks.points { is_rightly_placed(layout, messages, point) }
     invariant every withheld in tracks.withheld { is_rightly_withheld(layout, messages, withheld) }
+    invariant every other in 0..messages.size {
+      every place: Size {
+        tracks.mentions(other, place)
+          == Int(other < index and holds_position(layout, messages[other], place))
+      }
+    }
 
     for slot in 0..position_count(layout, message) {
+      invariant every other in 0..messages.size {
+        every place: Size {
+          tracks.mentions(other, place) == Int(
+            (other < index or (other == index and place < slot))
+              and holds_position(layout, messages[other], place)
+          )
+        }
+      }
+
       invariant every point in tracks.points { is_rightly_placed(layout, messages, point) }
       invariant every withheld in tracks.withheld {
         is_rightly_withheld(layout, messages, withheld)
@@ -58,6 +81,8 @@ pub fn build(layout: Layout, messages: [Message]) -> Tracks {
 }
 
 fn position_count(layout: Layout, message: Message) -> Size {
+  claim every slot: Size { (slot < result) == holds_position(layout, message, slot) }
+
   if message.outcome is :lost(_) { return 0 }
   match layout.kinds[message.kind].role {
     :anchor(_) => 1
@@ -75,8 +100,10 @@ fn resolve(layout: Layout, messages: [Message], by_key: ByKey, index: Size, slot
   }
 
   claim match result {
-    :placed(point) => is_rightly_placed(layout, messages, point)
-    :withheld(withheld) => is_rightly_withheld(layout, messages, withheld)
+    :placed(point) =>
+      (point.message, point.slot) == (index, slot) and is_rightly_placed(layout, messages, point)
+    :withheld(withheld) => (withheld.message, withheld.slot) == (index, slot)
+      and is_rightly_withheld(layout, messages, withheld)
   }
 
   message = messages[index]
