@@ -1,8 +1,11 @@
 // Gathers the copies of each message, and decides which messages were recovered.
-import ./bits { Bits }
+import ./bits { Bits, number_at }
+import ./field { number_in }
 import ./layout { Kind, Layout, within_window }
 import ./receptions { Reception }
 import ./vote
+
+part message_rules
 
 // Two strings of bits that differ in no more places than this are taken for one message and a
 // damaged copy of it, when there is reason to ask.
@@ -37,8 +40,16 @@ pub data Gathered {
 
 // Copies are only grouped if every identifying bit agrees.
 pub fn gather(layout: Layout, take received: List<Reception>) -> Gathered {
+  claim every message in result.messages { is_voted(layout, message) }
+
   var gathered = Gathered {}, groups = Map<(Size, Bits), List<Reception>>()
   for reception in take received {
+    invariant gathered.messages.is_empty()
+    invariant every key, copies in groups {
+      key.0 < layout.kinds.size
+        and every one in copies { is_filed_under(layout.kinds[key.0], one.bits, key.1) }
+    }
+
     if layout.kinds.find_where(kind => kind.matches(reception.bits)) is some(index) {
       identity = layout.kinds[index].identity(reception.bits)
       groups.get_or_insert((index, identity), []).push(reception)
@@ -47,14 +58,27 @@ pub fn gather(layout: Layout, take received: List<Reception>) -> Gathered {
     }
   }
 
-  for (index, _), copies in take groups { gathered.messages.append(vote_on(layout, index, copies)) }
+  for (index, _), copies in take groups {
+    invariant every message in gathered.messages { is_voted(layout, message) }
+
+    gathered.messages.append(vote_on(layout, index, copies))
+  }
 
   gathered.messages.sort_by(message => (message.name[0], message.kind, message.name[..]))
   gathered
 }
 
+spec fn is_filed_under(kind: Kind, bits: [Bool], identity: [Bool]) -> Bool {
+  is_of_kind(kind, bits)
+    and identity.size == kind.identifying.size
+    and every at, position in kind.identifying { bits.get(position) == identity[at] }
+}
+
 // Returns the messages that some copies with one identity make up.
 pub fn vote_on(layout: Layout, kind: Size, take copies: List<Reception>) -> List<Message> {
+  proved require kind < layout.kinds.size and are_copies(layout.kinds[kind], copies)
+  claim every message in result { is_voted(layout, message) }
+
   var found = List<Message>()
   for run in take split_at_gaps(copies, layout.window) { found.push(Message.of(layout, kind, run)) }
   found
@@ -62,6 +86,10 @@ pub fn vote_on(layout: Layout, kind: Size, take copies: List<Reception>) -> List
 
 // A number that is heard again after a silence longer than the window belongs to a new message.
 fn split_at_gaps(take copies: List<Reception>, window: Duration?) -> List<List<Reception>> {
+  claim every run in result {
+    not run.is_empty() and every one in run { (old copies).has(one) }
+  }
+
   copies.sort_by(reception => reception.heard else Moment.epoch())
   var runs = List<List<Reception>>(), previous: Moment? = none
   for reception in take copies {
@@ -74,6 +102,9 @@ fn split_at_gaps(take copies: List<Reception>, window: Duration?) -> List<List<R
 }
 
 fn Message.of(layout: Layout, index: Size, take copies: List<Reception>) -> Message {
+  proved require index < layout.kinds.size and are_copies(layout.kinds[index], copies)
+  claim is_voted(layout, result) and result.kind == index and result.copies == old copies
+
   kind = layout.kinds[index]
   name = kind.naming.map(field => field.count(copies[0].bits))
   unpadded: List<Bits> = copies.map(reception => copy reception.bits[..kind.size])
@@ -99,14 +130,7 @@ pub fn Message.heard(self) -> Moment? {
 pub fn Message.title(self) -> Title { Title { kind: @kind, name: @name, heard: @heard() } }
 
 fn decide(kind: Kind, copies: [Bits], min_copies: Int, is_drawn_out: Bool) -> Outcome {
-  claim if result is :recovered(recovered) {
-    vote.is_sound(recovered.bits, copies, kind.size, kind.checksum is not none)
-      and copies.size >= min_copies
-  }
-
-  claim if result is :recovered(recovered) and kind.checksum is some(rule) {
-    rule.passes(recovered.bits)
-  }
+  claim is_outcome_of(result, kind, copies, min_copies)
 
   match vote.settle(copies, kind.size, kind.checksum) {
     :tied(ties) => :lost(:tied(ties))

@@ -6,7 +6,7 @@
 // its vote, but can't add a wrong one.
 import ./bits { Bits, distance }
 import ./layout { Layout, within_window }
-import ./messages { Gathered, Message, Title, light_damage }
+import ./messages { Gathered, Message, Title, is_voted, light_damage }
 import ./receptions { Reception }
 
 pub data Stray { reception: Reception, original: Title }
@@ -26,11 +26,17 @@ type Originals = Map<(Size, Bits), List<Original>>
 // It looks twice. A message that is rid of its strays may be confirmed at last, and so give its own
 // strays away, or turn out to be an echo itself. More passes would find few more.
 pub fn set_aside(layout: Layout, take gathered: Gathered) -> Sifted {
+  proved require every message in gathered.messages { is_voted(layout, message) }
+  claim every message in result.messages { is_voted(layout, message) }
+
   unsifted = Sifted { messages: gathered.messages, unrecognized: gathered.unrecognized }
   sift_once(layout, sift_once(layout, unsifted))
 }
 
 fn sift_once(layout: Layout, take before: Sifted) -> Sifted {
+  proved require every message in before.messages { is_voted(layout, message) }
+  claim every message in result.messages { is_voted(layout, message) }
+
   originals = find_originals(layout, before.messages)
   var sifted = Sifted { strays: take before.strays }
   for message in take before.messages { sifted.add(layout, originals, message) }
@@ -47,6 +53,10 @@ fn sift_once(layout: Layout, take before: Sifted) -> Sifted {
 
 // Adds the message without its strays, and takes its vote again if it had any.
 fn Sifted.add(edit self, layout: Layout, originals: Originals, take message: Message) {
+  proved require is_voted(layout, message)
+  proved require every other in @messages { is_voted(layout, other) }
+  claim every other in @messages { is_voted(layout, other) }
+
   sources = stray_sources(layout, originals, message)
   if sources.all(source => source is none) {
     @messages.push(message)

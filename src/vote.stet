@@ -67,6 +67,12 @@ pub fn settle(copies: [Bits], size: Size, checksum: Checksum?) -> Verdict {
     result is :settled(_, 0) or (checksum is not none and result is :fails_checksum)
   }
 
+  claim if result is :fails_checksum | :settled(_, 0) {
+    every position in 0..size { is_decided(copies, position) }
+  }
+
+  claim if result is :fails_checksum { checksum is not none }
+
   votes = tally(copies, size)
   tied = List.filled_by(size, position => position).filter(position => votes[position] is none)
   if tied.is_empty() {

@@ -1,0 +1,60 @@
+// What the claims about messages mean.
+part of messages
+
+// Whether the bits have the kind's length, with any padding, and its constants.
+pub spec fn is_of_kind(kind: Kind, bits: [Bool]) -> Bool {
+  (bits.size == (kind.size + 3) / 4 * 4 or bits.size == (kind.size + 7) / 8 * 8)
+    and every field in kind.constants {
+      field.constant is some(value) and value == number_at(bits, field.span.start, field.span.width)
+    }
+}
+
+// Whether the receptions are all of the kind, and agree on every identifying bit.
+pub spec fn are_copies(kind: Kind, copies: [Reception]) -> Bool {
+  every one in copies {
+    is_of_kind(kind, one.bits) and every other in copies {
+      every position in kind.identifying { one.bits.get(position) == other.bits.get(position) }
+    }
+  }
+}
+
+// The layout's `min-copies`, or README.md's default.
+pub spec fn copies_needed(layout: Layout, kind: Kind) -> Int {
+  if layout.min_copies is some(count) { return count }
+  rule = kind.checksum else return 2
+  if rule.stored.width >= 8 and rule.covered.size + rule.stored.width == kind.size { 1 } else { 2 }
+}
+
+// Whether the outcome is what the vote of these copies allows.
+pub spec fn is_outcome_of(outcome: Outcome, kind: Kind, copies: [Bits], needed: Int) -> Bool {
+  has_tie = any position in 0..kind.size { not vote.is_decided(copies, position) }
+  match outcome {
+    :recovered(recovered) => vote.is_sound(
+      recovered.bits,
+      copies,
+      kind.size,
+      kind.checksum is not none,
+    )
+      and (kind.checksum is none or (kind.checksum is some(rule) and rule.passes(recovered.bits)))
+      and copies.size >= needed
+    :lost(:tied(_) | :too_unlike(_)) => has_tie
+    :lost(:fails_checksum) => kind.checksum is not none and not has_tie
+    :lost(:too_few_copies(_)) => copies.size < needed
+    :lost(:reused_identity(_) | :tipped(_)) => true
+  }
+}
+
+// The message is made of copies with one identity, which is its name, and its outcome is their
+// vote.
+pub spec fn is_voted(layout: Layout, message: Message) -> Bool {
+  kind = layout.kinds.get(message.kind) else return false
+  first = message.copies.first() else return false
+  are_copies(kind, message.copies)
+    and message.name == kind.naming.map(field => number_in(field, first.bits))
+    and is_outcome_of(
+      message.outcome,
+      kind,
+      message.copies.map(one => one.bits),
+      copies_needed(layout, kind),
+    )
+}
