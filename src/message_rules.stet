@@ -58,3 +58,12 @@ pub spec fn is_voted(layout: Layout, message: Message) -> Bool {
       copies_needed(layout, kind),
     )
 }
+
+// How many of the receptions equal `which`, or how many there are in all if that is none.
+pub spec fn how_many(received: [Reception], which: Reception?) -> Int {
+  received.count(one => which is none or which == one)
+}
+
+pub spec fn how_many_voted(all: [Message], which: Reception?) -> Int {
+  all.sum(message => how_many(message.copies, which))
+}

@@ -41,9 +41,19 @@ pub data Gathered {
 // Copies are only grouped if every identifying bit agrees.
 pub fn gather(layout: Layout, take received: List<Reception>) -> Gathered {
   claim every message in result.messages { is_voted(layout, message) }
+  claim every which: Reception? {
+    how_many_voted(result.messages, which) + how_many(result.unrecognized, which)
+      == how_many(old received, which)
+  }
 
   var gathered = Gathered {}, groups = Map<(Size, Bits), List<Reception>>()
-  for reception in take received {
+  for done, reception in take received {
+    invariant every which: Reception? {
+      groups.values().sum(copies => how_many(copies, which))
+          + how_many(gathered.unrecognized, which)
+        == how_many((old received)[..done], which)
+    }
+
     invariant gathered.messages.is_empty()
     invariant every key, copies in groups {
       key.0 < layout.kinds.size
@@ -58,10 +68,18 @@ pub fn gather(layout: Layout, take received: List<Reception>) -> Gathered {
     }
   }
 
+  spec filed = groups.entry_list()
+  spec var taken = 0
   for (index, _), copies in take groups {
+    invariant every which: Reception? {
+      how_many_voted(gathered.messages, which)
+        == filed[..taken].sum(entry => how_many(entry.value, which))
+    }
+
     invariant every message in gathered.messages { is_voted(layout, message) }
 
     gathered.messages.append(vote_on(layout, index, copies))
+    spec taken += 1
   }
 
   gathered.messages.sort_by(message => (message.name[0], message.kind, message.name[..]))
@@ -78,9 +96,19 @@ spec fn is_filed_under(kind: Kind, bits: [Bool], identity: [Bool]) -> Bool {
 pub fn vote_on(layout: Layout, kind: Size, take copies: List<Reception>) -> List<Message> {
   proved require kind < layout.kinds.size and are_copies(layout.kinds[kind], copies)
   claim every message in result { is_voted(layout, message) }
+  claim every which: Reception? { how_many_voted(result, which) == how_many(old copies, which) }
 
+  runs = split_at_gaps(copies, layout.window)
+  spec all_runs = runs
   var found = List<Message>()
-  for run in take split_at_gaps(copies, layout.window) { found.push(Message.of(layout, kind, run)) }
+  for done, run in take runs {
+    invariant every which: Reception? {
+      how_many_voted(found, which) == all_runs[..done].sum(earlier => how_many(earlier, which))
+    }
+
+    found.push(Message.of(layout, kind, run))
+  }
+
   found
 }
 
@@ -90,9 +118,18 @@ fn split_at_gaps(take copies: List<Reception>, window: Duration?) -> List<List<R
     not run.is_empty() and every one in run { (old copies).has(one) }
   }
 
+  claim every which: Reception? {
+    result.sum(run => how_many(run, which)) == how_many(old copies, which)
+  }
+
   copies.sort_by(reception => reception.heard else Moment.epoch())
   var runs = List<List<Reception>>(), previous: Moment? = none
-  for reception in take copies {
+  spec in_order = copies
+  for done, reception in take copies {
+    invariant every which: Reception? {
+      runs.sum(run => how_many(run, which)) == how_many(in_order[..done], which)
+    }
+
     if runs.is_empty() or not within_window(window, previous, reception.heard) { runs.push([]) }
     previous = reception.heard
     runs[runs.size - 1].push(reception)

@@ -6,7 +6,7 @@
 // its vote, but can't add a wrong one.
 import ./bits { Bits, distance }
 import ./layout { Layout, within_window }
-import ./messages { Gathered, Message, Title, is_voted, light_damage }
+import ./messages { Gathered, Message, Title, how_many, how_many_voted, is_voted, light_damage }
 import ./receptions { Reception }
 
 pub data Stray { reception: Reception, original: Title }
@@ -15,6 +15,14 @@ pub data Sifted {
   messages: List<Message> = [],
   strays: List<Stray> = [],
   unrecognized: List<Reception> = [],
+}
+
+// How often a reception appears, whether it voted, strayed or wasn't recognized. For none, it's how
+// many receptions there are.
+pub spec fn Sifted.counted(self, which: Reception?) -> Int {
+  how_many_voted(@messages, which)
+    + @strays.count(stray => which is none or which == stray.reception)
+    + how_many(@unrecognized, which)
 }
 
 // A confirmed message, of which a reception may be a damaged copy.
@@ -28,6 +36,10 @@ type Originals = Map<(Size, Bits), List<Original>>
 pub fn set_aside(layout: Layout, take gathered: Gathered) -> Sifted {
   proved require every message in gathered.messages { is_voted(layout, message) }
   claim every message in result.messages { is_voted(layout, message) }
+  claim every which: Reception? {
+    result.counted(which)
+      == how_many_voted(old gathered.messages, which) + how_many(old gathered.unrecognized, which)
+  }
 
   unsifted = Sifted { messages: gathered.messages, unrecognized: gathered.unrecognized }
   sift_once(layout, sift_once(layout, unsifted))
@@ -36,11 +48,27 @@ pub fn set_aside(layout: Layout, take gathered: Gathered) -> Sifted {
 fn sift_once(layout: Layout, take before: Sifted) -> Sifted {
   proved require every message in before.messages { is_voted(layout, message) }
   claim every message in result.messages { is_voted(layout, message) }
+  claim every which: Reception? { result.counted(which) == (old before).counted(which) }
 
   originals = find_originals(layout, before.messages)
   var sifted = Sifted { strays: take before.strays }
-  for message in take before.messages { sifted.add(layout, originals, message) }
-  for reception in take before.unrecognized {
+  for done, message in take before.messages {
+    invariant every other in sifted.messages { is_voted(layout, other) }
+    invariant every which: Reception? {
+      sifted.counted(which)
+        == (old before).strays.count(stray => which is none or which == stray.reception)
+          + how_many_voted((old before).messages[..done], which)
+    }
+
+    sifted.add(layout, originals, message)
+  }
+
+  for done, reception in take before.unrecognized {
+    invariant every which: Reception? {
+      sifted.counted(which) + how_many((old before).unrecognized, which)
+        == (old before).counted(which) + how_many((old before).unrecognized[..done], which)
+    }
+
     if resembled(layout, originals, reception) is some(original) {
       sifted.strays.push(Stray { reception, original: original.title })
     } else {
@@ -56,6 +84,9 @@ fn Sifted.add(edit self, layout: Layout, originals: Originals, take message: Mes
   proved require is_voted(layout, message)
   proved require every other in @messages { is_voted(layout, other) }
   claim every other in @messages { is_voted(layout, other) }
+  claim every which: Reception? {
+    @counted(which) == (old self).counted(which) + how_many(old message.copies, which)
+  }
 
   sources = stray_sources(layout, originals, message)
   if sources.all(source => source is none) {
@@ -65,6 +96,11 @@ fn Sifted.add(edit self, layout: Layout, originals: Originals, take message: Mes
 
   var kept = List<Reception>()
   for index, reception in message.copies {
+    invariant every which: Reception? {
+      @counted(which) + how_many(kept, which)
+        == (old self).counted(which) + how_many(message.copies[..index], which)
+    }
+
     if sources[index] is some(original) {
       @strays.push(Stray { reception, original })
     } else {
