@@ -20,6 +20,11 @@ pub spec fn number_at(bits: [Bool], start: Int, width: Int) -> Int {
   2 * number_at(bits, start, width - 1) + Int(bits.get(start + width - 1) == true)
 }
 
+pub proof fn same_bits_same_number(first: [Bool], second: [Bool], start: Int, width: Int) {
+  require every position in start..start + width { first.get(position) == second.get(position) }
+  claim number_at(first, start, width) == number_at(second, start, width)
+}
+
 pub fn Span.read(self, bits: [Bool]) -> u64 {
   claim result == number_at(bits, @start, @width)
 

@@ -28,6 +28,10 @@ pub data Kind {
   identifying: List<Int>,  // the positions of their bits, and of the constants'
   checksum: Checksum?,
 }
+  where naming.first() == animal
+    and every position in animal.span.start..animal.span.start + animal.span.width {
+      identifying.has(position)
+    }
 
 pub type Role = anchor(PositionFields) | offset(Link, List<PositionFields>) | other
 

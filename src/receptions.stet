@@ -8,11 +8,18 @@ pub data Reception { bits: Bits, heard: Moment? }
 
 pub data Input { receptions: List<Reception> = [], unreadable: List<List<u8>> = [] }
 
+// Whether the line has only spaces before any comment, apart from a byte-order mark.
+pub spec fn is_blank(line: [u8]) -> Bool {
+  rest = if appears_at(line, "\u{feff}".bytes, 0) { line[3..] } else { line }
+  every byte in rest[..rest.find_where(byte => byte == '#') else rest.size] { byte.is_space() }
+}
+
 pub fn parse(lines: [List<u8>], needs_times: Bool) -> Input {
+  claim result.receptions.size + result.unreadable.size == lines.count(line => not is_blank(line))
+
   var input = Input {}
   for line in lines {
-    // Files that were joined into one can have a byte-order mark on any line.
-    content = (line.strip_prefix("\u{feff}") else line).cut('#').0.trim()
+    content = content_of(line)
     if content.is_empty() { continue }
     if parse_reception(content, needs_times) is some(reception) {
       input.receptions.push(reception)
@@ -22,6 +29,13 @@ pub fn parse(lines: [List<u8>], needs_times: Bool) -> Input {
   }
 
   input
+}
+
+// Files that were joined into one can have a byte-order mark on any line.
+fn content_of(line: [u8]) -> [u8] {
+  claim result.is_empty() == is_blank(line)
+
+  (line.strip_prefix("\u{feff}") else line).cut('#').0.trim()
 }
 
 fn parse_reception(content: [u8], needs_times: Bool) -> Reception? {

@@ -2,10 +2,10 @@
 import codec
 import ./anchors { AnchorKey, Trouble }
 import ./bits
+import ./decoding { Decoded }
 import ./layout { Layout, Link }
 import ./messages { Loss, Message, Title }
 import ./position { degrees_text, moment_text, time_text }
-import ./receptions { Input }
 import ./strays { Sifted }
 import ./tracks { Point, Tracks, Withheld }
 
@@ -18,9 +18,7 @@ pub fn make(layout: Layout, take lines: List<List<u8>>) -> Report {
 }
 
 fn of_sorted(layout: Layout, lines: [List<u8>]) -> Report {
-  Input { receptions: received, unreadable } = receptions.parse(lines, layout.window is not none)
-  sifted = strays.set_aside(layout, messages.gather(layout, received))
-  built = tracks.build(layout, sifted.messages)
+  Decoded { sifted, tracks: built, unreadable } = decoding.decode(layout, lines)
 
   var track = "animal,time,latitude,longitude,message,anchor,copies,checksum\n"
   for point in built.points { track.add(track_row(layout, sifted.messages, point)) }

@@ -2,6 +2,21 @@
 // of the code that builds the track.
 part of tracks
 
+pub spec fn is_track_of(built: Tracks, layout: Layout, messages: [Message]) -> Bool {
+  (every index in 1..built.points.size {
+    is_in_order(built.points[index - 1], built.points[index])
+  })
+    and (every point in built.points { is_rightly_placed(layout, messages, point) })
+    and (every withheld in built.withheld { is_rightly_withheld(layout, messages, withheld) })
+    // Each position of each recovered message is placed or withheld, just once. Since the reason
+    // has to be true, whatever can be placed is.
+    and every index in 0..messages.size {
+      every slot: Size {
+        built.mentions(index, slot) == Int(holds_position(layout, messages[index], slot))
+      }
+    }
+}
+
 spec fn is_in_order(first: Point, next: Point) -> Bool {
   first.animal < next.animal
     or (first.animal == next.animal and first.position.time <= next.position.time)
@@ -119,11 +134,11 @@ spec fn has_trouble(
 }
 
 // How often one position of one message appears, whether it was placed or withheld.
-pub spec fn Tracks.mentions(self, message: Int, slot: Int) -> Int {
+spec fn Tracks.mentions(self, message: Int, slot: Int) -> Int {
   @points.count(point => point.message == message and point.slot == slot)
     + @withheld.count(withheld => withheld.message == message and withheld.slot == slot)
 }
 
-pub spec fn holds_position(layout: Layout, message: Message, slot: Int) -> Bool {
+spec fn holds_position(layout: Layout, message: Message, slot: Int) -> Bool {
   message.outcome is :recovered(_) and fields_of(layout, message, slot) is not none
 }

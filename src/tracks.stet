@@ -22,20 +22,7 @@ pub data Tracks { points: List<Point> = [], withheld: List<Withheld> = [] }
 type ByKey = Map<AnchorKey, List<Candidate>>
 
 pub fn build(layout: Layout, messages: [Message]) -> Tracks {
-  claim every index in 1..result.points.size {
-    is_in_order(result.points[index - 1], result.points[index])
-  }
-
-  claim every point in result.points { is_rightly_placed(layout, messages, point) }
-  claim every withheld in result.withheld { is_rightly_withheld(layout, messages, withheld) }
-
-  // Each position of each recovered message is placed or withheld, just once. Since the reason has
-  // to be true, whatever can be placed is.
-  claim every index in 0..messages.size {
-    every slot: Size {
-      result.mentions(index, slot) == Int(holds_position(layout, messages[index], slot))
-    }
-  }
+  claim is_track_of(result, layout, messages)
 
   by_kind = layout.kinds.map(kind => if kind.role is :offset(link, _) {
     index_anchors(layout, messages, link)

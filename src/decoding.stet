@@ -1,0 +1,58 @@
+// Joins the stages, from the lines that were received to the positions. Its claims are the
+// program's rules, about all that the report goes on to print.
+import ./bits
+import ./field { number_in }
+import ./layout { Layout }
+import ./messages { how_many, is_voted }
+import ./receptions { Reception, is_blank }
+import ./strays { Sifted }
+import ./tracks { Tracks, is_track_of }
+
+pub data Decoded { sifted: Sifted, tracks: Tracks, unreadable: List<List<u8>> }
+
+pub fn decode(layout: Layout, lines: [List<u8>]) -> Decoded {
+  claim every message in result.sifted.messages { is_voted(layout, message) }
+  claim is_track_of(result.tracks, layout, result.sifted.messages)
+
+  // Every line that holds anything is counted.
+  claim result.sifted.counted(none) + result.unreadable.size
+    == lines.count(line => not is_blank(line))
+
+  // No reception is dropped, made up or given two votes.
+  claim if receptions.parse(lines, layout.window is not none) returns input {
+    every one: Reception {
+      result.sifted.counted(one) == how_many(input.receptions, one)
+    }
+  }
+
+  // A track never shows a place that comes from a message that fails its checksum, or from a copy
+  // that names another animal. That goes for an offset's anchor too.
+  claim every point in result.tracks.points {
+    is_good_source(layout, result.sifted, point.message, point.animal)
+      and (point.anchor is none
+        or (point.anchor is some(anchor)
+          and is_good_source(layout, result.sifted, anchor, point.animal)))
+  }
+
+  receptions.Input { receptions: received, unreadable } =
+    receptions.parse(lines, layout.window is not none)
+  sifted = strays.set_aside(layout, messages.gather(layout, received))
+  prove every message in sifted.messages {
+    every one in message.copies {
+      message.name.first() == number_in(layout.kinds[message.kind].animal, one.bits)
+    }
+  } by {
+    span = layout.kinds[message.kind].animal.span
+    bits.same_bits_same_number(message.copies[0].bits, one.bits, span.start, span.width)
+  }
+
+  Decoded { tracks: tracks.build(layout, sifted.messages), sifted, unreadable }
+}
+
+spec fn is_good_source(layout: Layout, sifted: Sifted, index: Int, animal: Int) -> Bool {
+  message = sifted.messages.get(index) else return false
+  kind = layout.kinds.get(message.kind) else return false
+  :recovered(recovered) = message.outcome else return false
+  (kind.checksum is none or (kind.checksum is some(rule) and rule.passes(recovered.bits)))
+    and every one in message.copies { number_in(kind.animal, one.bits) == animal }
+}
