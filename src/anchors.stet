@@ -1,5 +1,5 @@
 // Finds the anchor that an offset counts from, or says why there is none to trust.
-import ./layout { within_window }
+import ./layout { heard_together, within_window }
 import ./position { Position }
 
 // What an offset calls its anchor: the animal, and the values of the fields in its `from` line.
@@ -24,11 +24,6 @@ pub spec fn could_be_meant(
   window: Duration?,
 ) -> Bool {
   candidate.key == key and heard_together(candidate.heard, heard, window)
-}
-
-pub spec fn heard_together(first: Moment?, second: Moment?, window: Duration?) -> Bool {
-  limit = window else return true
-  first is some(a) and second is some(b) and max(a, b) - min(a, b) <= limit
 }
 
 pub fn choose(

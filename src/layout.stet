@@ -10,6 +10,11 @@ pub data Layout {
   kinds: List<Kind>,
 }
 
+pub spec fn heard_together(first: Moment?, second: Moment?, window: Duration?) -> Bool {
+  limit = window else return true
+  first is some(a) and second is some(b) and max(a, b) - min(a, b) <= limit
+}
+
 // Whether two things were heard close enough together for a number to mean the same in both.
 pub fn within_window(window: Duration?, first: Moment?, second: Moment?) -> Bool {
   limit = window else return true

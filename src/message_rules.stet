@@ -9,12 +9,14 @@ pub spec fn is_of_kind(kind: Kind, bits: [Bool]) -> Bool {
     }
 }
 
+pub spec fn have_one_identity(kind: Kind, one: Reception, other: Reception) -> Bool {
+  every position in kind.identifying { one.bits.get(position) == other.bits.get(position) }
+}
+
 // Whether the receptions are all of the kind, and agree on every identifying bit.
 pub spec fn are_copies(kind: Kind, copies: [Reception]) -> Bool {
   every one in copies {
-    is_of_kind(kind, one.bits) and every other in copies {
-      every position in kind.identifying { one.bits.get(position) == other.bits.get(position) }
-    }
+    is_of_kind(kind, one.bits) and every other in copies { have_one_identity(kind, one, other) }
   }
 }
 
@@ -66,4 +68,26 @@ pub spec fn how_many(received: [Reception], which: Reception?) -> Int {
 
 pub spec fn how_many_voted(all: [Message], which: Reception?) -> Int {
   all.sum(message => how_many(message.copies, which))
+}
+
+// Whether no copy of one message belongs in the other's vote.
+pub spec fn are_apart(layout: Layout, first: Message, second: Message) -> Bool {
+  kind = layout.kinds.get(first.kind) else return false
+  first.kind != second.kind or every one in first.copies {
+    every other in second.copies {
+      not have_one_identity(kind, one, other)
+        or not heard_together(one.heard, other.heard, layout.window)
+    }
+  }
+}
+
+// No vote is split: copies with one identity vote together, unless a window parts them.
+pub spec fn are_all_apart(layout: Layout, all: [Message]) -> Bool {
+  every i in 0..all.size {
+    every j in 0..all.size { i == j or are_apart(layout, all[i], all[j]) }
+  }
+}
+
+pub spec fn is_made_from(message: Message, kind: Int, copies: [Reception]) -> Bool {
+  message.kind == kind and every one in message.copies { copies.has(one) }
 }

@@ -1,7 +1,7 @@
 // Gathers the copies of each message, and decides which messages were recovered.
 import ./bits { Bits, number_at }
 import ./field { number_in }
-import ./layout { Kind, Layout, within_window }
+import ./layout { Kind, Layout, heard_together, within_window }
 import ./receptions { Reception }
 import ./vote
 
@@ -41,6 +41,7 @@ pub data Gathered {
 // Copies are only grouped if every identifying bit agrees.
 pub fn gather(layout: Layout, take received: List<Reception>) -> Gathered {
   claim every message in result.messages { is_voted(layout, message) }
+  claim are_all_apart(layout, result.messages)
   claim every which: Reception? {
     how_many_voted(result.messages, which) + how_many(result.unrecognized, which)
       == how_many(old received, which)
@@ -71,6 +72,11 @@ pub fn gather(layout: Layout, take received: List<Reception>) -> Gathered {
   spec filed = groups.entry_list()
   spec var taken = 0
   for (index, _), copies in take groups {
+    invariant are_all_apart(layout, gathered.messages)
+    invariant every message in gathered.messages {
+      any entry in filed[..taken] { is_made_from(message, entry.key.0, entry.value) }
+    }
+
     invariant every which: Reception? {
       how_many_voted(gathered.messages, which)
         == filed[..taken].sum(entry => how_many(entry.value, which))
@@ -78,7 +84,28 @@ pub fn gather(layout: Layout, take received: List<Reception>) -> Gathered {
 
     invariant every message in gathered.messages { is_voted(layout, message) }
 
-    gathered.messages.append(vote_on(layout, index, copies))
+    prove every at in 0..taken { filed[at].key != filed[taken].key }
+    prove every at in 0..taken {
+      if filed[at].key.0 == index {
+        every one in filed[at].value {
+          every other in copies { not have_one_identity(layout.kinds[index], one, other) }
+        }
+      }
+    } by {
+      if filed[at].key.0 == index {
+        identities_differ(
+          layout.kinds[index],
+          filed[at].value,
+          filed[at].key.1,
+          copies,
+          filed[taken].key.1,
+        )
+      }
+    }
+
+    voted = vote_on(layout, index, copies)
+    proof still_apart(layout, gathered.messages, voted)
+    gathered.messages.append(voted)
     spec taken += 1
   }
 
@@ -92,16 +119,47 @@ spec fn is_filed_under(kind: Kind, bits: [Bool], identity: [Bool]) -> Bool {
     and every at, position in kind.identifying { bits.get(position) == identity[at] }
 }
 
+proof fn identities_differ(
+  kind: Kind,
+  first: [Reception],
+  first_identity: [Bool],
+  second: [Reception],
+  second_identity: [Bool],
+) {
+  require every one in first { is_filed_under(kind, one.bits, first_identity) }
+  require every other in second { is_filed_under(kind, other.bits, second_identity) }
+  require first_identity != second_identity
+  claim every one in first {
+    every other in second { not have_one_identity(kind, one, other) }
+  }
+}
+
+pub proof fn still_apart(layout: Layout, earlier: [Message], later: [Message]) {
+  require are_all_apart(layout, earlier), are_all_apart(layout, later)
+  require every other in later { other.kind < layout.kinds.size }
+  require every one in earlier {
+    every other in later { are_apart(layout, one, other) }
+  }
+
+  claim are_all_apart(layout, earlier + later)
+}
+
 // Returns the messages that some copies with one identity make up.
 pub fn vote_on(layout: Layout, kind: Size, take copies: List<Reception>) -> List<Message> {
   proved require kind < layout.kinds.size and are_copies(layout.kinds[kind], copies)
-  claim every message in result { is_voted(layout, message) }
+  claim every message in result {
+    is_voted(layout, message) and is_made_from(message, kind, old copies)
+  }
+
+  claim are_all_apart(layout, result)
   claim every which: Reception? { how_many_voted(result, which) == how_many(old copies, which) }
 
   runs = split_at_gaps(copies, layout.window)
   spec all_runs = runs
   var found = List<Message>()
   for done, run in take runs {
+    invariant found.size == done
+      and every i in 0..done { found[i].copies == all_runs[i] and found[i].kind == kind }
     invariant every which: Reception? {
       how_many_voted(found, which) == all_runs[..done].sum(earlier => how_many(earlier, which))
     }
@@ -110,6 +168,21 @@ pub fn vote_on(layout: Layout, kind: Size, take copies: List<Reception>) -> List
   }
 
   found
+}
+
+spec fn are_parted(runs: [List<Reception>], window: Duration?) -> Bool {
+  every j in 0..runs.size {
+    every i in 0..j {
+      every one in runs[i] {
+        every other in runs[j] { not heard_together(one.heard, other.heard, window) }
+      }
+    }
+  }
+}
+
+// Whether something heard at `first` is sorted no later than something heard at `second`.
+spec fn is_no_later(first: Moment?, second: Moment?) -> Bool {
+  first is none or (first is some(a) and second is some(b) and a <= b)
 }
 
 // A number that is heard again after a silence longer than the window belongs to a new message.
@@ -122,10 +195,22 @@ fn split_at_gaps(take copies: List<Reception>, window: Duration?) -> List<List<R
     result.sum(run => how_many(run, which)) == how_many(old copies, which)
   }
 
-  copies.sort_by(reception => reception.heard else Moment.epoch())
+  claim are_parted(result, window)
+
+  copies.sort_by(reception => (reception.heard is not none, reception.heard else Moment.epoch()))
   var runs = List<List<Reception>>(), previous: Moment? = none
   spec in_order = copies
   for done, reception in take copies {
+    invariant are_parted(runs, window)
+    invariant runs.is_empty() == (done == 0) and (done == 0 or previous == in_order[done - 1].heard)
+    invariant every run in runs {
+      every one in run { is_no_later(one.heard, previous) }
+    }
+
+    invariant every i in 0..runs.size - 1 {
+      every one in runs[i] { not heard_together(one.heard, previous, window) }
+    }
+
     invariant every which: Reception? {
       runs.sum(run => how_many(run, which)) == how_many(in_order[..done], which)
     }

@@ -6,7 +6,10 @@
 // its vote, but can't add a wrong one.
 import ./bits { Bits, distance }
 import ./layout { Layout, within_window }
-import ./messages { Gathered, Message, Title, how_many, how_many_voted, is_voted, light_damage }
+import ./messages {
+  Gathered, Message, Title, are_all_apart, are_apart, is_made_from, how_many, how_many_voted,
+  is_voted, light_damage,
+}
 import ./receptions { Reception }
 
 pub data Stray { reception: Reception, original: Title }
@@ -35,7 +38,9 @@ type Originals = Map<(Size, Bits), List<Original>>
 // strays away, or turn out to be an echo itself. More passes would find few more.
 pub fn set_aside(layout: Layout, take gathered: Gathered) -> Sifted {
   proved require every message in gathered.messages { is_voted(layout, message) }
+  proved require are_all_apart(layout, gathered.messages)
   claim every message in result.messages { is_voted(layout, message) }
+  claim are_all_apart(layout, result.messages)
   claim every which: Reception? {
     result.counted(which)
       == how_many_voted(old gathered.messages, which) + how_many(old gathered.unrecognized, which)
@@ -47,12 +52,21 @@ pub fn set_aside(layout: Layout, take gathered: Gathered) -> Sifted {
 
 fn sift_once(layout: Layout, take before: Sifted) -> Sifted {
   proved require every message in before.messages { is_voted(layout, message) }
+  proved require are_all_apart(layout, before.messages)
   claim every message in result.messages { is_voted(layout, message) }
+  claim are_all_apart(layout, result.messages)
   claim every which: Reception? { result.counted(which) == (old before).counted(which) }
 
   originals = find_originals(layout, before.messages)
   var sifted = Sifted { strays: take before.strays }
   for done, message in take before.messages {
+    invariant are_all_apart(layout, sifted.messages)
+    invariant every other in sifted.messages {
+      every later in done..(old before).messages.size {
+        are_apart(layout, other, (old before).messages[later])
+      }
+    }
+
     invariant every other in sifted.messages { is_voted(layout, other) }
     invariant every which: Reception? {
       sifted.counted(which)
@@ -83,7 +97,14 @@ fn sift_once(layout: Layout, take before: Sifted) -> Sifted {
 fn Sifted.add(edit self, layout: Layout, originals: Originals, take message: Message) {
   proved require is_voted(layout, message)
   proved require every other in @messages { is_voted(layout, other) }
+  proved require are_all_apart(layout, @messages)
+  proved require every other in @messages { are_apart(layout, other, message) }
   claim every other in @messages { is_voted(layout, other) }
+  claim are_all_apart(layout, @messages)
+  claim every other in @messages {
+    (old @messages).has(other) or is_made_from(other, old message.kind, old message.copies)
+  }
+
   claim every which: Reception? {
     @counted(which) == (old self).counted(which) + how_many(old message.copies, which)
   }
@@ -96,6 +117,7 @@ fn Sifted.add(edit self, layout: Layout, originals: Originals, take message: Mes
 
   var kept = List<Reception>()
   for index, reception in message.copies {
+    invariant @messages == old @messages and every one in kept { message.copies.has(one) }
     invariant every which: Reception? {
       @counted(which) + how_many(kept, which)
         == (old self).counted(which) + how_many(message.copies[..index], which)
@@ -109,7 +131,10 @@ fn Sifted.add(edit self, layout: Layout, originals: Originals, take message: Mes
   }
 
   // A stray may have been all that joined two rounds of a number.
-  @messages.append(messages.vote_on(layout, message.kind, kept))
+  revoted = messages.vote_on(layout, message.kind, kept)
+  prove every new in revoted { is_made_from(new, message.kind, message.copies) }
+  proof messages.still_apart(layout, @messages, revoted)
+  @messages.append(revoted)
 }
 
 // For each of the message's copies, what it's a stray of, or none if it belongs where it is.

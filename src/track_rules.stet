@@ -53,7 +53,7 @@ spec fn could_mean(layout: Layout, offset: Message, anchor: Message) -> Bool {
   :recovered(recovered) = offset.outcome else return false
   anchor.name.first() == offset.name.first()
     and has_numbers(anchor, link, numbers_in(link.own_fields, recovered.bits))
-    and anchors.heard_together(heard_at(anchor), heard_at(offset), layout.window)
+    and heard_together(heard_at(anchor), heard_at(offset), layout.window)
 }
 
 // Whether the offset could mean the message at `index`, and no other of all the messages.

@@ -1,7 +1,7 @@
 // Turns recovered messages into each animal's track.
 import ./anchors { Anchor, AnchorKey, Candidate, Trouble }
 import ./field { Field, number_in }
-import ./layout { Layout, Link, PositionFields }
+import ./layout { Layout, Link, PositionFields, heard_together }
 import ./messages { Message, heard_at }
 import ./position { Flaw, Place, Position, has_fix, locate, plus_fields, start_of }
 
