@@ -25,12 +25,19 @@ pub proof fn same_bits_same_number(first: [Bool], second: [Bool], start: Int, wi
   claim number_at(first, start, width) == number_at(second, start, width)
 }
 
+// The same, as a machine word, which suits proofs about checksums.
+pub spec fn word_at(bits: [Bool], start: Int, width: Int) -> u64 {
+  if width <= 0 { return 0 }
+  (word_at(bits, start, width - 1) <<% 1) | u64(Int(bits.get(start + width - 1) == true))
+}
+
 pub fn Span.read(self, bits: [Bool]) -> u64 {
+  claim result == word_at(bits, @start, @width)
   claim result == number_at(bits, @start, @width)
 
   var number: u64 = 0
   for done, bit in bits[@start..@end()] {
-    invariant number == number_at(bits, @start, done)
+    invariant number == number_at(bits, @start, done) and number == word_at(bits, @start, done)
 
     number = (number <<% 1) | u64(Int(bit))
   }

@@ -1,5 +1,7 @@
 // The checksums that a layout can declare.
-import ./bits { Span, Width, all_ones }
+import ./bits { Span, Width, all_ones, word_at }
+
+part checksum_rules, proofs/checksum
 
 pub type Method = crc(poly: u64, is_reflected: Bool) | xor(word: Width) | sum(word: Width)
 
@@ -11,7 +13,11 @@ pub data Checksum {
   xorout: u64 = 0,
 }
 
-pub fn Checksum.passes(self, message: [Bool]) -> Bool { @mismatch(message) == 0 }
+pub fn Checksum.passes(self, message: [Bool]) -> Bool {
+  claim result == holds(self, message)
+
+  @mismatch(message) == 0
+}
 
 // Returns the checksum that the message should hold.
 pub fn Checksum.compute(self, message: [Bool]) -> u64 { @before_xorout(message) ^ @xorout }
@@ -20,6 +26,8 @@ pub fn Checksum.compute(self, message: [Bool]) -> u64 { @before_xorout(message) 
 // this, whatever the other bits are. For a sum the effects add up, and otherwise they combine by
 // exclusive or.
 pub fn Checksum.mismatch(self, message: [Bool]) -> u64 {
+  claim result == mismatch_of(self, message)
+
   computed = @before_xorout(message)
   stored = @stored.read(message) ^ @xorout
   match @method {
@@ -29,30 +37,58 @@ pub fn Checksum.mismatch(self, message: [Bool]) -> u64 {
 }
 
 fn Checksum.before_xorout(self, message: [Bool]) -> u64 {
+  claim result == total_of(self, covered_bits(self, message))
+
   input = @covered.map(position => message[position])
+  prove input == covered_bits(self, message)
   width = @stored.width
-  var total = @init
-  match @method {
-    :crc(poly, false) => total = crc(input, width, poly, @init)
-    :crc(poly, true) => {
-      low_bits_first = input.chunks(8).list().flat_map(byte => byte.reversed())
-      total = crc(low_bits_first, width, poly, @init).reverse_bits() >> (64 - width)
-    }
-    :xor(word) => for chunk in input.chunks(word) { total ^= word_value(chunk, word) }
-    :sum(word) => for chunk in input.chunks(word) { total = total +% word_value(chunk, word) }
+  total = match @method {
+    :crc(poly, false) => crc(input, width, poly, @init)
+    :crc(poly, true) => mirror(crc(low_bits_first(input), width, poly, @init), width)
+    :xor(word) => combine_words(input, word, false, @init)
+    :sum(word) => combine_words(input, word, true, @init)
   }
 
   total & all_ones(width)
 }
 
+fn mirror(register: u64, width: Width) -> u64 {
+  claim result == mirrored(register, width)
+
+  register.reverse_bits() >> (64 - width)
+}
+
+// The layout only allows `reflect` over whole bytes.
+fn low_bits_first(input: [Bool]) -> List<Bool> {
+  claim result == reflected(input)
+
+  List.filled_by(input.size, at => input[at / 8 * 8 + 7 - at % 8])
+}
+
 // A last word that is cut short is filled with zeros.
-fn word_value(chunk: [Bool], word: Width) -> u64 {
-  Span { start: 0, width: chunk.size }.read(chunk) << (word - chunk.size)
+fn combine_words(input: [Bool], word: Width, is_sum: Bool, init: u64) -> u64 {
+  claim result == words_total(input, word, is_sum, init, input.size.ceil_div(word))
+
+  var total = init
+  for index in 0..input.size.ceil_div(word) {
+    invariant total == words_total(input, word, is_sum, init, index)
+
+    start = index * word
+    width = min(word, input.size - start)
+    value = Span { start, width }.read(input) <<% (word - width)
+    total = if is_sum { total +% value } else { total ^ value }
+  }
+
+  total
 }
 
 fn crc(input: [Bool], width: Width, poly: u64, init: u64) -> u64 {
+  claim result == register_after(input, width, poly, init, input.size)
+
   var register = init
-  for bit in input {
+  for done, bit in input {
+    invariant register == register_after(input, width, poly, init, done)
+
     feedback = ((register >> (width - 1)) & 1) ^ u64(Int(bit))
     register = ((register <<% 1) ^ (poly * feedback)) & all_ones(width)
   }

@@ -1,6 +1,7 @@
 // Joins the stages, from the lines that were received to the positions. Its claims are the
 // program's rules, about all that the report goes on to print.
 import ./bits
+import ./checksum { holds }
 import ./field { number_in }
 import ./layout { Layout }
 import ./messages { are_all_apart, how_many, is_voted }
@@ -54,6 +55,6 @@ spec fn is_good_source(layout: Layout, sifted: Sifted, index: Int, animal: Int) 
   message = sifted.messages.get(index) else return false
   kind = layout.kinds.get(message.kind) else return false
   :recovered(recovered) = message.outcome else return false
-  (kind.checksum is none or (kind.checksum is some(rule) and rule.passes(recovered.bits)))
+  (kind.checksum is none or (kind.checksum is some(rule) and holds(rule, recovered.bits)))
     and every one in message.copies { number_in(kind.animal, one.bits) == animal }
 }

@@ -37,7 +37,7 @@ pub spec fn is_outcome_of(outcome: Outcome, kind: Kind, copies: [Bits], needed: 
       kind.size,
       kind.checksum is not none,
     )
-      and (kind.checksum is none or (kind.checksum is some(rule) and rule.passes(recovered.bits)))
+      and (kind.checksum is none or (kind.checksum is some(rule) and holds(rule, recovered.bits)))
       and copies.size >= needed
     :lost(:tied(_) | :too_unlike(_)) => has_tie
     :lost(:fails_checksum) => kind.checksum is not none and not has_tie

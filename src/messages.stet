@@ -1,5 +1,6 @@
 // Gathers the copies of each message, and decides which messages were recovered.
 import ./bits { Bits, number_at }
+import ./checksum { holds }
 import ./field { number_in }
 import ./layout { Kind, Layout, heard_together, within_window }
 import ./receptions { Reception }

@@ -1,6 +1,6 @@
 // Settles the copies of one message, by a vote on each bit.
 import ./bits { Bits }
-import ./checksum { Checksum }
+import ./checksum { Checksum, holds }
 import ./ties
 
 pub type Verdict = settled(bits: Bits, broken_ties: Size) | tied(ties: Size) | fails_checksum
@@ -60,7 +60,7 @@ pub fn settle(copies: [Bits], size: Size, checksum: Checksum?) -> Verdict {
 
   // No majority is overruled, and no tie is broken without a checksum.
   claim if result is :settled(bits, _) { is_sound(bits, copies, size, checksum is not none) }
-  claim if result is :settled(bits, _) and checksum is some(rule) { rule.passes(bits) }
+  claim if result is :settled(bits, _) and checksum is some(rule) { holds(rule, bits) }
 
   // Only a tie or a checksum can keep a message from being settled.
   claim if every position in 0..size { is_decided(copies, position) } {
@@ -97,7 +97,7 @@ fn filled(votes: Tally, ones: ties.Filling) -> Bits {
 pub proof fn minority_damage_is_mended(sent: Bits, copies: [Bits], checksum: Checksum?) {
   require copies.all(bits => bits.size == sent.size)
   require every position in 0..sent.size { has_majority(copies, position, sent[position]) }
-  require checksum is none or (checksum is some(rule) and rule.passes(sent))
+  require checksum is none or (checksum is some(rule) and holds(rule, sent))
   claim if settle(copies, sent.size, checksum) returns verdict {
     verdict is :settled(bits, 0) and bits == sent
   }
