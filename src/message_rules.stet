@@ -37,13 +37,20 @@ pub spec fn is_outcome_of(outcome: Outcome, kind: Kind, copies: [Bits], needed: 
       kind.size,
       kind.checksum is not none,
     )
-      and (kind.checksum is none or (kind.checksum is some(rule) and holds(rule, recovered.bits)))
+      and (kind.checksum is none
+        or (kind.checksum is some(rule)
+          and holds(rule, recovered.bits)
+          and vote.is_only_answer(recovered.bits, copies, rule)))
       and copies.size >= needed
     :lost(:tied(_) | :too_unlike(_)) => has_tie
     :lost(:fails_checksum) => kind.checksum is not none and not has_tie
     :lost(:too_few_copies(_)) => copies.size < needed
     :lost(:reused_identity(_) | :tipped(_)) => true
   }
+}
+
+spec fn without_padding(kind: Kind, copies: [Reception]) -> [Bits] {
+  copies.map(one => copy one.bits[..min(kind.size, one.bits.size)])
 }
 
 // The message is made of copies with one identity, which is its name, and its outcome is their
@@ -56,7 +63,7 @@ pub spec fn is_voted(layout: Layout, message: Message) -> Bool {
     and is_outcome_of(
       message.outcome,
       kind,
-      message.copies.map(one => one.bits),
+      without_padding(kind, message.copies),
       copies_needed(layout, kind),
     )
 }

@@ -231,6 +231,7 @@ fn Message.of(layout: Layout, index: Size, take copies: List<Reception>) -> Mess
   kind = layout.kinds[index]
   name = kind.naming.map(field => field.count(copies[0].bits))
   unpadded: List<Bits> = copies.map(reception => copy reception.bits[..kind.size])
+  prove unpadded == without_padding(kind, copies)
   is_drawn_out = not within_window(layout.window, copies[0].heard, copies[copies.size - 1].heard)
   outcome = decide(kind, unpadded, layout.min_copies else kind.copies_to_confirm(), is_drawn_out)
   Message { kind: index, name, copies, outcome }

@@ -27,6 +27,12 @@ pub spec fn is_sound(bits: [Bool], copies: [Bits], size: Int, may_break_ties: Bo
   }
 }
 
+pub spec fn is_only_answer(bits: [Bool], copies: [Bits], rule: Checksum) -> Bool {
+  every other: Bits {
+    if is_sound(other, copies, bits.size, true) and holds(rule, other) { other == bits }
+  }
+}
+
 fn majority_at(copies: [Bits], position: Size) -> Bool? {
   require copies.all(bits => position < bits.size)
   claim (result == true) == has_majority(copies, position, true)
@@ -61,6 +67,11 @@ pub fn settle(copies: [Bits], size: Size, checksum: Checksum?) -> Verdict {
   // No majority is overruled, and no tie is broken without a checksum.
   claim if result is :settled(bits, _) { is_sound(bits, copies, size, checksum is not none) }
   claim if result is :settled(bits, _) and checksum is some(rule) { holds(rule, bits) }
+
+  // A tie is only broken if it has one answer: no other message that the majorities allow passes.
+  claim if result is :settled(bits, _) and checksum is some(rule) {
+    is_only_answer(bits, copies, rule)
+  }
 
   // Only a tie or a checksum can keep a message from being settled.
   claim if every position in 0..size { is_decided(copies, position) } {
