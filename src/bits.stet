@@ -48,9 +48,14 @@ pub fn Span.read(self, bits: [Bool]) -> u64 {
 // Returns the largest number that fits in `width` bits.
 pub fn all_ones(width: Width) -> u64 { u64.max_value() >> (64 - width) }
 
+pub spec fn differences(message: [Bool], received: [Bool]) -> Int {
+  range_list(0, message.size).count(position => message.get(position) != received.get(position))
+}
+
 // Counts the bits of `message` that `received` has wrong. `received` may end with padding.
 pub fn distance(message: [Bool], received: [Bool]) -> Int {
   require message.size <= received.size
+  claim result == differences(message, received)
 
   var count = 0
   for position, bit in message { count += Int(bit != received[position]) }

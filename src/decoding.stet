@@ -4,7 +4,7 @@ import ./bits
 import ./checksum { holds }
 import ./field { number_in }
 import ./layout { Layout }
-import ./messages { are_all_apart, how_many, is_voted }
+import ./messages { are_all_apart, are_of_no_kind, how_many, is_voted }
 import ./receptions { Reception, is_blank }
 import ./strays { Sifted }
 import ./tracks { Tracks, is_track_of }
@@ -14,6 +14,7 @@ pub data Decoded { sifted: Sifted, tracks: Tracks, unreadable: List<List<u8>> }
 pub fn decode(layout: Layout, lines: [List<u8>]) -> Decoded {
   claim every message in result.sifted.messages { is_voted(layout, message) }
   claim are_all_apart(layout, result.sifted.messages)
+  claim are_of_no_kind(layout, result.sifted.unrecognized)
   claim is_track_of(result.tracks, layout, result.sifted.messages)
 
   // Every line that holds anything is counted.

@@ -9,6 +9,12 @@ pub spec fn is_of_kind(kind: Kind, bits: [Bool]) -> Bool {
     }
 }
 
+pub spec fn are_of_no_kind(layout: Layout, received: [Reception]) -> Bool {
+  every one in received {
+    every kind in layout.kinds { not is_of_kind(kind, one.bits) }
+  }
+}
+
 pub spec fn have_one_identity(kind: Kind, one: Reception, other: Reception) -> Bool {
   every position in kind.identifying { one.bits.get(position) == other.bits.get(position) }
 }
@@ -29,7 +35,6 @@ pub spec fn copies_needed(layout: Layout, kind: Kind) -> Int {
 
 // Whether the outcome is what the vote of these copies allows.
 pub spec fn is_outcome_of(outcome: Outcome, kind: Kind, copies: [Bits], needed: Int) -> Bool {
-  has_tie = any position in 0..kind.size { not vote.is_decided(copies, position) }
   match outcome {
     :recovered(recovered) => vote.is_sound(
       recovered.bits,
@@ -42,10 +47,15 @@ pub spec fn is_outcome_of(outcome: Outcome, kind: Kind, copies: [Bits], needed: 
           and holds(rule, recovered.bits)
           and vote.is_only_answer(recovered.bits, copies, rule)))
       and copies.size >= needed
-    :lost(:tied(_) | :too_unlike(_)) => has_tie
-    :lost(:fails_checksum) => kind.checksum is not none and not has_tie
+    :lost(:tied(_) | :too_unlike(_)) => any position in 0..kind.size {
+      not vote.is_decided(copies, position)
+    }
+    :lost(:fails_checksum) =>
+      kind.checksum is some(rule) and vote.has_no_answer(copies, kind.size, rule)
     :lost(:too_few_copies(_)) => copies.size < needed
-    :lost(:reused_identity(_) | :tipped(_)) => true
+    :lost(:reused_identity(winner) | :tipped(winner)) => vote.is_sound(
+      winner, copies, kind.size, true,
+    ) and any version in copies { bits.differences(winner, version) > 3 }
   }
 }
 

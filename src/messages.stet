@@ -43,6 +43,7 @@ pub data Gathered {
 pub fn gather(layout: Layout, take received: List<Reception>) -> Gathered {
   claim every message in result.messages { is_voted(layout, message) }
   claim are_all_apart(layout, result.messages)
+  claim are_of_no_kind(layout, result.unrecognized)
   claim every which: Reception? {
     how_many_voted(result.messages, which) + how_many(result.unrecognized, which)
       == how_many(old received, which)
@@ -56,7 +57,7 @@ pub fn gather(layout: Layout, take received: List<Reception>) -> Gathered {
         == how_many((old received)[..done], which)
     }
 
-    invariant gathered.messages.is_empty()
+    invariant gathered.messages.is_empty() and are_of_no_kind(layout, gathered.unrecognized)
     invariant every key, copies in groups {
       key.0 < layout.kinds.size
         and every one in copies { is_filed_under(layout.kinds[key.0], one.bits, key.1) }

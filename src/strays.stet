@@ -41,6 +41,7 @@ pub fn set_aside(layout: Layout, take gathered: Gathered) -> Sifted {
   proved require are_all_apart(layout, gathered.messages)
   claim every message in result.messages { is_voted(layout, message) }
   claim are_all_apart(layout, result.messages)
+  claim every one in result.unrecognized { (old gathered.unrecognized).has(one) }
   claim every which: Reception? {
     result.counted(which)
       == how_many_voted(old gathered.messages, which) + how_many(old gathered.unrecognized, which)
@@ -55,6 +56,7 @@ fn sift_once(layout: Layout, take before: Sifted) -> Sifted {
   proved require are_all_apart(layout, before.messages)
   claim every message in result.messages { is_voted(layout, message) }
   claim are_all_apart(layout, result.messages)
+  claim every one in result.unrecognized { (old before.unrecognized).has(one) }
   claim every which: Reception? { result.counted(which) == (old before).counted(which) }
 
   originals = find_originals(layout, before.messages)

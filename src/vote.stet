@@ -33,6 +33,12 @@ pub spec fn is_only_answer(bits: [Bool], copies: [Bits], rule: Checksum) -> Bool
   }
 }
 
+pub spec fn has_no_answer(copies: [Bits], size: Int, rule: Checksum) -> Bool {
+  every bits: Bits {
+    not (is_sound(bits, copies, size, true) and holds(rule, bits))
+  }
+}
+
 fn majority_at(copies: [Bits], position: Size) -> Bool? {
   require copies.all(bits => position < bits.size)
   claim (result == true) == has_majority(copies, position, true)
@@ -82,7 +88,9 @@ pub fn settle(copies: [Bits], size: Size, checksum: Checksum?) -> Verdict {
     every position in 0..size { is_decided(copies, position) }
   }
 
-  claim if result is :fails_checksum { checksum is not none }
+  claim if result is :fails_checksum {
+    checksum is some(rule) and has_no_answer(copies, size, rule)
+  }
 
   votes = tally(copies, size)
   tied = List.filled_by(size, position => position).filter(position => votes[position] is none)
