@@ -40,7 +40,6 @@ fn Checksum.before_xorout(self, message: [Bool]) -> u64 {
   claim result == total_of(self, covered_bits(self, message))
 
   input = @covered.map(position => message[position])
-  prove input == covered_bits(self, message)
   width = @stored.width
   total = match @method {
     :crc(poly, false) => crc(input, width, poly, @init)
@@ -71,8 +70,6 @@ fn combine_words(input: [Bool], word: Width, is_sum: Bool, init: u64) -> u64 {
 
   var total = init
   for index in 0..input.size.ceil_div(word) {
-    invariant total == words_total(input, word, is_sum, init, index)
-
     start = index * word
     width = min(word, input.size - start)
     value = Span { start, width }.read(input) <<% (word - width)

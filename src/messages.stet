@@ -57,7 +57,6 @@ pub fn gather(layout: Layout, take received: List<Reception>) -> Gathered {
         == how_many((old received)[..done], which)
     }
 
-    invariant gathered.messages.is_empty() and are_of_no_kind(layout, gathered.unrecognized)
     invariant every key, copies in groups {
       key.0 < layout.kinds.size
         and every one in copies { is_filed_under(layout.kinds[key.0], one.bits, key.1) }
@@ -131,9 +130,6 @@ pub fn vote_on(layout: Layout, kind: Size, take copies: List<Reception>) -> List
   for done, run in take runs {
     invariant found.size == done
       and every i in 0..done { found[i].copies == all_runs[i] and found[i].kind == kind }
-    invariant every which: Reception? {
-      how_many_voted(found, which) == all_runs[..done].sum(earlier => how_many(earlier, which))
-    }
 
     found.push(Message.of(layout, kind, run))
   }
@@ -186,6 +182,8 @@ fn Message.of(layout: Layout, index: Size, take copies: List<Reception>) -> Mess
   kind = layout.kinds[index]
   name = kind.naming.map(field => field.count(copies[0].bits))
   unpadded: List<Bits> = copies.map(reception => copy reception.bits[..kind.size])
+
+  // The vote is given the same bits that the claim reads.
   prove unpadded == without_padding(kind, copies)
   is_drawn_out = not within_window(layout.window, copies[0].heard, copies[copies.size - 1].heard)
   outcome = decide(kind, unpadded, layout.min_copies else kind.copies_to_confirm(), is_drawn_out)

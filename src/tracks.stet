@@ -32,7 +32,6 @@ pub fn build(layout: Layout, messages: [Message]) -> Tracks {
 
   var tracks = Tracks {}
   for index, message in messages {
-    invariant every point in tracks.points { is_rightly_placed(layout, messages, point) }
     invariant every withheld in tracks.withheld { is_rightly_withheld(layout, messages, withheld) }
     invariant every other in 0..messages.size {
       every place: Size {
@@ -52,9 +51,6 @@ pub fn build(layout: Layout, messages: [Message]) -> Tracks {
       }
 
       invariant every point in tracks.points { is_rightly_placed(layout, messages, point) }
-      invariant every withheld in tracks.withheld {
-        is_rightly_withheld(layout, messages, withheld)
-      }
 
       match resolve(layout, messages, by_kind[message.kind], index, slot) {
         :placed(point) => tracks.points.push(point)
@@ -110,6 +106,7 @@ fn resolve(layout: Layout, messages: [Message], by_key: ByKey, index: Size, slot
     :other => panic("it has no positions")
   }
 
+  // Either way, the fields are added to what the rules say that they count from.
   prove base_of(layout, messages, message, anchor) == base.place()
   place = locate(base, fields, recovered.bits) catch flaw {
     return :withheld(Withheld { message: index, slot, reason: :flaw(flaw, anchor) })
@@ -158,15 +155,6 @@ fn candidates(layout: Layout, messages: [Message], link: Link) -> List<Candidate
 
   var found = List<Candidate>()
   for index, message in messages {
-    invariant every candidate in found { describes(candidate, layout, messages, link) }
-    invariant every key: AnchorKey {
-      every done in 0..index {
-        if has_key(messages[done], link, key) {
-          any candidate in found { candidate.message == done and candidate.key == key }
-        }
-      }
-    }
-
     if message.kind != link.anchor { continue }
     (heard, place) = (message.heard(), usable_fix(layout, message))
     found.append(keys_of(message, link)

@@ -37,7 +37,6 @@ pub proof fn mismatches_agree(rule: Checksum, a: [Bool], b: [Bool], c: [Bool], d
   (w, x) = (word_at(a, start, width), word_at(b, start, width))
   (y, z) = (word_at(c, start, width), word_at(d, start, width))
   words_balance(a, b, c, d, start, width)
-  flips_balance(w, x, y, z, key)
   totals = [total_of(rule, p), total_of(rule, q), total_of(rule, r), total_of(rule, s)]
   differences_agree(width, totals, [w ^ key, x ^ key, y ^ key, z ^ key])
 }
@@ -237,11 +236,6 @@ proof fn shifts_balance(a: u64, b: u64, c: u64, d: u64, place: Width) {
   require are_balanced_words(a, b, c, d)
 
   claim are_balanced_words(a <<% shift, b <<% shift, c <<% shift, d <<% shift) by bits
-}
-
-proof fn flips_balance(a: u64, b: u64, c: u64, d: u64, key: u64) {
-  require are_balanced_words(a, b, c, d)
-  claim are_balanced_words(a ^ key, b ^ key, c ^ key, d ^ key) by bits
 }
 
 proof fn balanced_words_add_up(a: u64, b: u64, c: u64, d: u64) {

@@ -92,7 +92,6 @@ proof fn effects_add_up(
   }
 
   alone = message.with_item_at(position, true)
-  prove now == before.with_item_at(position, true) and not before[position]
   checksum.mismatches_agree(rule, now, message, before, alone)
   (start, picks) = (mismatch_of(rule, message), picks_of(other, tied))
   if rule.method is :sum(_) {
@@ -363,7 +362,6 @@ proof fn next_pick(
   one_more_pick(effects, before, index, effects.size)
   total = sum_total(effects, before, effects.size)
   mask_drops_out(width, mismatch +% total, effects[index])
-  prove mismatch +% (total +% effects[index]) == (mismatch +% total) +% effects[index]
 }
 
 // The effects that are left can't change this column, or any below it.
@@ -405,8 +403,6 @@ proof fn column_is_clear(
   low_columns_are_final(effects, picks, columns, effects.size)
   (part, whole) =
     (sum_total(effects, so_far, effects.size), sum_total(effects, picks, effects.size))
-  mask_drops_out(columns, part, mismatch)
-  mask_drops_out(columns, whole, mismatch)
   same_low_bits(mismatch +% part, mismatch +% whole, columns, width)
 }
 
