@@ -118,22 +118,44 @@ within the window of it.
 well, but an offset whose own anchor was never heard would be given the other one.
 
 ## What's proved and what's tested
-Proved, for every input on which the program finishes:
-- The order of the lines never changes the track or the account.
-- A vote never overrules the majority on any bit, and never breaks a tie without a checksum. If most
-  copies have each bit right, the vote gives the message that was sent.
-- What a vote recovers passes its checksum. After a tie, that is checked on every call.
-- Positions are listed by animal and then by time, and come only from recovered messages.
-- An offset is only credited to a recovered anchor of the same animal, whose fields match its `from`
-  line, and which was heard within any window. Among the anchors that were found for it, it gets one
-  exactly when just one matches and that one has a position.
-- Adding an offset to a position is exact, to a billionth of a second or a degree.
+The proofs begin with the layout and the receptions as they were read, and end with the positions and
+entries that are about to be printed. They hold for every input on which the program finishes.
+src/decoding.stet has the main claims.
 
-Only tested:
-- That a broken tie had just one answer (against trying every answer), and the checksums themselves
-  (against published check values).
-- Reading layouts, receptions and fields, and printing the results.
-- Grouping copies, recognizing strays and reused numbers, and finding all of an offset's possible
-  anchors.
-- That the track holds every recoverable position at its true place, and that every reception is
-  counted. The tests use simulated seasons, one of them of a million receptions, which takes seconds.
+**Proved of the input as a whole:**
+- The order of the lines never changes the track or the account. This one covers the printed text.
+- Every line that isn't blank or a comment is counted. Each reception votes in one message, is a stray,
+  or is unrecognized, and it's only unrecognized if no kind has its length and `=` fields.
+
+**Proved of each message, once strays are set aside:**
+- Its copies agree on every identifying bit. Copies that agree so vote together, unless they were heard
+  more than a window apart.
+- If it's recovered, it has `min-copies` copies, no majority of them is overruled on any bit, and it
+  passes its checksum. After a tie, the checksum is tested again on every call.
+- A tie is never broken without a checksum, nor if a second way to fill the tied bits would pass. That
+  holds for every method and width.
+- It's only lost if its vote is tied or fails the checksum, if it has too few copies, or if some copy
+  is more than 3 bits from the winner.
+
+**Proved of the track:**
+- Positions are listed by animal and then by time.
+- An anchor's time and place are what its fields hold, by their sign, scale and bias, counted from the
+  epoch. An offset's are its anchor's plus its own fields, exactly, to a billionth of a second or a
+  degree. Every copy of both messages names the track's animal.
+- That anchor was recovered, matches the `from` line, and was heard within any window. No other
+  anchor, recovered or lost, both matches and was heard in that time.
+- Each position of each recovered message is placed or withheld, just once, and the reason for
+  withholding it is true. So whatever can be placed is.
+
+**Only tested:**
+- Reading layouts and hex, and printing the rows, entries and totals. That a layout's animal field is
+  among its identifying bits is checked as it's read.
+- That the checksums are the standard ones (against published check values), and that a tie which has
+  one answer does get broken (against trying every answer, up to 17 tied bits with the layout above).
+- Which copies are strays, that a long gap starts a new message, and the exact limits for losing a
+  message whose copies look like different ones.
+- That the track is where the animal really went. No proof can show that, since damage can make one
+  message look like another. The tests simulate seasons with windows, every kind of message, and
+  damaged identifying bits under CRCs of 16, 8 and 4 bits, parity or no checksum. Of 250 seasons that
+  are crowded with strays, one has a false position, under parity (NOTES.md has the question). Another
+  season has a million receptions, and takes seconds.
