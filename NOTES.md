@@ -14,8 +14,9 @@
   `window` tells the rounds apart by when they were heard. Without one, a number is taken to be used
   once, and a round whose anchor was never heard can't be detected.
 - **May two strays pose as a message that never arrived?** Without a checksum of 8 bits or more over
-  all the fields, they can: if they share their other damage, or if their original was lost or has no
-  more copies than they do. Nothing shows that they aren't real. A higher `min-copies` helps.
+  all the fields, they can: if they share their other damage, if their original has no more copies than
+  they do, or if it was lost, or only recovered after the last look for strays. They are then taken for
+  a real message. A higher `min-copies` helps.
 
 ## Rules that must always hold
 1. Each bit of a recovered message is the one that most of its copies have.
@@ -40,7 +41,7 @@
 - Without such a checksum, a message is lost if its vote was tipped: some copies, but not most, differ
   from the winner in over 6 bits and over an eighth of its bits, and without those copies some bit
   would lose its majority.
-- Strays are looked for twice, the second time among the messages that voted again without theirs.
+- Strays are looked for twice, the second time after the first ones have lost their votes.
 - An anchor that was lost still makes an offset ambiguous, if any of its copies has the offset's number.
 - With a window, a gap longer than the window starts a new message, and a message counts as heard when
   its middle copy was. Without one, the times of receptions are ignored. The gaps are measured again
