@@ -92,6 +92,9 @@ proof fn effects_add_up(
   }
 
   alone = message.with_item_at(position, true)
+
+  // The same bit is set in both pairs, so the four messages are balanced.
+  prove now == before.with_item_at(position, true) and not before[position]
   checksum.mismatches_agree(rule, now, message, before, alone)
   (start, picks) = (mismatch_of(rule, message), picks_of(other, tied))
   if rule.method is :sum(_) {
