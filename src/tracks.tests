@@ -120,3 +120,38 @@ test "an offset that was heard between two anchors with its number takes neither
   ]
   expect tracks_of(collar.layout("window 2d"), lines)[2..] == ["ambiguous"]
 }
+
+// Each stray is a copy of a neighboring message that was never recovered, so nothing gives it away.
+// It ties with the message's own copy, and the checksum picks the right one.
+test "a stray's time doesn't bring an anchor within the window of the next round's offset" {
+  lines = [
+    heard_on(2, collar.step(1, 0, 1, 1, 0)),
+    heard_on(3, collar.fix(1, 60, 6_100_000, 200)),
+    heard_on(5, flip(collar.fix(0, 4156, 6_100_000, 200), [15])),
+    heard_on(7, collar.step(1, 0, 1, 2, 0)),
+  ]
+  expect tracks_of(collar.layout("window 2d"), lines)
+    == ["7 2026-01-01T01:00:00Z 61 0.002", "7 2026-01-01T01:01:00Z 61.00001 0.002", "never_arrived"]
+}
+
+test "nor an offset within the window of the next round's anchor" {
+  lines = [
+    heard_on(3, collar.step(1, 0, 1, 1, 0)),
+    heard_on(5, flip(collar.step(0, 0, 1, 3, 0), [15])),
+    heard_on(7, collar.fix(1, 8000, 0, 0)),
+  ]
+  expect tracks_of(collar.layout("window 2d"), lines)
+    == ["7 2026-01-06T13:20:00Z 0 0", "never_arrived"]
+}
+
+test "a stray may be just like an anchor's own copy, so both have to be within the window" {
+  resting = Collar { check: none }
+  lines = [
+    heard_on(3, resting.fix(1, 60, 0, 0)),
+    heard_on(5, resting.fix(1, 60, 0, 0)),
+    heard_on(7, resting.step(1, 0, 1, 2, 0)),
+    heard_on(7, resting.step(1, 0, 1, 2, 0)),
+  ]
+  expect tracks_of(resting.layout("window 2d"), lines)
+    == ["7 2026-01-01T01:00:00Z 0 0", "too_spread_out"]
+}
