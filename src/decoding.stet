@@ -4,7 +4,7 @@ import ./bits
 import ./checksum { holds }
 import ./field { number_in }
 import ./layout { Layout }
-import ./messages { are_all_apart, are_of_no_kind, how_many, is_voted }
+import ./messages { Message, are_all_apart, are_of_no_kind, how_many, is_voted, is_witness }
 import ./receptions { Reception, is_blank }
 import ./strays { Sifted }
 import ./tracks { Tracks, is_track_of }
@@ -37,6 +37,14 @@ pub fn decode(layout: Layout, lines: [List<u8>]) -> Decoded {
           and is_good_source(layout, result.sifted, anchor, point.animal)))
   }
 
+  // Whichever of their copies are really theirs, an offset and its anchor were heard within one
+  // window. So a stray's time can't pair messages from two rounds of a number.
+  claim every point in result.tracks.points {
+    if point.anchor is some(anchor) and layout.window is some(window) {
+      share_a_window(result.sifted.messages[point.message], result.sifted.messages[anchor], window)
+    }
+  }
+
   receptions.Input { receptions: received, unreadable } =
     receptions.parse(lines, layout.window is not none)
   sifted = strays.set_aside(layout, messages.gather(layout, received))
@@ -58,4 +66,17 @@ spec fn is_good_source(layout: Layout, sifted: Sifted, index: Int, animal: Int) 
   :recovered(recovered) = message.outcome else return false
   (kind.checksum is none or (kind.checksum is some(rule) and holds(rule, recovered.bits)))
     and every one in message.copies { number_in(kind.animal, one.bits) == animal }
+}
+
+spec fn share_a_window(offset: Message, anchor: Message, window: Duration) -> Bool {
+  every one in offset.copies {
+    every other in anchor.copies {
+      if is_witness(offset, one)
+          and is_witness(anchor, other)
+          and one.heard is some(a)
+          and other.heard is some(b) {
+        max(a, b) - min(a, b) <= window
+      }
+    }
+  }
 }

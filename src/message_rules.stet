@@ -63,6 +63,14 @@ spec fn without_padding(kind: Kind, copies: [Reception]) -> [Bits] {
   copies.map(one => copy one.bits[..min(kind.size, one.bits.size)])
 }
 
+// Whether the copy's time may be the message's own. That's only ruled out if the message was
+// recovered, and this copy is over 3 bits from it while some other isn't.
+pub spec fn is_witness(message: Message, one: Reception) -> Bool {
+  :recovered(recovered) = message.outcome else return true
+  bits.differences(recovered.bits, one.bits) <= 3
+    or every other in message.copies { bits.differences(recovered.bits, other.bits) > 3 }
+}
+
 // The message is made of copies with one identity, which is its name, and its outcome is their
 // vote.
 pub spec fn is_voted(layout: Layout, message: Message) -> Bool {
