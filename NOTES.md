@@ -46,6 +46,8 @@
 - With a window, a gap longer than the window starts a new message, and a message counts as heard when
   its middle copy was. Without one, the times of receptions are ignored. The gaps are measured again
   once strays are set aside.
+- If some copies are within 3 bits of a recovered message, the times of the others don't count, either
+  for its middle copy or for whether an offset and its anchor were heard within one window.
 - A message is lost if its copies were heard over more than a window, and two or more of them are over
   3 bits from the winner, since a stray may have joined two rounds of its number.
 - Longitude wraps into -180 up to 180. A latitude beyond a pole, a longitude field beyond ±360, or a

@@ -111,8 +111,8 @@ also lets a lone damaged copy pass for another animal's message or another ancho
 ### When numbers are reused
 If anchor numbers wrap within your data, give a `window`: a length of time within which all the copies
 of an anchor and of its offsets are heard. A number mustn't come round again until more than twice that
-has passed, and every reception then needs its time. An offset only takes an anchor that was heard
-within the window of it.
+has passed, and every reception then needs its time. An offset only takes an anchor if their copies
+were all heard within the window of each other.
 
 **Without a window, each number is taken to be used once.** Reuse is caught if both anchors were heard
 well, but an offset whose own anchor was never heard would be given the other one.
@@ -142,8 +142,9 @@ src/decoding.stet has the main claims.
 - An anchor's time and place are what its fields hold, by their sign, scale and bias, counted from the
   epoch. An offset's are its anchor's plus its own fields, exactly, to a billionth of a second or a
   degree. Every copy of both messages names the track's animal.
-- That anchor was recovered, matches the `from` line, and was heard within any window. No other
-  anchor, recovered or lost, both matches and was heard in that time.
+- That anchor was recovered and matches the `from` line. With a window, each of its copies was heard
+  within the window of each of the offset's, leaving out any that is over 3 bits from its message while
+  another isn't. No other anchor, recovered or lost, both matches and counts as heard in that time.
 - Each position of each recovered message is placed or withheld, just once, and the reason for
   withholding it is true. So whatever can be placed is.
 
@@ -152,8 +153,8 @@ src/decoding.stet has the main claims.
   among its identifying bits is checked as it's read.
 - That the checksums are the standard ones (against published check values), and that a tie which has
   one answer does get broken (against trying every answer, up to 17 tied bits with the layout above).
-- Which copies are strays, that a long gap starts a new message, and the exact limits for losing a
-  message whose copies look like different ones.
+- Which copies are strays, that a long gap starts a new message, that a message counts as heard at its
+  middle copy, and the exact limits for losing a message whose copies look like different ones.
 - That the track is where the animal really went. No proof can show that, since damage can make one
   message look like another. The tests simulate seasons with windows, every kind of message, and
   damaged identifying bits under CRCs of 16, 8 and 4 bits, parity or no checksum. Of 250 seasons that

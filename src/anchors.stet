@@ -1,4 +1,5 @@
 // Finds the anchor that an offset counts from, or says why there is none to trust.
+import ./hearing { Hearing, are_spread_out }
 import ./layout { heard_together, within_window }
 import ./position { Position }
 
@@ -9,27 +10,27 @@ pub data AnchorKey { animal: i128, values: List<i128> }
 pub data Candidate {
   message: Size,  // its index in the messages
   key: AnchorKey,
-  heard: Moment?,
+  hearing: Hearing?,
   position: Position?,  // none if the message was lost, or held no usable fix
 }
 
 pub data Anchor { message: Size, position: Position }
 
-pub type Trouble = never_arrived | not_recovered | ambiguous
+pub type Trouble = never_arrived | not_recovered | ambiguous | too_spread_out
 
 pub spec fn could_be_meant(
   candidate: Candidate,
   key: AnchorKey,
-  heard: Moment?,
+  heard: Hearing?,
   window: Duration?,
 ) -> Bool {
-  candidate.key == key and heard_together(candidate.heard, heard, window)
+  candidate.key == key and heard_together(candidate.hearing?.middle, heard?.middle, window)
 }
 
 pub fn choose(
   candidates: [Candidate],
   key: AnchorKey,
-  heard: Moment?,
+  heard: Hearing?,
   window: Duration?,
 ) -> Anchor {
   // The anchor is the one that the offset names, and no other message could be meant.
@@ -38,6 +39,7 @@ pub fn choose(
       could_be_meant(chosen, key, heard, window)
         and chosen.message == result.message
         and chosen.position == result.position
+        and not are_spread_out(chosen.hearing, heard, window)
     }
   }
 
@@ -60,11 +62,15 @@ pub fn choose(
           could_be_meant(other, key, heard, window) and other.message != one.message
         }
       }
+      :too_spread_out => any one in candidates {
+        could_be_meant(one, key, heard, window) and are_spread_out(one.hearing, heard, window)
+      }
     }
   }
 
   named = candidates.filter(
-    candidate => within_window(window, candidate.heard, heard) and candidate.key == key
+    candidate => within_window(window, candidate.hearing?.middle, heard?.middle)
+      and candidate.key == key
   )
   if named.is_empty() { fail Trouble.never_arrived }
   chosen =
@@ -72,5 +78,8 @@ pub fn choose(
 
   // Even an anchor that was lost is a rival, since it may be the one that the offset means.
   if named.any(candidate => candidate.message != chosen.message) { fail Trouble.ambiguous }
+
+  // A middle copy may be a stray that looks just like the message, so the rest have to agree.
+  if are_spread_out(chosen.hearing, heard, window) { fail Trouble.too_spread_out }
   Anchor { message: chosen.message, position: chosen.position else panic("it has a position") }
 }

@@ -71,8 +71,8 @@ spec fn is_good_source(layout: Layout, sifted: Sifted, index: Int, animal: Int) 
 spec fn share_a_window(offset: Message, anchor: Message, window: Duration) -> Bool {
   every one in offset.copies {
     every other in anchor.copies {
-      if is_witness(offset, one)
-          and is_witness(anchor, other)
+      if is_witness(one, offset.copies, offset.outcome)
+          and is_witness(other, anchor.copies, anchor.outcome)
           and one.heard is some(a)
           and other.heard is some(b) {
         max(a, b) - min(a, b) <= window

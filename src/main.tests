@@ -110,6 +110,17 @@ test "with a window, each line needs a time, and messages are named with theirs"
   })
 }
 
+test "the account says when an anchor was heard only partly within the window" with scenarios {
+  fix = collar.fix(1, 0, 0, 0)
+  lines = [heard_on(1, fix), heard_on(3, fix), heard_on(4, collar.step(1, 0, 0, 0, 0))]
+  with_tool(() => {
+    write_file("layout", collar.layout_text("window 2d"))
+    expect run_command("layout", input: lines.join("\n")).stderr.lines()[0]
+      == "withheld step collar=7 fix=1 index=0 heard 2026-01-04T00:00:00Z: "
+        + "its anchor (fix collar=7 number=1) was heard only partly within the window"
+  })
+}
+
 const example_layout: [u8] = embed "../examples/caribou.layout"
 const example_receptions: [u8] = embed "../examples/caribou.txt"
 const example_track: [u8] = embed "../examples/track.csv"

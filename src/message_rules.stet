@@ -65,10 +65,32 @@ spec fn without_padding(kind: Kind, copies: [Reception]) -> [Bits] {
 
 // Whether the copy's time may be the message's own. That's only ruled out if the message was
 // recovered, and this copy is over 3 bits from it while some other isn't.
-pub spec fn is_witness(message: Message, one: Reception) -> Bool {
-  :recovered(recovered) = message.outcome else return true
-  bits.differences(recovered.bits, one.bits) <= 3
-    or every other in message.copies { bits.differences(recovered.bits, other.bits) > 3 }
+pub spec fn is_witness(one: Reception, copies: [Reception], outcome: Outcome) -> Bool {
+  is_near(outcome, one) or every other in copies { not is_near(outcome, other) }
+}
+
+spec fn is_near(outcome: Outcome, one: Reception) -> Bool {
+  outcome is :recovered(recovered) and bits.differences(recovered.bits, one.bits) <= 3
+}
+
+// Whether the hearing takes in the time of every witness, and is made of no other times.
+spec fn is_hearing_of(hearing: Hearing?, copies: [Reception], outcome: Outcome) -> Bool {
+  (every one in copies {
+    if is_witness(one, copies, outcome) and one.heard is some(time) {
+      hearing is some(heard) and heard.first <= time <= heard.last
+    }
+  })
+    and if hearing is some(heard) {
+      is_witnessed(heard.first, copies, outcome)
+        and is_witnessed(heard.middle, copies, outcome)
+        and is_witnessed(heard.last, copies, outcome)
+    } else {
+      true
+    }
+}
+
+spec fn is_witnessed(time: Moment, copies: [Reception], outcome: Outcome) -> Bool {
+  any one in copies { one.heard == time and is_witness(one, copies, outcome) }
 }
 
 // The message is made of copies with one identity, which is its name, and its outcome is their
@@ -78,6 +100,7 @@ pub spec fn is_voted(layout: Layout, message: Message) -> Bool {
   first = message.copies.first() else return false
   are_copies(kind, message.copies)
     and message.name == kind.naming.map(field => number_in(field, first.bits))
+    and is_hearing_of(message.hearing, message.copies, message.outcome)
     and is_outcome_of(
       message.outcome,
       kind,

@@ -2,6 +2,7 @@
 import ./bits { Bits, number_at }
 import ./checksum { holds }
 import ./field { number_in }
+import ./hearing { Hearing }
 import ./layout { Kind, Layout, heard_together, within_window }
 import ./receptions { Reception }
 import ./vote
@@ -17,6 +18,7 @@ pub data Message {
   name: List<i128>,         // what the kind's naming fields hold
   copies: List<Reception>,  // in the order in which they were heard
   outcome: Outcome,
+  hearing: Hearing?,  // none if times aren't kept
 }
 
 // What a message is called in the output.
@@ -187,22 +189,31 @@ fn Message.of(layout: Layout, index: Size, take copies: List<Reception>) -> Mess
   prove unpadded == without_padding(kind, copies)
   is_drawn_out = not within_window(layout.window, copies[0].heard, copies[copies.size - 1].heard)
   outcome = decide(kind, unpadded, layout.min_copies else kind.copies_to_confirm(), is_drawn_out)
-  Message { kind: index, name, copies, outcome }
+  Message { kind: index, name, hearing: hearing_of(copies, outcome), copies, outcome }
+}
+
+// A stray that wasn't recognized may be from another round of the number. So if some copies are
+// close to what was recovered, the times of the others don't count.
+fn hearing_of(copies: [Reception], outcome: Outcome) -> Hearing? {
+  claim is_hearing_of(result, copies, outcome)
+
+  has_close = copies.any(one => outcome.is_close_to(one))
+  Hearing.of(copies.filter_map(one => if not has_close or outcome.is_close_to(one) {
+    one.heard
+  } else {
+    none
+  }))
+}
+
+fn Outcome.is_close_to(self, one: Reception) -> Bool {
+  claim result == is_near(self, one)
+
+  self is :recovered(recovered) and bits.distance(recovered.bits, one.bits) <= light_damage
 }
 
 pub fn Message.animal(self) -> i128 { @name[0] }
 
-pub spec fn heard_at(message: Message) -> Moment? {
-  middle = try message.copies.get(message.copies.size / 2)
-  middle.heard
-}
-
-// The time of the middle copy, which one misplaced copy can't drag far.
-pub fn Message.heard(self) -> Moment? {
-  claim result == heard_at(self)
-
-  @copies[@copies.size / 2].heard
-}
+pub fn Message.heard(self) -> Moment? { @hearing?.middle }
 
 pub fn Message.title(self) -> Title { Title { kind: @kind, name: @name, heard: @heard() } }
 

@@ -121,10 +121,11 @@ fn anchor_label(layout: Layout, link: Link, key: AnchorKey) -> Text {
 }
 
 table trouble_text(trouble: Trouble, has_window: Bool) -> Str {
-  :never_arrived | false => "never arrived"
-  :never_arrived | true  => "never arrived within the window"
-  :not_recovered | _     => "couldn't be recovered"
-  :ambiguous     | _     => "could be any of several messages"
+  :never_arrived  | false => "never arrived"
+  :never_arrived  | true  => "never arrived within the window"
+  :not_recovered  | _     => "couldn't be recovered"
+  :ambiguous      | _     => "could be any of several messages"
+  :too_spread_out | _     => "was heard only partly within the window"
 }
 
 fn totals(sifted: Sifted, built: Tracks, unreadable: Size) -> Text {

@@ -53,13 +53,15 @@ spec fn could_mean(layout: Layout, offset: Message, anchor: Message) -> Bool {
   :recovered(recovered) = offset.outcome else return false
   anchor.name.first() == offset.name.first()
     and has_numbers(anchor, link, numbers_in(link.own_fields, recovered.bits))
-    and heard_together(heard_at(anchor), heard_at(offset), layout.window)
+    and heard_together(anchor.hearing?.middle, offset.hearing?.middle, layout.window)
 }
 
-// Whether the offset could mean the message at `index`, and no other of all the messages.
+// Whether the offset could mean the message at `index`, and no other of all the messages, and the
+// two were heard wholly within any window.
 spec fn means_only(layout: Layout, messages: [Message], offset: Message, index: Int) -> Bool {
   0 <= index < messages.size
     and could_mean(layout, offset, messages[index])
+    and not are_spread_out(messages[index].hearing, offset.hearing, layout.window)
     and every other in 0..messages.size {
       if could_mean(layout, offset, messages[other]) { other == index }
     }
@@ -129,6 +131,9 @@ spec fn has_trouble(
     :ambiguous => any at, one in messages {
       could_mean(layout, offset, one)
         and any other_at, other in messages { could_mean(layout, offset, other) and other_at != at }
+    }
+    :too_spread_out => any one in messages {
+      could_mean(layout, offset, one) and are_spread_out(one.hearing, offset.hearing, layout.window)
     }
   }
 }

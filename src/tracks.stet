@@ -1,8 +1,9 @@
 // Turns recovered messages into each animal's track.
 import ./anchors { Anchor, AnchorKey, Candidate, Trouble }
 import ./field { Field, number_in }
+import ./hearing { are_spread_out }
 import ./layout { Layout, Link, PositionFields, heard_together }
-import ./messages { Message, heard_at }
+import ./messages { Message }
 import ./position { Flaw, Place, Position, has_fix, locate, plus_fields, start_of }
 
 part track_rules, proofs/tracks
@@ -134,7 +135,7 @@ fn find_anchor(
 
   claim if fails trouble { has_trouble(layout, messages, offset, trouble) }
 
-  anchors.choose(by_key.get(key) else [], key, offset.heard(), layout.window)
+  anchors.choose(by_key.get(key) else [], key, offset.hearing, layout.window)
 }
 
 fn index_anchors(layout: Layout, messages: [Message], link: Link) -> ByKey {
@@ -156,9 +157,9 @@ fn candidates(layout: Layout, messages: [Message], link: Link) -> List<Candidate
   var found = List<Candidate>()
   for index, message in messages {
     if message.kind != link.anchor { continue }
-    (heard, place) = (message.heard(), usable_fix(layout, message))
+    place = usable_fix(layout, message)
     found.append(keys_of(message, link)
-      .map(key => Candidate { message: index, key, heard, position: place }))
+      .map(key => Candidate { message: index, key, hearing: message.hearing, position: place }))
   }
 
   found

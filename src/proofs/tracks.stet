@@ -8,7 +8,7 @@ spec fn has_key(anchor: Message, link: Link, key: AnchorKey) -> Bool {
 spec fn describes(candidate: Candidate, layout: Layout, messages: [Message], link: Link) -> Bool {
   anchor = messages.get(candidate.message) else return false
   has_key(anchor, link, candidate.key)
-    and candidate.heard == heard_at(anchor)
+    and candidate.hearing == anchor.hearing
     and match candidate.position {
       some(known) => anchor_place(layout, anchor) == known.place()
       none => anchor_place(layout, anchor) is none

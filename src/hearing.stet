@@ -1,0 +1,19 @@
+// When a message was heard.
+
+pub data Hearing { first: Moment, middle: Moment, last: Moment }
+
+// The times have to be in order for `middle` to be their median. Returns none if there are none.
+pub fn Hearing.of(times: [Moment]) -> Hearing? {
+  claim every time in times { result is some(heard) and heard.first <= time <= heard.last }
+  claim if result is some(heard) {
+    times.has(heard.first) and times.has(heard.middle) and times.has(heard.last)
+  }
+
+  Hearing { first: try times.min(), last: try times.max(), middle: times[times.size / 2] }
+}
+
+// Whether some time of one hearing is more than a window from some time of the other.
+pub fn are_spread_out(one: Hearing?, other: Hearing?, window: Duration?) -> Bool {
+  (some(a), some(b), some(limit)) = (one, other, window) else return false
+  a.last - b.first > limit or b.last - a.first > limit
+}
