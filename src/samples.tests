@@ -3,12 +3,31 @@
 import ./layout { Layout }
 import ./notation
 
-// The collar works each of these out as a CRC. Parity is the CRC that has one bit.
+// The collar works these out as CRCs, apart from the last two. Parity is the CRC that has one bit.
 pub table Check | width: Int | poly: Int | init: Int | line: Str {
   crc16         | 16         | 0x1021    | 0xffff    | "checksum crc 16 poly 0x1021 init 0xffff"
   crc8          | 8          | 0x07      | 0         | "checksum crc 8 poly 0x07"
   crc4          | 4          | 0x3       | 0         | "checksum crc 4 poly 0x3"
   parity        | 1          | 1         | 0         | "checksum xor 1"
+  xor8          | 8          | 0         | 0         | "checksum xor 8"
+  sum8          | 8          | 0         | 0         | "checksum sum 8"
+}
+
+fn Check.value_for(self, binary: Str) -> Int {
+  limit = 1 << @width
+  var value = @init
+  if self is :xor8 | :sum8 {
+    for digits in binary.pad_end(binary.size.round_up(8), '0').bytes.chunks(8) {
+      byte = digits.parse_digits(2) else panic("that's binary")
+      value = if self is :xor8 { value ^ byte } else { (value + byte) % limit }
+    }
+  } else {
+    for digit in binary.bytes {
+      value = (value * 2 % limit) ^ (if (value * 2 >= limit) != (digit == '1') { @poly } else { 0 })
+    }
+  }
+
+  value
 }
 
 pub data Collar { id: Int = 7, check: Check? = Check.crc16 }
@@ -105,15 +124,7 @@ pub fn Collar.battery(self, day: Int, volts: Int = 36) -> Text {
 fn Collar.send(self, fields: [(Int, Int)]) -> Text {
   var binary =
     fields.map(((width, value)) => value.floor_mod(1 << width).to_radix(2, width)).join("")
-  if @check is some(check) {
-    limit = 1 << check.width
-    var crc = check.init
-    for digit in binary.bytes {
-      crc = (crc * 2 % limit) ^ (if (crc * 2 >= limit) != (digit == '1') { check.poly } else { 0 })
-    }
-
-    binary += crc.to_radix(2, check.width)
-  }
+  if @check is some(check) { binary += check.value_for(binary).to_radix(2, check.width) }
 
   digits = binary.pad_end(binary.size.round_up(4), '0').bytes
     .chunks(4)

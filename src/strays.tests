@@ -149,3 +149,11 @@ test "two rounds of a number come apart when the stray that joined them is set a
   ]
   expect sift(checked.layout("window 2d"), lines) == [between, early, late, "stray of 2"]
 }
+
+test "a copy doesn't pose as an anchor because two flipped bits cancel in its checksum" {
+  collar = Collar { check: Check.xor8 }
+  fix = collar.fix(2, 60, 6_112_345, 200)
+  stray = flip(fix, [number_bit, number_bit + 24])
+  expect sift(collar.layout(each("", "min-copies 1")), [fix, fix, stray]) == [fix, "stray of 2"]
+  expect sift(collar.layout(), [stray]) == ["lost"]
+}
