@@ -1,5 +1,6 @@
+import random
 import ./notation
-import ./samples { Collar, as_lines, flip, heard_on }
+import ./samples { Check, Collar, as_lines, flip, heard_on }
 
 const checked = Collar {}
 const unchecked = Collar { check: none }
@@ -116,4 +117,55 @@ test "but many copies that are all heavily damaged still vote" {
   fix = unchecked.fix(1, 60, 6_100_000, 200)
   copies = List.filled_by(5, index => flip(fix, List.filled_by(14, at => 16 + 14 * index + at)))
   expect outcomes(unchecked.layout(), copies) == [fix]
+}
+
+// A line for a checksum of any method and width. Many of the polynomials are poor ones.
+fn random_checksum_line(edit rng: random.Rng) -> Text {
+  widths: List<Int> = [8, 16, 1 + rng.below(64)]
+  width = widths[rng.below(3)]
+  poly = (rng.next() & bits.all_ones(1 + rng.below(width))) | 1
+  word = if rng.chance(0.5) { width } else { 1 + rng.below(width) }
+  lines = ["crc {width} poly {poly}", "xor {width} word {word}", "sum {width} word {word}"]
+  "checksum {lines[rng.below(3)]}"
+}
+
+// What share of the ways to flip two of the message's bits its checksum lets through.
+fn share_of_pairs_missed(kind: Kind, take message: Bits) -> F64 {
+  var pairs = 0, missed = 0
+  for first in 0..message.size {
+    message[first] = not message[first]
+    for second in 0..first {
+      message[second] = not message[second]
+      pairs += 1
+      missed += Int(kind.passes_checksum(message))
+      message[second] = not message[second]
+    }
+
+    message[first] = not message[first]
+  }
+
+  F64(missed) / F64(pairs)
+}
+
+test "a lone copy is only believed if two flipped bits seldom get past its checksum" (seed: u32) {
+  var rng = random.new(seed)
+  line = random_checksum_line(edit rng)
+  layout = notation.parse(unchecked.layout_text().replace("lon 26 signed", "lon 26\n{line} #"))
+  rule = layout.kinds[0].checksum else panic("it has one")
+  fields = unchecked.fix(1, 60, rng.below(9_000_000), rng.below(18_000_000))
+  var sent = bits.from_hex(fields) else panic("that's hex")
+  value = rule.compute(sent)
+  for shift in reverse 0..rule.stored.width { sent.push(((value >> shift) & 1) == 1) }
+
+  hex = bits.to_hex(sent)
+  expect outcomes(layout, [hex, hex]) == [hex]
+  if outcomes(layout, [hex]) == [hex] {
+    expect (line, share_of_pairs_missed(layout.kinds[0], sent) < 0.02) == (line, true)
+  }
+}
+
+test "the usual CRCs do vouch for a lone copy" {
+  collar = Collar { check: each(Check.crc8, Check.crc16) }
+  fix = collar.fix(1, 60, 100, 200)
+  expect outcomes(collar.layout(), [fix]) == [fix]
 }
