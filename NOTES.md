@@ -13,10 +13,13 @@
 - **May a collar reuse an anchor's number?** The spec doesn't say, but counters wrap. A layout's
   `window` tells the rounds apart by when they were heard. Without one, a number is taken to be used
   once, and a round whose anchor was never heard can't be detected.
-- **May two strays pose as a message that never arrived?** Without a checksum of 8 bits or more over
-  all the fields, they can: if they share their other damage, if their original has no more copies than
+- **May two strays pose as a message that never arrived?** Without a strong checksum (README.md),
+  they can: if they share their other damage, if their original has no more copies than
   they do, or if it was lost, or only recovered after the last look for strays. They are then taken for
   a real message. A higher `min-copies` helps.
+- **Should a lone copy be believed on a sum or an xor?** Not by default. In a simulated season with 1%
+  of bits flipped and 1 to 6 copies, believing it placed a quarter more positions under `xor 8`, but 1.2%
+  of all positions were then false, against 0.1%.
 
 ## Rules that must always hold
 1. Each bit of a recovered message is the one that most of its copies have.
@@ -31,10 +34,10 @@
 ## Other rules
 - Every line is one vote, even if it repeats another exactly. So don't pass the same download twice.
 - An outvoted version is a message of its own if it's more than 3 bits from the winner, passes any
-  checksum, and arrived identically as often as the default `min-copies` asks.
-- A stray never votes in the message that it resembles. A copy that passes a checksum of 8 bits or more
-  over all its fields is never a stray. A copy with two identifying bits flipped isn't recognized as
-  one, and usually shows up as a lost message.
+  checksum, and arrived identically twice. Once is enough if a checksum of 8 bits or more covers it all.
+- A stray never votes in the message that it resembles. A copy that passes a strong checksum is never a
+  stray. A copy with two identifying bits flipped isn't recognized as one, and usually shows up as a
+  lost message.
 - Without such a checksum, a message that equals one with more copies in all but one identifying bit
   is taken for strays of it. So is one whose tie was broken, whatever its checksum. Tied bits aren't
   compared.

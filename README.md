@@ -70,7 +70,7 @@ Settings go at the top, and all are optional.
 |-|-|
 | `epoch TIME` | Where anchors' times count from. The default is the start of 1970. |
 | `window 5d` | For counters that wrap: see [below](#when-numbers-are-reused). |
-| `min-copies N` | How many copies a message needs. The default is 1 if a checksum of 8 bits or more covers all its fields, and otherwise 2. |
+| `min-copies N` | How many copies a message needs. The default is 1 with a [strong checksum](#how-copies-are-settled), and otherwise 2. |
 
 Each kind of message begins with `anchor NAME`, `offset NAME`, or `other NAME` if it has no position.
 Its `field` and `checksum` lines lay out its bits in order, highest bit first.
@@ -104,6 +104,10 @@ Its `field` and `checksum` lines lay out its bits in order, highest bit first.
 4. A message is also lost if its copies look like different messages: the vote overruled one that is
    sound by itself, was tipped by copies unlike the rest or mixed two rounds of a number, or a tie was
    so wide that the checksum's answer may be chance. NOTES.md has the limits.
+
+A checksum is *strong* if it's a CRC of 8 bits or more that covers all the fields, and catches any two
+flipped bits up to 64 apart, as nearly all standard ones do. A sum or an xor never is, since two flipped
+bits often cancel in it. With one of those, `min-copies 1` gives more positions, and more false ones.
 
 Without a checksum, nothing can show that most copies had the same bit flipped. `min-copies 1` then
 also lets a lone damaged copy pass for another animal's message or another anchor.
@@ -157,6 +161,6 @@ src/decoding.stet has the main claims.
   middle copy, and the exact limits for losing a message whose copies look like different ones.
 - That the track is where the animal really went. No proof can show that, since damage can make one
   message look like another. The tests simulate seasons with windows, every kind of message, and
-  damaged identifying bits under CRCs of 16, 8 and 4 bits, parity or no checksum. Of 250 seasons that
-  are crowded with strays, one has a false position, under parity (NOTES.md has the question). Another
-  season has a million receptions, and takes seconds.
+  damaged identifying bits under CRCs of 16, 8 and 4 bits, an 8-bit sum or xor, parity or no checksum.
+  Of 350 seasons that are crowded with strays, one has a false position, under parity (NOTES.md has the
+  question). Another season has a million receptions, and takes seconds.

@@ -36,6 +36,26 @@ pub fn Checksum.mismatch(self, message: [Bool]) -> u64 {
   }
 }
 
+// Whether it's a CRC that catches any two flipped bits that are up to 64 apart, and so misses few
+// pairs in a message of any length. In a sum or an exclusive or, bits in one column can cancel.
+pub fn Checksum.catches_pairs(self) -> Bool {
+  claim result == is_long_crc(self)
+
+  :crc(poly, _) = @method else return false
+
+  // A flipped bit's effect repeats when the register comes back to where it started.
+  var register: u64 = 1
+  for gap in 0..64 {
+    invariant register == register_after([], @stored.width, poly, 1, gap)
+
+    register = crc([false], @stored.width, poly, register)
+    prove register == register_after([], @stored.width, poly, 1, gap + 1)
+    if register == 1 { return false }
+  }
+
+  true
+}
+
 fn Checksum.before_xorout(self, message: [Bool]) -> u64 {
   claim result == total_of(self, covered_bits(self, message))
 

@@ -13,6 +13,12 @@ pub spec fn mismatch_of(rule: Checksum, message: [Bool]) -> u64 {
   }
 }
 
+// Whether it's a CRC whose period is over 64 bits.
+pub spec fn is_long_crc(rule: Checksum) -> Bool {
+  rule.method is :crc(poly, _)
+    and every gap in 1..=64 { register_after([], rule.stored.width, poly, 1, gap) != 1 }
+}
+
 spec fn covered_bits(rule: Checksum, message: [Bool]) -> [Bool] {
   rule.covered.map(position => message.get(position) == true)
 }

@@ -30,7 +30,8 @@ pub spec fn are_copies(kind: Kind, copies: [Reception]) -> Bool {
 pub spec fn copies_needed(layout: Layout, kind: Kind) -> Int {
   if layout.min_copies is some(count) { return count }
   rule = kind.checksum else return 2
-  if rule.stored.width >= 8 and rule.covered.size + rule.stored.width == kind.size { 1 } else { 2 }
+  covers_all = rule.covered.size + rule.stored.width == kind.size
+  if is_long_crc(rule) and rule.stored.width >= 8 and covers_all { 1 } else { 2 }
 }
 
 // Whether the outcome is what the vote of these copies allows.

@@ -1,6 +1,6 @@
 // Gathers the copies of each message, and decides which messages were recovered.
 import ./bits { Bits, number_at }
-import ./checksum { holds }
+import ./checksum { holds, is_long_crc }
 import ./field { number_in }
 import ./hearing { Hearing }
 import ./layout { Kind, Layout, heard_together, within_window }
@@ -241,9 +241,8 @@ fn has_rival(kind: Kind, copies: [Bits], winner: Bits) -> Bool {
     if bits.distance(winner, version) > light_damage { counts.increment(version) }
   }
 
-  counts.any(
-    (version, count) => kind.passes_checksum(version) and count >= kind.copies_to_confirm()
-  )
+  needed = if kind.has_wide_checksum() { 1 } else { 2 }
+  counts.any((version, count) => kind.passes_checksum(version) and count >= needed)
 }
 
 // A message's own copies are all heard within a window. If they took longer, a stray may have

@@ -50,9 +50,9 @@ test "a lone copy needs a checksum that vouches for its identity, or the layout'
 }
 
 test "a short checksum, or one that leaves out a field, doesn't vouch for a lone copy" {
-  checksum =
-    each("checksum xor 4", "checksum xor 8 over minutes..lon", "checksum xor 8 over type..lat")
-  text = unchecked.layout_text().replace("identify number", "identify number\n{checksum}")
+  checksum = each("7 poly 9", "8 poly 7 over minutes..lon", "8 poly 7 over type..lat")
+  text =
+    unchecked.layout_text().replace("identify number", "identify number\nchecksum crc {checksum}")
   expect not notation.parse(text).kinds[0].is_self_checking()
 }
 
@@ -61,6 +61,13 @@ test "one message doesn't outvote another that has the same number" {
   autumn = checked.fix(1, 250_000, 5_500_000, 9000)
   expect outcomes(checked.layout(), [spring, spring, spring, autumn]) == ["reused identity"]
   expect outcomes(checked.layout(), [spring, autumn]) == ["tied"]
+}
+
+test "one sound copy shows that, even if its checksum doesn't vouch for it" {
+  collar = Collar { check: each(Check.xor8, Check.sum8) }
+  spring = collar.fix(1, 60, 6_100_000, 200)
+  autumn = collar.fix(1, 250_000, 5_500_000, 9000)
+  expect outcomes(collar.layout(), [spring, spring, spring, autumn]) == ["reused identity"]
 }
 
 test "without a checksum, it takes two equal copies to tell a second message from heavy damage" {

@@ -305,8 +305,9 @@ fn sighting(row: Str) -> Text { row.split(',').list()[..5].join(",").cut_text(" 
 
 // Here strays can outnumber a message's own copies, which are damaged too, and can join two rounds
 // of a number. Nothing rules out every false position then, so these are fixed seasons.
-test "a crowd of strays costs a few positions, and gives just one false one in 250 seasons" {
-  check: Check? = each(Check.crc16, Check.crc8, Check.crc4, Check.parity, none)
+test "a crowd of strays costs a few positions, and gives just one false one in 350 seasons" {
+  check: Check? =
+    each(Check.crc16, Check.crc8, Check.crc4, Check.parity, Check.xor8, Check.sum8, none)
   has_window = each(false, true)
   collar = Collar { check }
   var placed = 0, recoverable = 0
