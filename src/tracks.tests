@@ -83,6 +83,13 @@ test "an offset is withheld if two anchors have its number, even if one was lost
   ]) == ["7 2026-01-01T00:00:00Z 0 0", "ambiguous"]
 }
 
+test "an offset is withheld if an anchor was outvoted, though none of its copies is whole" {
+  spring = collar.fix(1, 60, 6_100_000, 200)
+  autumn = collar.fix(1, 250_000, 5_500_000, 9000)
+  lines = List.filled(4, spring) + List.filled_by(3, index => flip(autumn, [40 + index]))
+  expect tracks_of(collar.layout(), lines + [collar.step(1, 0, 30, 5, 5)]) == ["not_recovered"]
+}
+
 test "each of a message's offsets counts from the anchor, and is placed or withheld by itself" {
   slots = "position minutes north east\nposition index east east"
   layout = notation.parse(collar.layout_text().replace("position minutes north east", slots))
