@@ -80,6 +80,32 @@ test "without a checksum, it takes two equal copies to tell a second message fro
   expect outcomes(layout, [spring, spring, spring, damaged, damaged]) == [spring]
 }
 
+// Up to six copies, each with up to three bits flipped that don't identify it.
+fn damaged_copies(edit rng: random.Rng, hex: Str) -> List<Text> {
+  payload = List.filled_by(72, at => 16 + at)
+  List.filled_by(1 + rng.below(6), _ => flip(hex, rng.sample(payload, rng.below(4))))
+}
+
+test "of two messages that would each be recovered alone, neither outvotes the other" (
+  seed: u32,
+  check: Check?,
+) {
+  var rng = random.new(seed)
+  collar = Collar { check }
+  layout = collar.layout()
+  for _ in 0..20 {
+    // These differ in every bit of their times, and so are never taken for copies of each other.
+    minutes = rng.below(1 << 21)
+    rounds =
+      [minutes, ~minutes].map(at => collar.fix(1, at, rng.below(1 << 23), rng.below(1 << 24)))
+    first = damaged_copies(edit rng, rounds[0])
+    second = damaged_copies(edit rng, rounds[1])
+    if outcomes(layout, first) + outcomes(layout, second) == rounds {
+      expect gathered(layout, first + second).messages.all(message => message.outcome is :lost(_))
+    }
+  }
+}
+
 test "a window keeps apart the messages that have had one number" {
   early = checked.fix(1, 60, 6_100_000, 200)
   late = checked.fix(1, 9000, 5_500_000, 9000)
