@@ -35,6 +35,8 @@
 - Every line is one vote, even if it repeats another exactly. So don't pass the same download twice.
 - An outvoted version is a message of its own if it's more than 3 bits from the winner, passes any
   checksum, and arrived identically twice. Once is enough if a checksum of 8 bits or more covers it all.
+- So is the result of a vote among the copies that are over 3 bits from the winner, or among those of
+  them within 6 bits of the farthest, if two copies are within 3 bits of it and the winner isn't.
 - A stray never votes in the message that it resembles. A copy that passes a strong checksum is never a
   stray. A copy with two identifying bits flipped isn't recognized as one, and usually shows up as a
   lost message.

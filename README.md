@@ -101,9 +101,9 @@ Its `field` and `checksum` lines lay out its bits in order, highest bit first.
    the checksum. The result has to pass the checksum, and have `min-copies` copies.
 3. A copy is a *stray* if it's within 3 bits of a recovered message, just one of them an identifying
    bit, and doesn't fit its own group as well. It loses its vote, and that group votes again.
-4. A message is also lost if its copies look like different messages: the vote overruled one that is
-   sound by itself, was tipped by copies unlike the rest or mixed two rounds of a number, or a tie was
-   so wide that the checksum's answer may be chance. NOTES.md has the limits.
+4. A message is also lost if its copies look like different messages: the vote overruled some that make
+   a sound message by themselves, was tipped by copies unlike the rest or mixed two rounds of a number,
+   or a tie was so wide that the checksum's answer may be chance. NOTES.md has the limits.
 
 A checksum is *strong* if it's a CRC of 8 bits or more that covers all the fields, and catches any two
 flipped bits up to 64 apart, as nearly all standard ones do. A sum or an xor never is, since two flipped
@@ -119,7 +119,8 @@ has passed, and every reception then needs its time. An offset only takes an anc
 were all heard within the window of each other.
 
 **Without a window, each number is taken to be used once.** Reuse is caught if both anchors were heard
-well, but an offset whose own anchor was never heard would be given the other one.
+well enough to be recovered alone, with no more than 3 bits wrong in a copy. But an offset whose own
+anchor was never heard, or was heard too badly, would be given the other one.
 
 ## What's proved and what's tested
 The proofs begin with the layout and the receptions as they were read, and end with the positions and

@@ -236,13 +236,28 @@ fn decide(kind: Kind, copies: [Bits], min_copies: Int, is_drawn_out: Bool) -> Ou
 // Whether the vote overruled what looks like a sound message of its own, as it does when a collar's
 // counter comes round again. The winner would then be given the other message's offsets.
 fn has_rival(kind: Kind, copies: [Bits], winner: Bits) -> Bool {
+  outsiders = copies.filter(version => bits.distance(winner, version) > light_damage)
   var counts = Map<Bits, Int>()
-  for version in copies {
-    if bits.distance(winner, version) > light_damage { counts.increment(version) }
+  for version in outsiders { counts.increment(version) }
+  needed = if kind.has_wide_checksum() { 1 } else { 2 }
+  if counts.any((version, count) => kind.passes_checksum(version) and count >= needed) {
+    return true
   }
 
-  needed = if kind.has_wide_checksum() { 1 } else { 2 }
-  counts.any((version, count) => kind.passes_checksum(version) and count >= needed)
+  // None of its copies has to be whole. If the winner is a mix of two messages, the outsiders have
+  // copies of both, so those that are like the farthest one also get a vote to themselves.
+  farthest = outsiders.max_by(version => bits.distance(winner, version)) else return false
+  alike = outsiders.filter(version => bits.distance(farthest, version) <= 2 * light_damage)
+  agree_on_another(kind, outsiders, winner) or agree_on_another(kind, alike, winner)
+}
+
+// Whether these copies' own vote gives a message that two of them are close to, and the winner
+// isn't.
+fn agree_on_another(kind: Kind, copies: [Bits], winner: Bits) -> Bool {
+  if copies.size < 2 { return false }
+  :settled(rival, _) = vote.settle(copies, kind.size, kind.checksum) else return false
+  bits.distance(winner, rival) > light_damage
+    and copies.count(version => bits.distance(rival, version) <= light_damage) >= 2
 }
 
 // A message's own copies are all heard within a window. If they took longer, a stray may have

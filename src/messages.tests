@@ -106,6 +106,25 @@ test "of two messages that would each be recovered alone, neither outvotes the o
   }
 }
 
+test "that holds if the winner is a mix of the two that happens to pass its checksum" {
+  first: List<Text> = [
+    "4701DE75795C4B108BB3A05C", "4701DE71795C4F908BB3A15C", "4701DE7579484990CBB3A15C",
+    "4701DE75795C49988BB3815C", "4701DE75795C49908BB3A05C",
+  ]
+  second: List<Text> = [
+    "4701218A01CA4F40BF3C6ADE", "4701A18A81CB4F40973C6ADE", "4701218A81CA4E40DF3C6BDE",
+  ]
+  expect outcomes(Collar { check: Check.crc8 }.layout(), first + second) == ["reused identity"]
+}
+
+test "and if a stray is farther from the winner than the other message is" {
+  spring = checked.fix(1, 60, 6_100_000, 200)
+  autumn = checked.fix(1, 250_000, 5_500_000, 9000)
+  stray = flip(spring, List.filled_by(80, at => 16 + at))
+  lines = List.filled(5, spring) + List.filled_by(3, index => flip(autumn, [40 + index]))
+  expect outcomes(checked.layout(), lines + [stray]) == ["reused identity"]
+}
+
 test "a window keeps apart the messages that have had one number" {
   early = checked.fix(1, 60, 6_100_000, 200)
   late = checked.fix(1, 9000, 5_500_000, 9000)
