@@ -305,7 +305,7 @@ fn sighting(row: Str) -> Text { row.split(',').list()[..5].join(",").cut_text(" 
 
 // Here strays can outnumber a message's own copies, which are damaged too, and can join two rounds
 // of a number. Nothing rules out every false position then, so these are fixed seasons.
-test "a crowd of strays costs a few positions, and gives just one false one in 350 seasons" {
+test "a crowd of strays costs a few positions, and gives no false one in 350 seasons" {
   check: Check? =
     each(Check.crc16, Check.crc8, Check.crc4, Check.parity, Check.xor8, Check.sum8, none)
   has_window = each(false, true)
@@ -329,11 +329,7 @@ test "a crowd of strays costs a few positions, and gives just one false one in 3
     found = decoded(edit rng, collar, has_window, lines)
     true_sightings = Set.of(forecast(sent, fates, has_window).rows.map(row => sighting(row)))
     false_rows = found.rows.filter(row => not true_sightings.has(sighting(row)))
-
-    // Here two strays pose as a step, since their original is only recovered by the last pass
-    // (NOTES.md, on strays that pose as a message).
-    is_known = check == Check.parity and has_window and seed == 21
-    expect (seed, false_rows.size) == (seed, Int(is_known))
+    expect (seed, false_rows.size) == (seed, 0)
     expect found.adds_up(lines.size)
     placed += found.rows.size
     recoverable += true_sightings.size
