@@ -1,3 +1,4 @@
+import random
 import ./receptions
 import ./samples { Check, Collar, as_lines, flip, heard_on }
 
@@ -156,4 +157,23 @@ test "a copy doesn't pose as an anchor because two flipped bits cancel in its ch
   stray = flip(fix, [number_bit, number_bit + 24])
   expect sift(collar.layout(each("", "min-copies 1")), [fix, fix, stray]) == [fix, "stray of 2"]
   expect sift(collar.layout(), [stray]) == ["lost"]
+}
+
+// Each fix is tied with strays of the one before it, and so is only recovered once that one is. The
+// last has two strays, under a number that never arrived.
+test "strays don't pose as an anchor because their original was slow to be recovered" (seed: u32) {
+  var rng = random.new(seed), lines = List<Text>(), fixes = List<Text>()
+  length = 1 + rng.below(16)
+  for link in 0..length {
+    // In a Gray code, each number differs from the next in one bit.
+    number = link ^ (link >> 1)
+    fix = unchecked.fix(number, rng.below(1 << 21), rng.below(1 << 23), rng.below(1 << 24))
+    fixes.push(fix)
+    lines.grow_by(3, fix)
+    stray = flip(fix, [number_bit - (link + 1).trailing_zeros()])
+    lines.grow_by(if link == length - 1 { 2 } else { 3 }, stray)
+  }
+
+  found = sift(unchecked.layout(), lines).filter(entry => not entry.starts_with("stray"))
+  expect found == fixes.sorted()
 }
