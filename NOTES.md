@@ -15,8 +15,7 @@
   once, and a round whose anchor was never heard can't be detected.
 - **May two strays pose as a message that never arrived?** Without a strong checksum (README.md),
   they can: if they share their other damage, if their original has no more copies than
-  they do, or if it was lost, or only recovered after the last look for strays. They are then taken for
-  a real message. A higher `min-copies` helps.
+  they do, or if it was lost. They are then taken for a real message. A higher `min-copies` helps.
 - **Should a lone copy be believed on a sum or an xor?** Not by default. In a simulated season with 1%
   of bits flipped and 1 to 6 copies, believing it placed a quarter more positions under `xor 8`, but 1.2%
   of all positions were then false, against 0.1%.
@@ -46,7 +45,7 @@
 - Without such a checksum, a message is lost if its vote was tipped: some copies, but not most, differ
   from the winner in over 6 bits and over an eighth of its bits, and without those copies some bit
   would lose its majority.
-- Strays are looked for twice, the second time after the first ones have lost their votes.
+- Strays are looked for again once they have lost their votes, until no more are found, up to 20 times.
 - An anchor that was lost still makes an offset ambiguous, if any of its copies has the offset's number.
 - With a window, a gap longer than the window starts a new message, and a message counts as heard when
   its middle copy was. Without one, the times of receptions are ignored. The gaps are measured again

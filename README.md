@@ -163,5 +163,5 @@ src/decoding.stet has the main claims.
 - That the track is where the animal really went. No proof can show that, since damage can make one
   message look like another. The tests simulate seasons with windows, every kind of message, and
   damaged identifying bits under CRCs of 16, 8 and 4 bits, an 8-bit sum or xor, parity or no checksum.
-  Of 350 seasons that are crowded with strays, one has a false position, under parity (NOTES.md has the
-  question). Another season has a million receptions, and takes seconds.
+  None of 350 seasons that are crowded with strays has a false position, though others can (NOTES.md
+  has the questions). Another season has a million receptions, and takes seconds.

@@ -34,8 +34,12 @@ data Original { title: Title, bits: Bits, copies: Size }
 // The originals, by their kind and identifying bits.
 type Originals = Map<(Size, Bits), List<Original>>
 
-// It looks twice. A message that is rid of its strays may be confirmed at last, and so give its own
-// strays away, or turn out to be an echo itself. More passes would find few more.
+// Noisy seasons need just a few passes. The limit keeps a contrived chain of strays from taking
+// time that grows as the square of its length.
+const max_passes = 20
+
+// It looks until it finds no more. A message that is rid of its strays may be confirmed at last,
+// and so give its own strays away, or turn out to be an echo itself.
 pub fn set_aside(layout: Layout, take gathered: Gathered) -> Sifted {
   proved require every message in gathered.messages { is_voted(layout, message) }
   proved require are_all_apart(layout, gathered.messages)
@@ -47,8 +51,22 @@ pub fn set_aside(layout: Layout, take gathered: Gathered) -> Sifted {
       == how_many_voted(old gathered.messages, which) + how_many(old gathered.unrecognized, which)
   }
 
-  unsifted = Sifted { messages: gathered.messages, unrecognized: gathered.unrecognized }
-  sift_once(layout, sift_once(layout, unsifted))
+  var sifted = Sifted { messages: gathered.messages, unrecognized: gathered.unrecognized }
+  for _ in 0..max_passes {
+    invariant every message in sifted.messages { is_voted(layout, message) }
+    invariant are_all_apart(layout, sifted.messages)
+    invariant every one in sifted.unrecognized { (old gathered.unrecognized).has(one) }
+    invariant every which: Reception? {
+      sifted.counted(which)
+        == how_many_voted(old gathered.messages, which) + how_many(old gathered.unrecognized, which)
+    }
+
+    already_found = sifted.strays.size
+    sifted = sift_once(layout, sifted)
+    if sifted.strays.size == already_found { break }
+  }
+
+  sifted
 }
 
 fn sift_once(layout: Layout, take before: Sifted) -> Sifted {
