@@ -177,3 +177,13 @@ test "strays don't pose as an anchor because their original was slow to be recov
   found = sift(unchecked.layout(), lines).filter(entry => not entry.starts_with("stray"))
   expect found == fixes.sorted()
 }
+
+test "a message's own copies aren't taken for strays of the fewer strays that it gave" {
+  a = unchecked.fix(2, 60, 6_112_345, 200)
+  b = unchecked.fix(3, 7000, 5_900_001, -987_654)
+  a_as_3 = flip(a, [number_bit])
+  b_as_7 = flip(b, [number_bit - 2])
+  lines = [a, a, a, a_as_3, a_as_3, a_as_3, b, b, b, b_as_7, b_as_7]
+  expect sift(unchecked.layout(), lines)
+    == [a, b, "stray of 2", "stray of 2", "stray of 2", "stray of 3", "stray of 3"]
+}
