@@ -42,6 +42,7 @@
 - Without such a checksum, a message that equals one with more copies in all but one identifying bit
   is taken for strays of it. So is one whose tie was broken, whatever its checksum. Tied bits aren't
   compared.
+- Without such a checksum, the copies in one vote aren't strays of a message that they outnumber.
 - Without such a checksum, a message is lost if its vote was tipped: some copies, but not most, differ
   from the winner in over 6 bits and over an eighth of its bits, and without those copies some bit
   would lose its majority.

@@ -167,7 +167,7 @@ fn stray_sources(layout: Layout, originals: Originals, message: Message) -> List
     versions.extend(message.copies.map(reception => reception.bits))
   }
 
-  message.copies.map(reception => {
+  sources: List<Original?> = message.copies.map(reception => {
     own = reception.bits[..kind.size]
 
     // No original is nearer than one bit, which spares most copies the search.
@@ -175,7 +175,23 @@ fn stray_sources(layout: Layout, originals: Originals, message: Message) -> List
     if kind.is_self_checking() and kind.passes_checksum(own) { return none }
     original = try resembled(layout, originals, reception)
     gap = distance(original.bits, reception.bits)
-    if is_echo or not is_at_home(own, gap, winner, versions) { original.title } else { none }
+    if is_echo or not is_at_home(own, gap, winner, versions) { original } else { none }
+  })
+
+  // If they outnumber what they resemble, it may be the stray, unless its checksum vouches for it.
+  var resembling = Map<Title, Int>()
+  for source in sources {
+    if source is some(original) { resembling.increment(original.title) }
+  }
+
+  sources.map(source => {
+    original = try source
+    is_vouched_for = layout.kinds[original.title.kind].is_self_checking()
+    if is_vouched_for or resembling[original.title] <= original.copies {
+      original.title
+    } else {
+      none
+    }
   })
 }
 
