@@ -39,6 +39,12 @@ test "an anchor with no fix, or beyond the pole, is withheld" {
   expect tracks_of(collar.layout(), lines) == ["no_fix", "impossible"]
 }
 
+test "an offset that says it has no anchor isn't added to the one with that number" {
+  layout = notation.parse(collar.layout_text().replace("field fix 8", "field fix 8 missing 255"))
+  expect tracks_of(layout, [collar.fix(255, 0, 0, 0), collar.step(255, 0, 5, 5, 5)])
+    == ["7 2026-01-01T00:00:00Z 0 0", "no_fix"]
+}
+
 test "an offset is added to the anchor that it names, and not to the latest" {
   lines = [
     collar.fix(1, 60, 1_000_000, 17_999_990),
