@@ -45,6 +45,41 @@ test "an offset that says it has no anchor isn't added to the one with that numb
     == ["7 2026-01-01T00:00:00Z 0 0", "no_fix"]
 }
 
+test "any field's marker withholds the positions that it's a part of, or else all of them" {
+  fields: List<(Text, Int)> = [
+    ("valid", 1),
+    ("collar", 7),
+    ("number", 2),
+    ("t", 3),
+    ("north", 4),
+    ("east", 5),
+    ("u", 6),
+    ("west", 8),
+  ]
+  marked = each(0..fields.size)
+  is_marker_sent = each(false, true)
+  var text = "min-copies 1\nanchor fix\nfield collar 8\nfield n 8\n"
+  text.add("animal collar\nidentify n\nposition n n n\noffset pair\n")
+  for index, (name, value) in fields {
+    marker = if index == marked { " missing {if is_marker_sent { value } else { 99 }}" } else { "" }
+    text.add("field {name} 8{marker}\n")
+  }
+
+  text.add("animal collar\nidentify number\nfrom fix n=number\n")
+  text.add("position t north east\nposition u north west\n")
+  found = tracks_of(notation.parse(text), ["0702", fields.map(field => field.1.hex(2)).join("")])
+
+  (first, second) = ("7 1970-01-01T00:00:05Z 6 7", "7 1970-01-01T00:00:08Z 6 10")
+  expected: List<Text> = match fields[marked].0 {
+    _ if not is_marker_sent => [first, second]
+    "t" | "east" => [second, "no_fix"]
+    "u" | "west" => [first, "no_fix"]
+    else => ["no_fix", "no_fix"]
+  }
+
+  expect found[1..] == expected
+}
+
 test "an offset is added to the anchor that it names, and not to the latest" {
   lines = [
     collar.fix(1, 60, 1_000_000, 17_999_990),
