@@ -89,7 +89,7 @@ Its `field` and `checksum` lines lay out its bits in order, highest bit first.
 | `unsigned`, `signed`, `sign-magnitude` | A field's sign. `signed` is two's complement, and `unsigned` is the default. |
 | `scale 0.00001`, `scale 180/8388608`, `plus -90` | Its scale and its bias. |
 | `= 2` | It always holds this. Kinds are told apart by such fields, or by their lengths. |
-| `missing 0x800` | These bits mean that the collar got no fix. |
+| `missing 0x800` | These bits mean that the collar got no fix. On a field that's in no `position` line, such as a flag, that goes for the whole message. |
 | `poly 0x1021`, `reflect` | A CRC's polynomial, as catalogs give it, and whether its input and output are reflected. |
 | `word 8` | The size of the words that `sum` or `xor` combines. The default is the checksum's width. |
 | `init 0xffff`, `xorout 0xffff` | What a checksum starts from, and what its result is XORed with. |

@@ -48,7 +48,12 @@ pub data Link {
   own_fields: List<Field>,
 }
 
-pub data PositionFields { time: Field, latitude: Field, longitude: Field }
+pub data PositionFields {
+  time: Field,
+  latitude: Field,
+  longitude: Field,
+  flags: List<Field>,  // fields in no position, which can mark the whole message as having no fix
+}
 
 // Whether a reception of this many bits is the right length. A receiver pads a message to a whole
 // hex digit or a whole byte.

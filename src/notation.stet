@@ -242,7 +242,12 @@ fn Section.position(self, line: Statement) -> PositionFields {
     time: @field(line, time_name),
     latitude: @field(line, latitude),
     longitude: @field(line, longitude),
+    flags: @fields.filter(field => field.missing is not none and not @is_in_a_position(field)),
   }
+}
+
+fn Section.is_in_a_position(self, field: Field) -> Bool {
+  @body.any(line => line.keyword == "position" and line.words.has(field.name))
 }
 
 fn Section.checksum(self) -> Checksum? {

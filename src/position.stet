@@ -35,6 +35,7 @@ pub spec fn has_fix(fields: PositionFields, message: [Bool]) -> Bool {
   not is_missing(fields.time, message)
     and not is_missing(fields.latitude, message)
     and not is_missing(fields.longitude, message)
+    and every flag in fields.flags { not is_missing(flag, message) }
 }
 
 // A place plus what a message's own fields hold. The limits are those in NOTES.md, and are written
@@ -59,6 +60,7 @@ pub fn locate(from: Position, fields: PositionFields, message: [Bool]) -> Positi
       and (flaw is :impossible) == has_fix(fields, message)
   }
 
+  if fields.flags.any(flag => flag.value(message) is none) { fail Flaw.no_fix }
   shift = Shift.read(fields, message) else fail Flaw.no_fix
   from.shifted(shift) else fail Flaw.impossible
 }
