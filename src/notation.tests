@@ -79,6 +79,12 @@ test "a mistake is reported with its line" {
   expect error_in(fix.replace(from, to)).starts_with(error)
 }
 
+test "an animal's field can't have a scale or a bias, which the track wouldn't show" {
+  option = each("plus 100", "scale 2")
+  expect error_in(fix.replace("collar 6", "collar 6 {option}"))
+    == "7: `collar` says whose track this is, so it can't have a `scale` or a `plus`"
+}
+
 test "so is a line that doesn't belong" {
   (line, error) = each(
     ("feild a 1", "10: `feild` isn't a keyword"),
