@@ -75,6 +75,11 @@ pub fn Field.value(self, message: [Bool]) -> Billionths? {
   scaled + @plus
 }
 
+// Whether the field's value is just the number that was sent.
+pub fn Field.is_plain(self) -> Bool {
+  @scale == Scale { numerator: billion, denominator: 1 } and @plus == 0
+}
+
 // Whether the same bits mean the same thing in both fields.
 pub fn Field.is_coded_like(self, other: Field) -> Bool {
   (@span.width, @sign, @scale, @plus) == (other.span.width, other.sign, other.scale, other.plus)

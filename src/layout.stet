@@ -34,6 +34,7 @@ pub data Kind {
   checksum: Checksum?,
 }
   where naming.first() == animal
+    and animal.is_plain()
     and every position in animal.span.start..animal.span.start + animal.span.width {
       identifying.has(position)
     }
