@@ -59,4 +59,5 @@
   time outside the years 0 to 9999 is withheld, and so are the offsets of such an anchor.
 - Degrees are printed to at most 9 places, and times in UTC, rounded down to the millisecond.
 - Two positions of one animal at the same time are both printed.
+- A message's name gives its fields' numbers as they were sent, before any `scale` or `plus`.
 - The account names things by their contents and never by line number, which depends on the order.

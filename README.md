@@ -79,7 +79,7 @@ Its `field` and `checksum` lines lay out its bits in order, highest bit first.
 |-|-|
 | `field NAME WIDTH` | A number of 1 to 64 bits. Its value is the number × `scale` + `plus`. |
 | `checksum METHOD WIDTH` | Optional. The method is `crc`, `sum` or `xor`. Even parity is `checksum xor 1`. |
-| `animal FIELD` | The field that says whose track this is. |
+| `animal FIELD` | The field that says whose track this is. It can't have a `scale` or a `plus`. |
 | `identify FIELD...` | The fields that identify repeats. The animal and any `=` fields always do too. |
 | `position TIME LAT LON` | Fields whose values are seconds, degrees north and degrees east. An offset's are added to its anchor's. An offset may have several of these lines, and each counts from the anchor. |
 | `from ANCHOR ITS=OWN...` | For an offset: its anchor is the message of that kind, from the same animal, whose field `ITS` equals the offset's field `OWN`. The two need the same width, sign and scale. |

@@ -155,7 +155,12 @@ fn Section.required(self, keyword: Str) -> Statement {
 fn Section.animal(self) -> Field {
   line = @required("animal")
   [name] = line.words else fail line.expected("FIELD")
-  @field(line, name)
+  animal = @field(line, name)
+  if not animal.is_plain() {
+    fail line.error("`{name}` says whose track this is, so it can't have a `scale` or a `plus`")
+  }
+
+  animal
 }
 
 fn Section.kind(self, sections: [Section]) -> Kind {
