@@ -70,6 +70,19 @@ test "a line that isn't a reception is reported, and the rest are still decoded"
   })
 }
 
+test "a line may end in any of the usual ways, even after a comment" with scenarios {
+  ending = each("\n", "\r\n", "\r")
+  fix = collar.fix(1, 0, 0, 0)
+  with_tool(() => {
+    write_file("heard", ["# from the receiver", fix, "{fix} # again", fix].join(ending))
+    expected = "{header}7,2026-01-01T00:00:00Z,0,0,fix collar=7 number=1,,3,passed\n"
+    expect run_command("layout heard").stdout == expected
+
+    write_file("layout", collar.layout_text("# no settings").replace("\n", ending))
+    expect run_command("layout heard").stdout == expected
+  })
+}
+
 test "no input gives an empty track" with scenarios {
   with_tool(() => {
     result = run_command("layout", input: "")
