@@ -31,7 +31,7 @@ command line or file, and 3 if the output couldn't be written.
 ## Receptions
 Each line is one received copy in hex, with or without spaces, padded at its end to a whole digit or
 byte. It may begin with the time it was heard, as in `2026-05-01T06:12:00Z 47 01 15 …`. In receptions
-and layouts, `#` begins a comment.
+and layouts, `#` begins a comment, and a line ends with LF, CR LF or CR.
 
 ## The layout
 This is examples/caribou.layout:

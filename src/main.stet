@@ -18,12 +18,17 @@ fn read_layout(file: cli.File) -> Layout { notation.parse(io.read_text(file.path
 
 fn read_lines(files: [cli.FileOrDash]) -> List<List<u8>> {
   var lines = List<List<u8>>()
-  if files.is_empty() { io.stdin().each_line(line => lines.push(line)) }
+  if files.is_empty() { io.stdin().each_line(line => add_lines(edit lines, line)) }
   for file in files {
-    io.reader_or_stdin(file.path()).each_line(line => lines.push(line))
+    io.reader_or_stdin(file.path()).each_line(line => add_lines(edit lines, line))
   }
 
   lines
+}
+
+// A carriage return by itself ends a line too.
+fn add_lines(edit lines: List<List<u8>>, text: [u8]) {
+  for line in text.split('\r') { lines.push(line) }
 }
 
 // Prints the message on standard error, with any control characters escaped, and returns the code.

@@ -8,7 +8,7 @@ pub data Statement { line: Int, keyword: Text, words: List<Text> }
 // Leaves out comments and blank lines.
 pub fn split(text: Str) -> List<Statement> {
   var statements = List<Statement>()
-  for index, line in text.lines() {
+  for index, line in text.replace("\r\n", "\n").replace("\r", "\n").lines() {
     words: List<Text> = line.cut('#').0.words().map(word => "{word}")
     keyword = words.first() else continue
     statements.push(Statement { line: index + 1, keyword, words: words[1..] })
