@@ -1,5 +1,5 @@
 // Finds the anchor that an offset counts from, or says why there is none to trust.
-import ./hearing { Hearing, are_spread_out }
+import ./hearing { Hearing, are_spread_out, heard_wholly_together }
 import ./layout { heard_together, within_window }
 import ./position { Position }
 
@@ -39,7 +39,7 @@ pub fn choose(
       could_be_meant(chosen, key, heard, window)
         and chosen.message == result.message
         and chosen.position == result.position
-        and not are_spread_out(chosen.hearing, heard, window)
+        and heard_wholly_together(chosen.hearing, heard, window)
     }
   }
 
@@ -63,7 +63,8 @@ pub fn choose(
         }
       }
       :too_spread_out => any one in candidates {
-        could_be_meant(one, key, heard, window) and are_spread_out(one.hearing, heard, window)
+        could_be_meant(one, key, heard, window)
+          and not heard_wholly_together(one.hearing, heard, window)
       }
     }
   }

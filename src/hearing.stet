@@ -1,6 +1,7 @@
 // When a message was heard.
+import ./layout { heard_together }
 
-pub data Hearing { first: Moment, middle: Moment, last: Moment }
+pub data Hearing { first: Moment, middle: Moment, last: Moment } where first <= last
 
 // The times have to be in order for `middle` to be their median. Returns none if there are none.
 pub fn Hearing.of(times: [Moment]) -> Hearing? {
@@ -12,8 +13,15 @@ pub fn Hearing.of(times: [Moment]) -> Hearing? {
   Hearing { first: try times.min(), last: try times.max(), middle: times[times.size / 2] }
 }
 
+pub spec fn heard_wholly_together(one: Hearing?, other: Hearing?, window: Duration?) -> Bool {
+  (some(a), some(b)) = (one, other) else return true
+  heard_together(a.first, b.last, window) and heard_together(a.last, b.first, window)
+}
+
 // Whether some time of one hearing is more than a window from some time of the other.
 pub fn are_spread_out(one: Hearing?, other: Hearing?, window: Duration?) -> Bool {
+  claim result == not heard_wholly_together(one, other, window)
+
   (some(a), some(b), some(limit)) = (one, other, window) else return false
   a.last - b.first > limit or b.last - a.first > limit
 }

@@ -61,7 +61,7 @@ spec fn could_mean(layout: Layout, offset: Message, anchor: Message) -> Bool {
 spec fn means_only(layout: Layout, messages: [Message], offset: Message, index: Int) -> Bool {
   0 <= index < messages.size
     and could_mean(layout, offset, messages[index])
-    and not are_spread_out(messages[index].hearing, offset.hearing, layout.window)
+    and heard_wholly_together(messages[index].hearing, offset.hearing, layout.window)
     and every other in 0..messages.size {
       if could_mean(layout, offset, messages[other]) { other == index }
     }
@@ -133,7 +133,8 @@ spec fn has_trouble(
         and any other_at, other in messages { could_mean(layout, offset, other) and other_at != at }
     }
     :too_spread_out => any one in messages {
-      could_mean(layout, offset, one) and are_spread_out(one.hearing, offset.hearing, layout.window)
+      could_mean(layout, offset, one)
+        and not heard_wholly_together(one.hearing, offset.hearing, layout.window)
     }
   }
 }

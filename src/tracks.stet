@@ -1,7 +1,7 @@
 // Turns recovered messages into each animal's track.
 import ./anchors { Anchor, AnchorKey, Candidate, Trouble }
 import ./field { Field, number_in }
-import ./hearing { are_spread_out }
+import ./hearing { heard_wholly_together }
 import ./layout { Layout, Link, PositionFields, heard_together }
 import ./messages { Message }
 import ./position { Flaw, Place, Position, has_fix, locate, plus_fields, start_of }
