@@ -25,3 +25,34 @@ pub fn are_spread_out(one: Hearing?, other: Hearing?, window: Duration?) -> Bool
   (some(a), some(b), some(limit)) = (one, other, window) else return false
   a.last - b.first > limit or b.last - a.first > limit
 }
+
+// The key to sort by for `around`.
+pub fn time_order(heard: Moment?) -> Moment { heard else Moment.epoch() }
+
+pub spec fn is_by_time<T>(items: [T], time_of: fn(T) -> Moment?) -> Bool {
+  every j in 0..items.size {
+    every i in 0..j {
+      time_order(time_of(items[i])) <= time_order(time_of(items[j]))
+    }
+  }
+}
+
+// Narrows sorted items to those that may have been heard within the window, by binary search. A
+// number can come round thousands of times.
+pub fn around<T: Equal>(
+  items: [T],
+  time_of: fn(T) -> Moment?,
+  heard: Moment?,
+  window: Duration?,
+) -> [T] {
+  claim every item in result { items.has(item) }
+  claim if is_by_time(items, time_of) {
+    every item in items {
+      if heard_together(time_of(item), heard, window) { result.has(item) }
+    }
+  }
+
+  (some(at), some(limit)) = (heard, window) else return items
+  rest = items[items.partition_point(item => at - time_order(time_of(item)) > limit)..]
+  rest[..rest.partition_point(item => time_order(time_of(item)) - at <= limit)]
+}

@@ -5,6 +5,7 @@
 // recovered without it. It's never given a vote in that message, so a mistake here can cost a copy
 // its vote, but can't add a wrong one.
 import ./bits { Bits, distance }
+import ./hearing { around, time_order }
 import ./layout { Layout, within_window }
 import ./messages {
   Gathered, Message, Title, are_all_apart, are_apart, is_made_from, how_many, how_many_voted,
@@ -31,7 +32,8 @@ pub spec fn Sifted.counted(self, which: Reception?) -> Int {
 // A confirmed message, of which a reception may be a damaged copy.
 data Original { title: Title, bits: Bits, copies: Size }
 
-// The originals, by their kind and identifying bits.
+// The originals, by their kind and identifying bits, and then in the order in which they were
+// heard.
 type Originals = Map<(Size, Bits), List<Original>>
 
 // Noisy seasons need just a few passes. The limit keeps a contrived chain of strays from taking
@@ -214,6 +216,7 @@ fn find_originals(layout: Layout, all: [Message]) -> Originals {
     originals.get_or_insert((message.kind, identity), []).push(original)
   }
 
+  for _, edit rounds in originals { rounds.sort_by(original => time_order(original.title.heard)) }
   originals
 }
 
@@ -226,7 +229,8 @@ fn resembled(layout: Layout, originals: Originals, reception: Reception) -> Orig
     var key: (Size, Bits) = (index, kind.identity(reception.bits))
     for position in 0..kind.identifying.size {
       key.1[position] = not key.1[position]
-      for original in originals.get(key) else [] {
+      rounds = originals.get(key) else []
+      for original in around(rounds, one => one.title.heard, reception.heard, layout.window) {
         if within_window(layout.window, original.title.heard, reception.heard)
             and distance(original.bits, reception.bits) <= light_damage {
           near.push(original)

@@ -1,7 +1,7 @@
 // Turns recovered messages into each animal's track.
 import ./anchors { Anchor, AnchorKey, Candidate, Trouble }
 import ./field { Field, number_in }
-import ./hearing { heard_wholly_together }
+import ./hearing { around, heard_wholly_together, is_by_time, time_order }
 import ./layout { Layout, Link, PositionFields, heard_together }
 import ./messages { Message }
 import ./position { Flaw, Place, Position, has_fix, locate, plus_fields, start_of }
@@ -135,13 +135,30 @@ fn find_anchor(
 
   claim if fails trouble { has_trouble(layout, messages, offset, trouble) }
 
-  anchors.choose(by_key.get(key) else [], key, offset.hearing, layout.window)
+  rounds = by_key.get(key) else []
+  near = around(rounds, candidate => candidate.hearing?.middle, offset.heard(), layout.window)
+  anchors.choose(near, key, offset.hearing, layout.window)
 }
 
 fn index_anchors(layout: Layout, messages: [Message], link: Link) -> ByKey {
   claim is_index(result, layout, messages, link)
 
-  candidates(layout, messages, link).group_by(candidate => candidate.key)
+  by_key_and_time(candidates(layout, messages, link))
+}
+
+fn by_key_and_time(all: [Candidate]) -> ByKey {
+  claim every candidate in all { (result.get(candidate.key) else []).has(candidate) }
+  claim every key, rounds in result {
+    is_by_time(rounds, candidate => candidate.hearing?.middle)
+      and every candidate in rounds { candidate.key == key and all.has(candidate) }
+  }
+
+  var by_key = all.group_by(candidate => candidate.key)
+  for _, edit rounds in by_key {
+    rounds.sort_by(candidate => time_order(candidate.hearing?.middle))
+  }
+
+  by_key
 }
 
 fn candidates(layout: Layout, messages: [Message], link: Link) -> List<Candidate> {

@@ -15,7 +15,7 @@ spec fn describes(candidate: Candidate, layout: Layout, messages: [Message], lin
     }
 }
 
-// Under each key is every anchor that has it, and nothing else.
+// Under each key is every anchor that has it, in time order, and nothing else.
 spec fn is_index(by_key: ByKey, layout: Layout, messages: [Message], link: Link) -> Bool {
   every key: AnchorKey {
     are_candidates(by_key.get(key) else [], key, layout, messages, link)
@@ -29,9 +29,10 @@ spec fn are_candidates(
   messages: [Message],
   link: Link,
 ) -> Bool {
-  (every candidate in found {
-    candidate.key == key and describes(candidate, layout, messages, link)
-  })
+  is_by_time(found, candidate => candidate.hearing?.middle)
+    and (every candidate in found {
+      candidate.key == key and describes(candidate, layout, messages, link)
+    })
     and every index in 0..messages.size {
       if has_key(messages[index], link, key) {
         any candidate in found { candidate.message == index }
