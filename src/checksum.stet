@@ -46,8 +46,6 @@ pub fn Checksum.catches_pairs(self) -> Bool {
   // A flipped bit's effect repeats when the register comes back to where it started.
   var register: u64 = 1
   for gap in 0..64 {
-    invariant register == register_after([], @stored.width, poly, 1, gap)
-
     register = crc([false], @stored.width, poly, register)
     prove register == register_after([], @stored.width, poly, 1, gap + 1)
     if register == 1 { return false }

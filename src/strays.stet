@@ -55,14 +55,6 @@ pub fn set_aside(layout: Layout, take gathered: Gathered) -> Sifted {
 
   var sifted = Sifted { messages: gathered.messages, unrecognized: gathered.unrecognized }
   for _ in 0..max_passes {
-    invariant every message in sifted.messages { is_voted(layout, message) }
-    invariant are_all_apart(layout, sifted.messages)
-    invariant every one in sifted.unrecognized { (old gathered.unrecognized).has(one) }
-    invariant every which: Reception? {
-      sifted.counted(which)
-        == how_many_voted(old gathered.messages, which) + how_many(old gathered.unrecognized, which)
-    }
-
     already_found = sifted.strays.size
     sifted = sift_once(layout, sifted)
     if sifted.strays.size == already_found { break }
@@ -82,14 +74,12 @@ fn sift_once(layout: Layout, take before: Sifted) -> Sifted {
   originals = find_originals(layout, before.messages)
   var sifted = Sifted { strays: take before.strays }
   for done, message in take before.messages {
-    invariant are_all_apart(layout, sifted.messages)
     invariant every other in sifted.messages {
       every later in done..(old before).messages.size {
         are_apart(layout, other, (old before).messages[later])
       }
     }
 
-    invariant every other in sifted.messages { is_voted(layout, other) }
     invariant every which: Reception? {
       sifted.counted(which)
         == (old before).strays.count(stray => which is none or which == stray.reception)

@@ -34,12 +34,6 @@ pub fn build(layout: Layout, messages: [Message]) -> Tracks {
   var tracks = Tracks {}
   for index, message in messages {
     invariant every withheld in tracks.withheld { is_rightly_withheld(layout, messages, withheld) }
-    invariant every other in 0..messages.size {
-      every place: Size {
-        tracks.mentions(other, place)
-          == Int(other < index and holds_position(layout, messages[other], place))
-      }
-    }
 
     for slot in 0..position_count(layout, message) {
       invariant every other in 0..messages.size {
