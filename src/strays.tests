@@ -1,4 +1,5 @@
 import random
+import ./notation
 import ./receptions
 import ./samples { Check, Collar, as_lines, flip, heard_on }
 
@@ -186,4 +187,14 @@ test "a message's own copies aren't taken for strays of the fewer strays that it
   lines = [a, a, a, a_as_3, a_as_3, a_as_3, b, b, b, b_as_7, b_as_7]
   expect sift(unchecked.layout(), lines)
     == [a, b, "stray of 2", "stray of 2", "stray of 2", "stray of 3", "stray of 3"]
+}
+
+test "a copy that passes a strong checksum isn't a stray, however like another message it is" {
+  // Under this polynomial, two sound messages can be just 3 bits apart.
+  layout = notation.parse(Collar { check: Check.crc8 }.layout_text().replace("0x07", "0x1d"))
+  fix = "47020001E17511640000C8A2"
+  twin = flip(fix, [number_bit, 18, 50])
+  spoiler = flip(twin, List.filled_by(20, at => 60 + at))
+  expect sift(layout, [fix, twin]) == [fix, twin]
+  expect sift(layout, [fix, twin, spoiler]) == [fix, "lost"]
 }
