@@ -9,16 +9,28 @@
 - **May a checksum overrule a majority?** The spec only lets it break ties. So a message whose vote
   fails its checksum is lost, even if an outvoted copy would have passed.
 - **Are two sound messages with one identity "copies"?** Not here. If the vote overrules what looks
-  like a message of its own, both are lost, so that neither gets the other's offsets.
+  like a message of its own, both are lost, so that neither gets the other's offsets. One badly damaged
+  copy can pass an 8-bit checksum and do that. With 100 copies each and 2% of bits flipped, it cost 4% of
+  messages under an 8-bit CRC and 20% under `xor 8`. The alternative is to let a large majority win.
 - **May a collar reuse an anchor's number?** The spec doesn't say, but counters wrap. A layout's
   `window` tells the rounds apart by when they were heard. Without one, a number is taken to be used
-  once, and a round whose anchor was never heard can't be detected.
+  once. A round whose anchor was never heard, or too badly to be recovered alone, then goes unnoticed,
+  and its offsets take the other round's anchor. The alternative is to require a `window`.
 - **May two strays pose as a message that never arrived?** Without a strong checksum (README.md),
-  they can: if they share their other damage, if their original has no more copies than
-  they do, or if it was lost. They are then taken for a real message. A higher `min-copies` helps.
+  they can: if they share their other damage, if their original has no more copies than they do, or if
+  it was lost. They are then taken for a real message. A higher `min-copies` helps. The alternative is
+  to drop both of two look-alikes, which would cost a resting animal more of its track.
+- **Is a resting animal's repeated offset a stray?** Without a checksum it can be: of two offsets that
+  differ in just one identifying bit, the one with fewer copies is set aside, even at 10 against 11.
+  The alternative is to keep any that has more than a few copies, and let more strays pose.
+- **Are copies that are all far from their vote's winner one message?** Here they are, since heavy
+  damage looks like that. So without a checksum, one copy each of three rounds of a number gives a
+  blend, where the animal never was. The alternative is to need a copy near the winner.
 - **Should a lone copy be believed on a sum or an xor?** Not by default. In a simulated season with 1%
-  of bits flipped and 1 to 6 copies, believing it placed a quarter more positions under `xor 8`, but 1.2%
-  of all positions were then false, against 0.1%.
+  of bits flipped and 1 to 6 copies, `min-copies 1` placed a quarter more positions under `xor 8`, but
+  0.6% of all positions were then false, against 0.1%.
+- **Is a repeated line a second copy?** Yes, since two receivers may hear the same bits. So don't pass
+  the same download twice: that would let one damaged copy confirm itself.
 
 ## Rules that must always hold
 1. Each bit of a recovered message is the one that most of its copies have.
@@ -31,7 +43,6 @@
 7. Nothing vanishes: every reception is counted, and whatever isn't in a track is in the account.
 
 ## Other rules
-- Every line is one vote, even if it repeats another exactly. So don't pass the same download twice.
 - An outvoted version is a message of its own if it's more than 3 bits from the winner, passes any
   checksum, and arrived identically twice. Once is enough if a checksum of 8 bits or more covers it all.
 - So is the result of a vote among the copies that are over 3 bits from the winner, or among those of
@@ -47,6 +58,7 @@
   from the winner in over 6 bits and over an eighth of its bits, and without those copies some bit
   would lose its majority.
 - Strays are looked for again once they have lost their votes, until no more are found, up to 20 times.
+- An offset's reason says that its anchor "couldn't be recovered" if that had no usable fix, too.
 - An anchor that was lost still makes an offset ambiguous, if any of its copies has the offset's number.
 - With a window, a gap longer than the window starts a new message, and a message counts as heard when
   its middle copy was. Without one, the times of receptions are ignored. The gaps are measured again

@@ -99,7 +99,7 @@ Its `field` and `checksum` lines lay out its bits in order, highest bit first.
 1. Copies are grouped only if all their identifying bits agree.
 2. Each bit goes to the majority. A tie is broken only if exactly one way to fill the tied bits passes
    the checksum. The result has to pass the checksum, and have `min-copies` copies.
-3. A copy is a *stray* if it's within 3 bits of a recovered message, just one of them an identifying
+3. A copy is a *stray* if it's within 3 bits of another vote's winner, just one of them an identifying
    bit, and doesn't fit its own group as well. It loses its vote, and that group votes again.
 4. A message is also lost if its copies look like different messages: the vote overruled some that make
    a sound message by themselves, was tipped by copies unlike the rest or mixed two rounds of a number,
@@ -115,8 +115,8 @@ also lets a lone damaged copy pass for another animal's message or another ancho
 ### When numbers are reused
 If anchor numbers wrap within your data, give a `window`: a length of time within which all the copies
 of an anchor and of its offsets are heard. A number mustn't come round again until more than twice that
-has passed, and every reception then needs its time. An offset only takes an anchor if their copies
-were all heard within the window of each other.
+has passed, and every reception then needs its time. An offset only takes an anchor if their copies,
+apart from any that look like strays, were all heard within the window of each other.
 
 **Without a window, each number is taken to be used once.** Reuse is caught if both anchors were heard
 well enough to be recovered alone, with no more than 3 bits wrong in a copy. But an offset whose own
@@ -160,6 +160,7 @@ src/decoding.stet has the main claims.
   one answer does get broken (against trying every answer, up to 17 tied bits with the layout above).
 - Which copies are strays, that a long gap starts a new message, that a message counts as heard at its
   middle copy, and the exact limits for losing a message whose copies look like different ones.
+  The claims would still hold if every copy were called a stray, or a reused number went unnoticed.
 - That the track is where the animal really went. No proof can show that, since damage can make one
   message look like another. The tests simulate seasons with windows, every kind of message, and
   damaged identifying bits under CRCs of 16, 8 and 4 bits, an 8-bit sum or xor, parity or no checksum.
