@@ -70,6 +70,7 @@ Settings go at the top, and all are optional.
 |-|-|
 | `epoch TIME` | Where anchors' times count from. The default is the start of 1970. |
 | `window 5d` | For counters that wrap: see [below](#when-numbers-are-reused). |
+| `window none` | Declares that numbers are never reused. It needs no times. |
 | `min-copies N` | How many copies a message needs. The default is 1 with a [strong checksum](#how-copies-are-settled), and otherwise 2. |
 
 Each kind of message begins with `anchor NAME`, `offset NAME`, or `other NAME` if it has no position.

@@ -5,7 +5,8 @@ import ./field { Field }
 
 pub data Layout {
   epoch: Moment,
-  window: Duration?,  // an anchor and its offsets are all heard within this long
+  window: Duration?,      // an anchor and its offsets are all heard within this long
+  has_window_line: Bool,  // `window none` is one too, and says that numbers are never reused
   min_copies: Int?,
   kinds: List<Kind>,
 }

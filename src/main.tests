@@ -148,3 +148,32 @@ test "the README's example" with scenarios {
     expect result.stdout.bytes == example_track and result.stderr.bytes == example_account
   })
 }
+
+fn caribou_layout() -> Text { example_layout.utf8_lossy() }
+
+// Animal 7 has used the numbers 1, 2 and 3 twice each. Both animals have a fix 9, and a step from
+// it.
+const three_reused: List<Text> = [
+  "470111CC419FD5D71BCD2BB13B", "470111CC419FD5D71BCD2BB13B", "4701284C41AAAC7F22BD83AB29",
+  "470211F9419FE0C71BC9A7A648", "470211F9419FE0C71BC9A7A648", "4702287941AAB44F22BEAF8EA7",
+  "47031226419FEBB71BC62364D6", "47031226419FEBB71BC62364D6", "470328A641AABC1F22BFDB74F1",
+  "4709133441A042831BBA80EF14", "87090078023F903455",
+  "4C091334419E6F7B1ACE5900F6", "8C09007800A014C8C3",
+]
+
+const fix_of_7 = "7,2026-04-20T06:00:00Z,68.2,-149.6,fix collar=7 number=9,,1,passed\n"
+const step_of_7 = "7,2026-04-20T08:00:00Z,68.2035,-149.6112,step collar=7 anchor=9 index=0,fix collar=7 number=9,1,passed\n"
+const track_of_12 = """
+  12,2026-04-20T06:00:00Z,67.9011,-150.20455,fix collar=12 number=9,,1,passed
+  12,2026-04-20T08:00:00Z,67.9021,-150.20255,step collar=12 anchor=9 index=0,fix collar=12 number=9,1,passed
+
+  """
+
+test "`window none` needs no times, and takes each number to be used once" with scenarios {
+  with_tool(() => {
+    write_file("layout", "window none\n{caribou_layout()}")
+    result = run_command("layout", input: three_reused.join("\n"))
+    expect result.exit_code == 0 and result.stdout == "{header}{fix_of_7}{step_of_7}{track_of_12}"
+    expect result.stderr.contains("4 placed") and not result.stderr.contains("warning")
+  })
+}

@@ -56,6 +56,7 @@ pub fn parse(text: Str) -> Layout {
   Layout {
     epoch: parse_epoch(settings),
     window: parse_window(settings),
+    has_window_line: settings.any(line => line.keyword == "window"),
     min_copies: parse_min_copies(settings),
     kinds,
   }
@@ -79,11 +80,12 @@ fn parse_epoch(settings: [Statement]) -> Moment {
 
 fn parse_window(settings: [Statement]) -> Duration? {
   line = try at_most_one(settings, "window")
+  if line.words is ["none"] { return none }
   if line.words is [word] and time.parse_duration(word) is some(window) and window > 0s {
     return window
   }
 
-  fail line.error("expected a length of time, as in `window 36h` or `window 5d`")
+  fail line.error("expected a length of time, as in `window 36h` or `window 5d`, or `window none`")
 }
 
 fn parse_min_copies(settings: [Statement]) -> Int? {

@@ -33,6 +33,16 @@ test "fields are laid out in order" {
   }
 }
 
+test "`window none` gives no window, but isn't the same as saying nothing" {
+  (line, window, has_line) = each<(Text, Duration?, Bool)>(
+    ("", none, false),
+    ("window none", none, true),
+    ("window 2h", 2h, true),
+  )
+  layout = parse("{line}\n{fix}")
+  expect layout.window == window and layout.has_window_line == has_line
+}
+
 test "a checksum covers the fields on both sides of it, unless `over` says otherwise" {
   whole = parse("{fix}checksum crc 8 poly 7 init 1 xorout 2\nfield spare 1").kinds[0].checksum
   expect whole == Checksum {
@@ -63,6 +73,8 @@ test "a mistake is reported with its line" {
     ("anchor fix", "epoch 2026\nanchor fix", "1: expected `epoch 2026-01-01T00:00:00Z`"),
     ("anchor fix", "min-copies 0\nanchor fix", "1: expected `min-copies N`"),
     ("anchor fix", "window 5\nanchor fix", "1: expected a length of time"),
+    ("anchor fix", "window none 5d\nanchor fix", "1: expected a length of time"),
+    ("anchor fix", "window none\nwindow 5d\nanchor fix", "2: `window` is given twice"),
     ("0b01", "4", "2: expected a number from 0 to 3, but found `4`"),
     ("collar 6", "collar 65", "3: expected a width from 1 to 64 bits, but found `65`"),
     ("collar 6", "type 6", "3: the name `type` is used twice"),
