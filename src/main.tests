@@ -177,3 +177,54 @@ test "`window none` needs no times, and takes each number to be used once" with 
     expect result.stderr.contains("4 placed") and not result.stderr.contains("warning")
   })
 }
+
+test "no offset takes an anchor of an animal that shows three reused numbers" with scenarios {
+  with_tool(() => {
+    write_file("layout", example_layout)
+    expect run_command("layout", input: three_reused.join("\n")) == CommandResult {
+      stdout: "{header}{fix_of_7}{track_of_12}",
+      stderr: """
+        lost fix collar=7 number=1 (3 copies): two different messages have this identity (see window)
+        lost fix collar=7 number=2 (3 copies): two different messages have this identity (see window)
+        lost fix collar=7 number=3 (3 copies): two different messages have this identity (see window)
+        withheld step collar=7 anchor=9 index=0: its anchor (fix collar=7 number=9) may be from another round of its number (see window)
+        warning: animal 7 seems to reuse the numbers of fix (see window)
+        receptions: 13 voted, 0 stray, 0 unrecognized, 0 unreadable
+        messages: 4 recovered, 3 lost
+        positions: 3 placed, 1 withheld
+
+        """,
+    }
+  })
+}
+
+test "two reused numbers aren't enough for that" with scenarios {
+  lines = three_reused.filter(line => not line.starts_with("4703"))
+  with_tool(() => {
+    write_file("layout", example_layout)
+    result = run_command("layout", input: lines.join("\n"))
+    expect result.exit_code == 0 and result.stdout == "{header}{fix_of_7}{step_of_7}{track_of_12}"
+    expect result.stderr.contains("4 placed") and not result.stderr.contains("warning")
+  })
+}
+
+test "recovered anchors that share their numbers show reuse too, and are placed" with scenarios {
+  lines = [
+    "470111CC419FCAE71BD0AF5852", "4701284C41AAA4AF22BC57B9CF",
+    "470211F9419FD5D71BCD2B0E96", "4702287941AAAC7F22BD831484",
+    "4709133441A042831BBA80EF14", "87090078023F903455",
+  ]
+  with_tool(() => {
+    write_file("layout", caribou_layout().replace("identify number", "identify number minutes"))
+    result = run_command("layout", input: lines.join("\n"))
+    expect result.exit_code == 0 and result.stdout == """
+      {header}7,2026-04-12T06:00:00Z,68.12345,-149.54321,fix collar=7 number=1 minutes=145800,,1,passed
+      7,2026-04-13T06:00:00Z,68.13045,-149.55221,fix collar=7 number=2 minutes=147240,,1,passed
+      7,2026-04-20T06:00:00Z,68.2,-149.6,fix collar=7 number=9 minutes=157320,,1,passed
+      7,2026-08-18T06:00:00Z,69.90123,-145.00777,fix collar=7 number=1 minutes=330120,,1,passed
+      7,2026-08-19T06:00:00Z,69.90623,-145.00477,fix collar=7 number=2 minutes=331560,,1,passed
+
+      """
+    expect result.stderr.contains("may be from another round of its number (see window)")
+  })
+}
