@@ -6,6 +6,7 @@ import ./field { number_in }
 import ./layout { Layout }
 import ./messages { Message, are_all_apart, are_of_no_kind, how_many, is_voted, is_witness }
 import ./receptions { Reception, is_blank }
+import ./reuse { seems_reused }
 import ./strays { Sifted }
 import ./tracks { Tracks, is_track_of }
 
@@ -42,6 +43,13 @@ pub fn decode(layout: Layout, lines: [List<u8>]) -> Decoded {
   claim every point in result.tracks.points {
     if point.anchor is some(anchor) and layout.window is some(window) {
       share_a_window(result.sifted.messages[point.message], result.sifted.messages[anchor], window)
+    }
+  }
+
+  // With no `window` line, no offset is placed on anchors that seem reused.
+  claim every point in result.tracks.points {
+    if point.anchor is some(anchor) {
+      not seems_reused(layout, result.sifted.messages, point.animal, result.sifted.messages[anchor].kind)
     }
   }
 
