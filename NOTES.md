@@ -12,10 +12,6 @@
   like a message of its own, both are lost, so that neither gets the other's offsets. One badly damaged
   copy can pass an 8-bit checksum and do that. With 100 copies each and 2% of bits flipped, it cost 4% of
   messages under an 8-bit CRC and 20% under `xor 8`. The alternative is to let a large majority win.
-- **May a collar reuse an anchor's number?** The spec doesn't say, but counters wrap. A layout's
-  `window` tells the rounds apart by when they were heard. Without one, a number is taken to be used
-  once. A round whose anchor was never heard, or too badly to be recovered alone, then goes unnoticed,
-  and its offsets take the other round's anchor. The alternative is to require a `window`.
 - **May two strays pose as a message that never arrived?** Without a strong checksum (README.md),
   they can: if they share their other damage, if their original has no more copies than they do, or if
   it was lost. They are then taken for a real message. A higher `min-copies` helps. The alternative is
@@ -41,6 +37,7 @@
 5. The order of the input never changes the output.
 6. Each animal's track is in time order.
 7. Nothing vanishes: every reception is counted, and whatever isn't in a track is in the account.
+8. With no `window` line, no offset is placed on anchors that seem reused.
 
 ## Other rules
 - An outvoted version is a message of its own if it's more than 3 bits from the winner, passes any
@@ -58,7 +55,10 @@
   from the winner in over 6 bits and over an eighth of its bits, and without those copies some bit
   would lose its majority.
 - Strays are looked for again once they have lost their votes, until no more are found, up to 20 times.
-- An offset's reason says that its anchor "couldn't be recovered" if that had no usable fix, too.
+- An offset's reason says that its anchor "couldn't be recovered" if that had no usable fix, too. That
+  reason also comes before "may be from another round".
+- An anchor counts once as showing reuse, whichever `from` lines name it, and even if it has no usable
+  fix. An animal's warnings are in the layout's order, and are given even if no offset was withheld.
 - An anchor that was lost still makes an offset ambiguous, if any of its copies has the offset's number.
 - With a window, a gap longer than the window starts a new message, and a message counts as heard when
   its middle copy was. Without one, the times of receptions are ignored. The gaps are measured again

@@ -64,6 +64,10 @@ This is examples/caribou.layout:
       from fix number=anchor
       position minutes north east
 
+**With this layout, a collar's numbers run out after 256 anchors.** If your data may cover more than
+that, add a `window` and give each reception its time ([see below](#when-numbers-are-reused)), or else
+decode it in stretches of fewer than 256 anchors. If it never does, you can say `window none`.
+
 Settings go at the top, and all are optional.
 
 | Setting | Meaning |
@@ -119,9 +123,21 @@ of an anchor and of its offsets are heard. A number mustn't come round again unt
 has passed, and every reception then needs its time. An offset only takes an anchor if their copies,
 apart from any that look like strays, were all heard within the window of each other.
 
-**Without a window, each number is taken to be used once.** Reuse is caught if both anchors were heard
-well enough to be recovered alone, with no more than 3 bits wrong in a copy. But an offset whose own
-anchor was never heard, or was heard too badly, would be given the other one.
+**With no `window` line, the program looks for reuse.** An anchor *shows reuse* if it's lost because
+two different messages have its identity. So does each of two or more recovered anchors, of one kind and
+animal, that agree in all the fields by which a `from` line names them. If three or more of an animal's
+anchors of one kind show reuse, no offset takes any of them. The offsets are withheld, since their
+anchor "may be from another round of its number", and recovered anchors are still placed. The exit code
+doesn't change, and just before the totals the account says:
+
+    warning: animal 7 seems to reuse the numbers of fix (see window)
+
+**Reuse that shows in fewer than three anchors still goes unnoticed.** An offset whose own anchor was
+never heard, or was heard too badly, is then given another round's. An anchor that's lost for any other
+reason doesn't count, even if its vote is tied between two rounds. So give a `window` if numbers may wrap.
+
+Heavy damage can mimic reuse under a weak checksum. If you know that numbers are never reused, say
+`window none`. That turns this check off, needs no times, and otherwise acts like no `window` line.
 
 ## What's proved and what's tested
 The proofs begin with the layout and the receptions as they were read, and end with the positions and
@@ -151,6 +167,9 @@ src/decoding.stet has the main claims.
 - That anchor was recovered and matches the `from` line. With a window, each of its copies was heard
   within the window of each of the offset's, leaving out any that is over 3 bits from its message while
   another isn't. No other anchor, recovered or lost, both matches and counts as heard in that time.
+- With no `window` line, no offset is placed on an animal's anchors of a kind if three or more of them
+  show reuse. Just those animals and kinds are listed for a warning. Whether a vote shows two different
+  messages is only tested.
 - Each position of each recovered message is placed or withheld, just once, and the reason for
   withholding it is true. So whatever can be placed is.
 
@@ -161,7 +180,7 @@ src/decoding.stet has the main claims.
   one answer does get broken (against trying every answer, up to 17 tied bits with the layout above).
 - Which copies are strays, that a long gap starts a new message, that a message counts as heard at its
   middle copy, and the exact limits for losing a message whose copies look like different ones.
-  The claims would still hold if every copy were called a stray, or a reused number went unnoticed.
+  The claims would still hold if every copy were called a stray, or a vote missed a reused number.
 - That the track is where the animal really went. No proof can show that, since damage can make one
   message look like another. The tests simulate seasons with windows, every kind of message, and
   damaged identifying bits under CRCs of 16, 8 and 4 bits, an 8-bit sum or xor, parity or no checksum.

@@ -49,7 +49,12 @@ pub fn decode(layout: Layout, lines: [List<u8>]) -> Decoded {
   // With no `window` line, no offset is placed on anchors that seem reused.
   claim every point in result.tracks.points {
     if point.anchor is some(anchor) {
-      not seems_reused(layout, result.sifted.messages, point.animal, result.sifted.messages[anchor].kind)
+      not seems_reused(
+        layout,
+        result.sifted.messages,
+        point.animal,
+        result.sifted.messages[anchor].kind,
+      )
     }
   }
 

@@ -3,7 +3,7 @@ import codec
 import ./anchors { AnchorKey, Trouble }
 import ./bits
 import ./decoding { Decoded }
-import ./layout { Layout, Link }
+import ./layout { Layout, Role }
 import ./messages { Loss, Message, Title }
 import ./position { degrees_text, moment_text, time_text }
 import ./strays { Sifted }
@@ -83,6 +83,11 @@ fn entries(layout: Layout, sifted: Sifted, built: Tracks, unreadable: [List<u8>]
     text.add("unreadable \"{codec.escape_bytes(line)}\": expected {form}\n")
   }
 
+  for series in built.reused.keys().sorted_by(series => (series.animal, series.kind)) {
+    kind = layout.kinds[series.kind].name
+    text.add("warning: animal {series.animal} seems to reuse the numbers of {kind} (see window)\n")
+  }
+
   text
 }
 
@@ -102,10 +107,8 @@ fn withheld_entry(layout: Layout, message: Message, withheld: Withheld) -> Text 
   reason = match withheld.reason {
     :flaw(:no_fix, _) => "the collar marked it as missing"
     :flaw(:impossible, _) => "its place or time is out of range"
-    :anchor(key, trouble) => {
-      :offset(link, _) = role else panic("only an offset has an anchor")
-      "its anchor ({anchor_label(layout, link, key)}) {trouble_text(trouble, layout.window is not none)}"
-    }
+    :anchor(key, trouble) => "its anchor ({anchor_label(layout, role, key)}) {trouble_text(trouble, layout.window is not none)}"
+    :reused(key, _) => "its anchor ({anchor_label(layout, role, key)}) may be from another round of its number (see window)"
   }
 
   has_several = role is :offset(_, slots) and slots.size > 1
@@ -113,7 +116,8 @@ fn withheld_entry(layout: Layout, message: Message, withheld: Withheld) -> Text 
   "withheld {label(layout, message.title())}{slot}: {reason}\n"
 }
 
-fn anchor_label(layout: Layout, link: Link, key: AnchorKey) -> Text {
+fn anchor_label(layout: Layout, role: Role, key: AnchorKey) -> Text {
+  :offset(link, _) = role else panic("only an offset has an anchor")
   kind = layout.kinds[link.anchor]
   var text = "{kind.name} {kind.animal.name}={key.animal}"
   for index, field in link.anchor_fields { text.add(" {field.name}={key.values[index]}") }

@@ -1,7 +1,7 @@
 import random
 import ./notation
 import ./report
-import ./samples { Collar, as_lines, flip }
+import ./samples { Collar, as_lines, flip, heard_on }
 
 // A row's animal, time and place.
 fn sighting(row: Str) -> Text { row.split(',').list()[..4].join(",") }
@@ -105,4 +105,51 @@ test "reuse is judged for each animal and kind of anchor, and other reasons come
   expect made.track.lines().size == 1 + placed
   expect account.filter(line => line.starts_with("warning")) == warnings
   expect account[..account.size - 3].last_items(warnings.size) == warnings
+}
+
+const two_links = """
+  min-copies 1
+  anchor fix
+    field collar 8
+    field number 8
+    field day 8
+    animal collar
+    identify number day
+    position day day day
+  offset step
+    field collar 8
+    field number 8
+    animal collar
+    identify number
+    from fix number=number
+    position number number number
+  offset hop
+    field collar 8
+    field day 8
+    field spare 16
+    animal collar
+    identify day
+    from fix day=day
+    position day day day
+  """
+
+fn is_warned_of(layout: Layout, lines: [Text]) -> Bool {
+  report.make(layout, as_lines(lines)).account.contains("warning")
+}
+
+test "any `from` line can show an anchor's reuse, and each anchor counts once" {
+  layout = notation.parse(two_links)
+  expect is_warned_of(layout, ["070303", "07030C", "070C0C"])
+  expect not is_warned_of(layout, ["070303", "07030C", "070C30"])
+  expect not is_warned_of(layout, ["070303", "07030C", "0B0303", "0B030C"])
+}
+
+test "a window turns the check off, even if its anchors show reuse" {
+  collar = Collar {}
+  lines = List
+    .filled_by(3, number => anchor_lines(collar, "fix", number, :in_two_rounds))
+    .flat_map(copies => copies)
+  timed = List.filled_by(lines.size, at => heard_on(1 + at, lines[at]))
+  expect is_warned_of(collar.layout(), timed)
+  expect not is_warned_of(collar.layout("window 30d"), timed)
 }

@@ -8,6 +8,7 @@ pub spec fn is_track_of(built: Tracks, layout: Layout, messages: [Message]) -> B
   })
     and (every point in built.points { is_rightly_placed(layout, messages, point) })
     and (every withheld in built.withheld { is_rightly_withheld(layout, messages, withheld) })
+    and are_the_reused(built.reused, layout, messages)
     // Each position of each recovered message is placed or withheld, just once. Since the reason
     // has to be true, whatever can be placed is.
     and every index in 0..messages.size {
@@ -15,6 +16,16 @@ pub spec fn is_track_of(built: Tracks, layout: Layout, messages: [Message]) -> B
         built.mentions(index, slot) == Int(holds_position(layout, messages[index], slot))
       }
     }
+}
+
+spec fn are_the_reused(reused: Set<Series>, layout: Layout, messages: [Message]) -> Bool {
+  every series: Series {
+    reused.has(series) == seems_reused(layout, messages, series.animal, series.kind)
+  }
+}
+
+spec fn is_among_reused(layout: Layout, messages: [Message], anchor: Message) -> Bool {
+  anchor.name.first() is some(animal) and seems_reused(layout, messages, animal, anchor.kind)
 }
 
 spec fn is_in_order(first: Point, next: Point) -> Bool {
@@ -68,11 +79,12 @@ spec fn means_only(layout: Layout, messages: [Message], offset: Message, index: 
 }
 
 // What a message's position fields are added to: the epoch for an anchor, and for an offset the
-// place of its one possible anchor.
+// place of its one possible anchor, unless that anchor's numbers seem reused.
 spec fn base_of(layout: Layout, messages: [Message], message: Message, anchor: Size?) -> Place? {
   kind = try layout.kinds.get(message.kind)
   index = anchor else return if kind.role is :anchor(_) { start_of(layout.epoch) } else { none }
   if not means_only(layout, messages, message, index) { return none }
+  if is_among_reused(layout, messages, messages[index]) { return none }
   anchor_place(layout, messages[index])
 }
 
@@ -109,6 +121,11 @@ spec fn is_rightly_withheld(layout: Layout, messages: [Message], withheld: Withh
     :anchor(key, trouble) => layout.kinds[message.kind].role is :offset(link, _)
       and is_key(key, message, link.own_fields, recovered.bits)
       and has_trouble(layout, messages, message, trouble)
+    :reused(key, anchor) => layout.kinds[message.kind].role is :offset(link, _)
+      and is_key(key, message, link.own_fields, recovered.bits)
+      and means_only(layout, messages, message, anchor)
+      and anchor_place(layout, messages[anchor]) is not none
+      and is_among_reused(layout, messages, messages[anchor])
   }
 }
 

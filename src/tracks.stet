@@ -5,6 +5,7 @@ import ./hearing { around, heard_wholly_together, is_by_time, time_order }
 import ./layout { Layout, Link, PositionFields, heard_together }
 import ./messages { Message }
 import ./position { Flaw, Place, Position, has_fix, locate, plus_fields, start_of }
+import ./reuse { Series, seems_reused }
 
 part track_rules, proofs/tracks
 
@@ -15,9 +16,16 @@ pub data Point { animal: i128, position: Position, message: Size, slot: Size, an
 // A position of a recovered message that isn't in the track.
 pub data Withheld { message: Size, slot: Size, reason: Reason }
 
-pub type Reason = flaw(flaw: Flaw, anchor: Size?) | anchor(AnchorKey, Trouble)
+pub type Reason =
+  | flaw(flaw: Flaw, anchor: Size?)
+  | anchor(AnchorKey, Trouble)
+  | reused(key: AnchorKey, anchor: Size)
 
-pub data Tracks { points: List<Point> = [], withheld: List<Withheld> = [] }
+pub data Tracks {
+  points: List<Point> = [],
+  withheld: List<Withheld> = [],
+  reused: Set<Series>,  // the anchors that no offset may take
+}
 
 // The anchors that one kind of offset might mean.
 type ByKey = Map<AnchorKey, List<Candidate>>
@@ -31,7 +39,7 @@ pub fn build(layout: Layout, messages: [Message]) -> Tracks {
     ByKey()
   })
 
-  var tracks = Tracks {}
+  var tracks = Tracks { reused: reuse.find(layout, messages) }
   for index, message in messages {
     invariant every withheld in tracks.withheld { is_rightly_withheld(layout, messages, withheld) }
 
@@ -47,7 +55,7 @@ pub fn build(layout: Layout, messages: [Message]) -> Tracks {
 
       invariant every point in tracks.points { is_rightly_placed(layout, messages, point) }
 
-      match resolve(layout, messages, by_kind[message.kind], index, slot) {
+      match resolve(layout, messages, by_kind[message.kind], tracks.reused, index, slot) {
         :placed(point) => tracks.points.push(point)
         :withheld(withheld) => tracks.withheld.push(withheld)
       }
@@ -71,8 +79,16 @@ fn position_count(layout: Layout, message: Message) -> Size {
 
 type Fate = placed(Point) | withheld(Withheld)
 
-fn resolve(layout: Layout, messages: [Message], by_key: ByKey, index: Size, slot: Size) -> Fate {
+fn resolve(
+  layout: Layout,
+  messages: [Message],
+  by_key: ByKey,
+  reused: Set<Series>,
+  index: Size,
+  slot: Size,
+) -> Fate {
   proved require index < messages.size and fields_of(layout, messages[index], slot) is not none
+  proved require are_the_reused(reused, layout, messages)
   proved require if layout.kinds[messages[index].kind].role is :offset(link, _) {
     is_index(by_key, layout, messages, link)
   }
@@ -93,6 +109,11 @@ fn resolve(layout: Layout, messages: [Message], by_key: ByKey, index: Size, slot
       key = key_in(message, link.own_fields, recovered.bits)
       found = find_anchor(layout, messages, by_key, message, key) catch trouble {
         return :withheld(Withheld { message: index, slot, reason: :anchor(key, trouble) })
+      }
+
+      // The offset's own anchor may never have been heard, and this one be from another round.
+      if reused.has(Series { animal: key.animal, kind: link.anchor }) {
+        return :withheld(Withheld { message: index, slot, reason: :reused(key, found.message) })
       }
 
       (base, anchor) = (found.position, found.message)

@@ -17,6 +17,7 @@ fn tracks_of(layout: Layout, lines: [Text]) -> List<Text> {
   points + tracks.withheld.map(withheld => match withheld.reason {
     :flaw(flaw, _) => "{flaw.name}"
     :anchor(_, trouble) => "{trouble.name}"
+    :reused(_, _) => "reused"
   })
 }
 
