@@ -228,3 +228,56 @@ test "recovered anchors that share their numbers show reuse too, and are placed"
     expect result.stderr.contains("may be from another round of its number (see window)")
   })
 }
+
+fn unchecked_caribou_layout() -> Text { caribou_layout().replace("checksum", "#") }
+
+test "a damaged copy doesn't confirm itself by being in two downloads" with scenarios {
+  with_tool(() => {
+    write_file("layout", unchecked_caribou_layout())
+    write_file(
+      "may1",
+      """
+        2026-05-01T06:12:00Z 47011523419FCAE71BD0AF
+        2026-05-01T06:13:30Z 47011523419FCAE71BD0AF
+        2026-05-02T06:20:00Z 4702155041BFD5D71BCD2B
+        """,
+    )
+    write_file(
+      "may2",
+      """
+        2026-05-01T06:13:30Z 47011523419FCAE71BD0AF
+        2026-05-02T08:20:00+02:00 47 02 15 50 41 bf d5 d7 1b cd 2b
+        4704157D419FF4631BDDA8
+        4704157D419FF4631BDDA8
+        """,
+    )
+    expect run_command("layout may1 may2") == CommandResult {
+      stdout: """
+        {header}7,2026-05-01T06:00:00Z,68.12345,-149.54321,fix collar=7 number=1,,2,none
+        7,2026-05-03T06:00:00Z,68.15,-149.51,fix collar=7 number=4,,2,none
+
+        """,
+      stderr: """
+        lost fix collar=7 number=2 (1 copy): it takes 2 copies to confirm it (see min-copies)
+        receptions: 5 voted, 0 stray, 0 unrecognized, 0 unreadable, 2 repeated
+        messages: 2 recovered, 1 lost
+        positions: 2 placed, 0 withheld
+
+        """,
+    }
+  })
+}
+
+test "nor does it outvote a sound copy, with a window" with scenarios {
+  lines = List<Text>.filled(3, "2026-05-01T06:12:00Z 47011523419FEAE71BD0AF6D46")
+    + ["2026-05-01T06:13:30Z 47011523419FCAE71BD0AF6D46"]
+  with_tool(() => {
+    write_file("layout", "window 3d\n{caribou_layout()}")
+    result = run_command("layout", input: lines.join("\n"))
+    expect result.exit_code == 0 and result.stdout == """
+      {header}7,2026-05-01T06:00:00Z,68.12345,-149.54321,fix collar=7 number=1 heard 2026-05-01T06:13:30Z,,2,broke tie
+
+      """
+    expect result.stderr.contains("0 unreadable, 2 repeated\n")
+  })
+}
