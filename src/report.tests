@@ -116,3 +116,41 @@ test "damage to identities gives no false position, and every reception is accou
   rng.shuffle(edit lines)
   expect make(layout, as_lines(lines)) == made
 }
+
+// A line for a reception that was heard some minutes into a day, in any of the ways to write it.
+fn spelled(edit rng: random.Rng, minute: Int, hex: Str) -> Text {
+  (hour, zone) = [(12, "Z"), (12, ".000z"), (14, "+02:00"), (7, "-05:00")][rng.below(4)]
+  digits = if rng.chance(0.5) { hex.lower_ascii() } else { hex.upper_ascii() }
+  cut = rng.below(hex.size)
+  ending = if rng.chance(0.2) { " # again" } else { "" }
+  "{" ".repeat(rng.below(2))}2026-01-05T{hour.zero_pad(2)}:{minute.zero_pad(2)}:00{zone} {digits[..cut]} {digits[cut..]}{ending}"
+}
+
+test "repeats of timed lines only change their own count, however they are written" (
+  seed: u32,
+  has_checksum: Bool,
+  has_window: Bool,
+) {
+  var rng = random.new(seed), first = List<Text>(), again = List<Text>()
+  for hex in season(edit rng, has_checksum).map(message => message.hex) + ["FF", "EE"] {
+    for minute in 0..rng.below(4) {
+      damaged = flip(hex, List.filled_by(rng.below(3), _ => rng.below(4 * hex.size)))
+      first.push(spelled(edit rng, minute, damaged))
+      for _ in 0..rng.below(3) { again.push(spelled(edit rng, minute, damaged)) }
+    }
+  }
+
+  // Two messages can be damaged into the same bits, so the first download may have repeats too.
+  layout =
+    Collar { check: crc16_if(has_checksum) }.layout(if has_window { "window 2d" } else { "" })
+  once = make(layout, as_lines(first))
+  twice = make(layout, as_lines(first + again))
+  expect twice.track == once.track
+  expect without_count_of_repeats(twice) == without_count_of_repeats(once)
+  expect total(once, "receptions:").sum() == first.size
+  expect total(twice, "receptions:").sum() == first.size + again.size
+}
+
+fn without_count_of_repeats(made: Report) -> List<Text> {
+  made.account.lines().map(line => "{line.cut_text(" unreadable, ").0.trim_suffix(" unreadable")}")
+}
