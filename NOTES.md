@@ -25,8 +25,6 @@
 - **Should a lone copy be believed on a sum or an xor?** Not by default. In a simulated season with 1%
   of bits flipped and 1 to 6 copies, `min-copies 1` placed a quarter more positions under `xor 8`, but
   0.6% of all positions were then false, against 0.1%.
-- **Is a repeated line a second copy?** Yes, since two receivers may hear the same bits. So don't pass
-  the same download twice: that would let one damaged copy confirm itself.
 
 ## Rules that must always hold
 1. Each bit of a recovered message is the one that most of its copies have.
@@ -36,8 +34,9 @@
    is withheld with a reason.
 5. The order of the input never changes the output.
 6. Each animal's track is in time order.
-7. Nothing vanishes: every reception is counted, and whatever isn't in a track is in the account.
+7. Nothing vanishes: every line is counted, and whatever isn't in a track is in the account.
 8. With no `window` line, no offset is placed on anchors that seem reused.
+9. Passing timed receptions twice never changes the track.
 
 ## Other rules
 - An outvoted version is a message of its own if it's more than 3 bits from the winner, passes any
@@ -61,12 +60,14 @@
   fix. An animal's warnings are in the layout's order, and are given even if no offset was withheld.
 - An anchor that was lost still makes an offset ambiguous, if any of its copies has the offset's number.
 - With a window, a gap longer than the window starts a new message, and a message counts as heard when
-  its middle copy was. Without one, the times of receptions are ignored. The gaps are measured again
-  once strays are set aside.
+  its middle copy was. Without one, the times of receptions only serve to find repeats. The gaps are
+  measured again once strays are set aside.
 - If some copies are within 3 bits of a recovered message, the times of the others don't count, either
   for its middle copy or for whether an offset and its anchor were heard within one window.
 - A message is lost if its copies were heard over more than a window, and two or more of them are over
   3 bits from the winner, since a stray may have joined two rounds of its number.
+- Repeats are found by their times to the nanosecond, and by all their digits, with any padding. An
+  unreadable line is never a repeat.
 - Longitude wraps into -180 up to 180. A latitude beyond a pole, a longitude field beyond ±360, or a
   time outside the years 0 to 9999 is withheld, and so are the offsets of such an anchor.
 - Degrees are printed to at most 9 places, and times in UTC, rounded down to the millisecond.

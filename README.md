@@ -33,6 +33,12 @@ Each line is one received copy in hex, with or without spaces, padded at its end
 byte. It may begin with the time it was heard, as in `2026-05-01T06:12:00Z 47 01 15 …`. In receptions
 and layouts, `#` begins a comment, and a line ends with LF, CR LF or CR.
 
+Downloads may overlap. Lines with the same time and the same hex digits are one reception, however the
+time, case or spacing is written, in one file or several, and with or without a window. The extra lines
+have no vote and no entry. If there are any, the first line of the totals ends with their count, as in
+`0 unreadable, 2 repeated`. **Lines with no time each count,** so don't pass those twice: one damaged
+copy could then confirm itself.
+
 ## The layout
 This is examples/caribou.layout:
 
@@ -146,8 +152,10 @@ src/decoding.stet has the main claims.
 
 **Proved of the input as a whole:**
 - The order of the lines never changes the track or the account. This one covers the printed text.
-- Every line that isn't blank or a comment is counted. Each reception votes in one message, is a stray,
-  or is unrecognized, and it's only unrecognized if no kind has its length and `=` fields.
+- Passing timed receptions twice, or any number of times, never changes the printed track.
+- Every line that isn't blank or a comment is counted, and only a timed line that has another's time
+  and digits is counted as repeated. Each reception votes in one message, is a stray, or is
+  unrecognized, and it's only unrecognized if no kind has its length and `=` fields.
 
 **Proved of each message, once strays are set aside:**
 - Its copies agree on every identifying bit. Copies that agree so vote together, unless they were heard
@@ -174,8 +182,8 @@ src/decoding.stet has the main claims.
   withholding it is true. So whatever can be placed is.
 
 **Only tested:**
-- Reading layouts and hex, and printing the rows, entries and totals. That a layout's animal field is
-  among its identifying bits is checked as it's read.
+- Reading layouts, times and hex, however they are written, and printing the rows, entries, warnings
+  and totals. That a layout's animal field is among its identifying bits is checked as it's read.
 - That the checksums are the standard ones (against published check values), and that a tie which has
   one answer does get broken (against trying every answer, up to 17 tied bits with the layout above).
 - Which copies are strays, that a long gap starts a new message, that a message counts as heard at its

@@ -10,7 +10,7 @@ import ./reuse { seems_reused }
 import ./strays { Sifted }
 import ./tracks { Tracks, is_track_of }
 
-pub data Decoded { sifted: Sifted, tracks: Tracks, unreadable: List<List<u8>> }
+pub data Decoded { sifted: Sifted, tracks: Tracks, repeated: Size, unreadable: List<List<u8>> }
 
 pub fn decode(layout: Layout, lines: [List<u8>]) -> Decoded {
   claim every message in result.sifted.messages { is_voted(layout, message) }
@@ -19,7 +19,7 @@ pub fn decode(layout: Layout, lines: [List<u8>]) -> Decoded {
   claim is_track_of(result.tracks, layout, result.sifted.messages)
 
   // Every line that holds anything is counted.
-  claim result.sifted.counted(none) + result.unreadable.size
+  claim result.sifted.counted(none) + result.repeated + result.unreadable.size
     == lines.count(line => not is_blank(line))
 
   // No reception is dropped, made up or given two votes.
@@ -58,7 +58,7 @@ pub fn decode(layout: Layout, lines: [List<u8>]) -> Decoded {
     }
   }
 
-  receptions.Input { receptions: received, unreadable } =
+  receptions.Input { receptions: received, repeated, unreadable } =
     receptions.parse(lines, layout.window is not none)
   sifted = strays.set_aside(layout, messages.gather(layout, received))
   prove every message in sifted.messages {
@@ -70,7 +70,7 @@ pub fn decode(layout: Layout, lines: [List<u8>]) -> Decoded {
     bits.same_bits_same_number(message.copies[0].bits, one.bits, span.start, span.width)
   }
 
-  Decoded { tracks: tracks.build(layout, sifted.messages), sifted, unreadable }
+  Decoded { tracks: tracks.build(layout, sifted.messages), sifted, repeated, unreadable }
 }
 
 spec fn is_good_source(layout: Layout, sifted: Sifted, index: Int, animal: Int) -> Bool {

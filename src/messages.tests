@@ -146,7 +146,7 @@ test "a round of a number doesn't outvote the next one, if a stray joins them" {
   early = collar.fix(1, 60, 6_100_000, 200)
   stray = heard_on(3, flip(collar.fix(0, 3000, 5_000_000, 77_777), [15]))
   late = heard_on(5, flip(collar.fix(1, 9000, 5_500_000, 9000), [20]))
-  copies = List.filled(3, heard_on(1, early))
+  copies = List.filled_by(3, second => "2026-01-01T00:00:0{second}Z {early}")
   layout = collar.layout("window 2d")
   expect outcomes(layout, copies + [stray, late]) == ["reused identity"]
 

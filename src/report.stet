@@ -6,6 +6,7 @@ import ./decoding { Decoded }
 import ./layout { Layout, Role }
 import ./messages { Loss, Message, Title }
 import ./position { degrees_text, moment_text, time_text }
+import ./receptions
 import ./strays { Sifted }
 import ./tracks { Point, Tracks, Withheld }
 
@@ -18,14 +19,15 @@ pub fn make(layout: Layout, take lines: List<List<u8>>) -> Report {
 }
 
 fn of_sorted(layout: Layout, lines: [List<u8>]) -> Report {
-  Decoded { sifted, tracks: built, unreadable } = decoding.decode(layout, lines)
+  Decoded { sifted, tracks: built, repeated, unreadable } = decoding.decode(layout, lines)
 
   var track = "animal,time,latitude,longitude,message,anchor,copies,checksum\n"
   for point in built.points { track.add(track_row(layout, sifted.messages, point)) }
 
   Report {
     track,
-    account: entries(layout, sifted, built, unreadable) + totals(sifted, built, unreadable.size),
+    account: entries(layout, sifted, built, unreadable)
+      + totals(sifted, built, unreadable.size, repeated),
     has_unreadable_lines: not unreadable.is_empty(),
   }
 }
@@ -132,14 +134,15 @@ table trouble_text(trouble: Trouble, has_window: Bool) -> Str {
   :too_spread_out | _     => "was heard only partly within the window"
 }
 
-fn totals(sifted: Sifted, built: Tracks, unreadable: Size) -> Text {
+fn totals(sifted: Sifted, built: Tracks, unreadable: Size, repeated: Size) -> Text {
   all = sifted.messages
   recovered = all.count(message => message.outcome is :recovered(_))
   voted = all.sum(message => message.copies.size)
   stray = sifted.strays.size
   unrecognized = sifted.unrecognized.size
+  repeats = if repeated > 0 { ", {repeated} repeated" } else { "" }
   """
-    receptions: {voted} voted, {stray} stray, {unrecognized} unrecognized, {unreadable} unreadable
+    receptions: {voted} voted, {stray} stray, {unrecognized} unrecognized, {unreadable} unreadable{repeats}
     messages: {recovered} recovered, {all.size - recovered} lost
     positions: {built.points.size} placed, {built.withheld.size} withheld
 
@@ -151,4 +154,14 @@ pub proof fn order_never_matters(layout: Layout, lines: List<List<u8>>, shuffled
   claim if make(layout, lines) returns first {
     if make(layout, shuffled) returns second { first == second }
   }
+}
+
+// Timed lines can be given any number of times, and written in any way.
+pub proof fn repeats_never_matter(layout: Layout, lines: List<List<u8>>, others: List<List<u8>>) {
+  require receptions.hold_the_same(lines.sorted(), others.sorted(), layout.window is not none)
+  claim if make(layout, lines) returns first {
+    if make(layout, others) returns second { first.track == second.track }
+  }
+
+  receptions.same_receptions(lines.sorted(), others.sorted(), layout.window is not none)
 }

@@ -198,7 +198,7 @@ test "a stray may be just like an anchor's own copy, so both have to be within t
   lines = [
     heard_on(3, resting.fix(1, 60, 0, 0)),
     heard_on(5, resting.fix(1, 60, 0, 0)),
-    heard_on(7, resting.step(1, 0, 1, 2, 0)),
+    heard_on(6, resting.step(1, 0, 1, 2, 0)),
     heard_on(7, resting.step(1, 0, 1, 2, 0)),
   ]
   expect tracks_of(resting.layout("window 2d"), lines)
