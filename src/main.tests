@@ -281,3 +281,44 @@ test "nor does it outvote a sound copy, with a window" with scenarios {
     expect result.stderr.contains("0 unreadable, 2 repeated\n")
   })
 }
+
+// Fixes 4 and 5 each have two steps, which differ from the other's only in their anchor's number.
+fn resting(step_copies: [Int]) -> Text {
+  steps = ["87040078000000", "87050078000000", "870410F0001FFF", "870510F0001FFF"]
+  var text = "470401CD419FCAE71BD0AF\n470501FA419FCAF71BD0B3\n".repeat(3)
+  for index, step in steps { text.add("{step}\n".repeat(step_copies[index])) }
+  text
+}
+
+test "a resting animal's steps aren't dropped as strays of those with a few more copies"
+    with scenarios {
+  with_tool(() => {
+    write_file("layout", unchecked_caribou_layout())
+    result = run_command("layout", input: resting([11, 10, 11, 3]))
+    expect result.exit_code == 0 and result.stdout == """
+      {header}7,2026-01-11T06:00:00Z,68.12345,-149.54321,fix collar=7 number=4,,3,none
+      7,2026-01-11T08:00:00Z,68.12345,-149.54321,step collar=7 anchor=4 index=0,fix collar=7 number=4,11,none
+      7,2026-01-11T10:00:00Z,68.12355,-149.54331,step collar=7 anchor=4 index=1,fix collar=7 number=4,11,none
+      7,2026-01-12T06:00:00Z,68.12349,-149.54317,fix collar=7 number=5,,3,none
+      7,2026-01-12T08:00:00Z,68.12349,-149.54317,step collar=7 anchor=5 index=0,fix collar=7 number=5,10,none
+      7,2026-01-12T10:00:00Z,68.12359,-149.54327,step collar=7 anchor=5 index=1,fix collar=7 number=5,3,none
+
+      """
+    expect result.stderr.contains(" 0 stray")
+  })
+}
+
+test "but three copies are strays of twelve, and two of three" with scenarios {
+  with_tool(() => {
+    write_file("layout", unchecked_caribou_layout())
+    result = run_command("layout", input: resting([12, 3, 3, 2]))
+    expect result.exit_code == 0 and result.stdout == """
+      {header}7,2026-01-11T06:00:00Z,68.12345,-149.54321,fix collar=7 number=4,,3,none
+      7,2026-01-11T08:00:00Z,68.12345,-149.54321,step collar=7 anchor=4 index=0,fix collar=7 number=4,12,none
+      7,2026-01-11T10:00:00Z,68.12355,-149.54331,step collar=7 anchor=4 index=1,fix collar=7 number=4,3,none
+      7,2026-01-12T06:00:00Z,68.12349,-149.54317,fix collar=7 number=5,,3,none
+
+      """
+    expect result.stderr.contains(" 5 stray")
+  })
+}
