@@ -198,3 +198,53 @@ test "a copy that passes a strong checksum isn't a stray, however like another m
   expect sift(layout, [fix, twin]) == [fix, twin]
   expect sift(layout, [fix, twin, spoiler]) == [fix, "lost"]
 }
+
+test "no copy of a denning animal's messages is a stray, if each was heard 3 to 11 times" (
+  seed: u32,
+  check: Check?,
+  needs_many: Bool,
+) {
+  var rng = random.new(seed), lines = List<Text>()
+  collar = Collar { check }
+  for number in 0..8 {
+    lines.grow_by(3 + rng.below(9), collar.fix(number, 720 * number, 6_112_345, 200))
+    for index in 0..4 {
+      step = collar.step(number, index, 120 * index, rng.below(3) - 1, rng.below(3) - 1)
+      lines.grow_by(3 + rng.below(9), step)
+    }
+  }
+
+  found = sift(collar.layout(if needs_many { "min-copies 6" } else { "" }), lines)
+  expect found.size == 40 and not found.any(entry => entry.starts_with("stray"))
+  expect needs_many or Set.of(found) == Set.of(lines)
+}
+
+// Under a checksum the look-alike fails it, and so is lost if it isn't set aside.
+test "three or more copies only go as a whole to four times as many, or to a strong checksum" {
+  check: Check? = each(none, Check.parity, Check.sum8, Check.crc16)
+  collar = Collar { check }
+  fix = collar.fix(2, 60, 6_112_345, 200)
+  (copies, originals, is_taken) = each(
+    (1, 2, true),
+    (2, 3, true),
+    (3, 4, false),
+    (3, 11, false),
+    (3, 12, true),
+    (5, 19, false),
+    (5, 20, true),
+  )
+  found = sift(
+    collar.layout(),
+    List.filled(originals, fix) + List.filled(copies, flip(fix, [number_bit])),
+  )
+  expect found.count(entry => entry == "stray of 2")
+    == copies * Int(is_taken or check == Check.crc16)
+}
+
+test "a message that is kept for that still loses its single strays" {
+  first = unchecked.step(2, 0, 60, 0, 0)
+  second = unchecked.step(3, 0, 60, 0, 0)
+  other = unchecked.step(3, 1, 1234, 567, -890)
+  lines = List.filled(11, first) + List.filled(4, second) + [other, other, flip(other, [19])]
+  expect sift(unchecked.layout(), lines) == [first, second, other, "stray of 3"]
+}
