@@ -16,9 +16,6 @@
   they can: if they share their other damage, if their original has no more copies than they do, or if
   it was lost. They are then taken for a real message. A higher `min-copies` helps. The alternative is
   to drop both of two look-alikes, which would cost a resting animal more of its track.
-- **Is a resting animal's repeated offset a stray?** Without a checksum it can be: of two offsets that
-  differ in just one identifying bit, the one with fewer copies is set aside, even at 10 against 11.
-  The alternative is to keep any that has more than a few copies, and let more strays pose.
 - **Are copies that are all far from their vote's winner one message?** Here they are, since heavy
   damage looks like that. So without a checksum, one copy each of three rounds of a number gives a
   blend, where the animal never was. The alternative is to need a copy near the winner.
@@ -47,8 +44,10 @@
   stray. A copy with two identifying bits flipped isn't recognized as one, and usually shows up as a
   lost message.
 - Without such a checksum, a message that equals one with more copies in all but one identifying bit
-  is taken for strays of it. So is one whose tie was broken, whatever its checksum. Tied bits aren't
-  compared.
+  is taken for strays of it. If it has three or more copies, the other needs four times as many. Tied
+  bits aren't compared. Under such a checksum, it only goes if its tie was broken, and any more copies do.
+- A lost message with three or more copies has that protection too. The checksum that matters is the
+  message's own, and both messages' copies include any strays that haven't yet been set aside.
 - Without such a checksum, the copies in one vote aren't strays of a message that they outnumber.
 - Without such a checksum, a message is lost if its vote was tipped: some copies, but not most, differ
   from the winner in over 6 bits and over an eighth of its bits, and without those copies some bit

@@ -112,6 +112,8 @@ Its `field` and `checksum` lines lay out its bits in order, highest bit first.
    the checksum. The result has to pass the checksum, and have `min-copies` copies.
 3. A copy is a *stray* if it's within 3 bits of another vote's winner, just one of them an identifying
    bit, and doesn't fit its own group as well. It loses its vote, and that group votes again.
+   Without a strong checksum, a group of three or more copies is only taken as a whole for strays of a
+   message that has at least four times as many, since a resting animal's messages are much alike.
 4. A message is also lost if its copies look like different messages: the vote overruled some that make
    a sound message by themselves, was tipped by copies unlike the rest or mixed two rounds of a number,
    or a tie was so wide that the checksum's answer may be chance. NOTES.md has the limits.

@@ -178,6 +178,9 @@ fn stray_sources(layout: Layout, originals: Originals, message: Message) -> List
 
   sources.map(source => {
     original = try source
+    is_whole = resembling[original.title] == message.copies.size
+    if is_whole and stands_against(layout, message, original) { return none }
+
     is_vouched_for = layout.kinds[original.title.kind].is_self_checking()
     if is_vouched_for or resembling[original.title] <= original.copies {
       original.title
@@ -185,6 +188,13 @@ fn stray_sources(layout: Layout, originals: Originals, message: Message) -> List
       none
     }
   })
+}
+
+// Whether the message is too well attested to be taken as a whole for strays of the original. An
+// animal at rest really does send messages that differ only in their numbers.
+fn stands_against(layout: Layout, message: Message, original: Original) -> Bool {
+  copies = message.copies.size
+  copies >= 3 and original.copies < 4 * copies and not layout.kinds[message.kind].is_self_checking()
 }
 
 // A disputed winner counts too, since the copies that dispute it may turn out to be strays.
@@ -260,7 +270,7 @@ fn echoes(layout: Layout, originals: Originals, message: Message, winner: Bits) 
 fn is_echo_by(layout: Layout, originals: Originals, message: Message, lead: Reception) -> Bool {
   original = resembled(layout, originals, lead) else return false
   copies = message.copies
-  if original.copies <= copies.size { return false }
+  if original.copies <= copies.size or stands_against(layout, message, original) { return false }
 
   var outvoted = 0
   for position, bit in original.bits {

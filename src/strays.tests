@@ -248,3 +248,10 @@ test "a message that is kept for that still loses its single strays" {
   lines = List.filled(11, first) + List.filled(4, second) + [other, other, flip(other, [19])]
   expect sift(unchecked.layout(), lines) == [first, second, other, "stray of 3"]
 }
+
+test "and it's kept even if one of its copies is too damaged to resemble the other message" {
+  first = unchecked.step(2, 0, 60, 0, 0)
+  second = unchecked.step(3, 0, 60, 0, 0)
+  lines = List.filled(11, first) + List.filled(3, second) + [flip(second, [30, 40, 50])]
+  expect sift(unchecked.layout(), lines) == [first, second]
+}
