@@ -2,7 +2,7 @@
 """Runs a million shuffled receptions through $PROGRAM, and checks every position of the track.
 
 The anchor numbers wrap five times, some anchors are never heard, no copy of any message is whole,
-and each message has a stray copy as well.
+and each message has a stray copy as well. A second download repeats a quarter of the lines.
 """
 import binascii
 import datetime
@@ -81,8 +81,14 @@ for collar in range(32):
 rng.shuffle(lines)
 with open("layout", "w") as file:
     file.write(LAYOUT)
+repeats = lines[::4]
+with open("again", "w") as file:
+    file.write("\n".join(repeats).lower())
 run = subprocess.run(
-    [os.environ["PROGRAM"], "layout"], input="\n".join(lines), capture_output=True, text=True
+    [os.environ["PROGRAM"], "layout", "-", "again"],
+    input="\n".join(lines),
+    capture_output=True,
+    text=True,
 )
 assert run.returncode == 0, run.stderr[-1000:]
 
@@ -92,3 +98,4 @@ assert len(lines) > 1_000_000
 assert found == expected
 assert run.stderr.count("never arrived within the window") == withheld
 assert run.stderr.count("probably a damaged copy") == len(lines) // 4
+assert f"0 unreadable, {len(repeats)} repeated\n" in run.stderr
