@@ -1,27 +1,9 @@
 # Notes
 
 ## Open questions about the spec
-- **What is "one answer" to a tie?** Every way of filling the tied bits counts as an answer, and not
-  just the copies that arrived. The tie is broken only if exactly one of them passes the checksum.
-- **Is every tie that the checksum breaks to be believed?** All but one kind: 7 or more tied bits,
-  which leave under 8 bits of the checksum to spare, and no copy within 3 bits of the answer. In
-  simulation such answers were often wrong, so those receptions are not taken for copies.
-- **May a checksum overrule a majority?** The spec only lets it break ties. So a message whose vote
-  fails its checksum is lost, even if an outvoted copy would have passed.
-- **Are two sound messages with one identity "copies"?** Not here. If the vote overrules what looks
-  like a message of its own, both are lost, so that neither gets the other's offsets. One badly damaged
-  copy can pass an 8-bit checksum and do that. With 100 copies each and 2% of bits flipped, it cost 4% of
-  messages under an 8-bit CRC and 20% under `xor 8`. The alternative is to let a large majority win.
-- **May two strays pose as a message that never arrived?** Without a strong checksum (README.md),
-  they can: if they share their other damage, if their original has no more copies than they do, or if
-  it was lost. They are then taken for a real message. A higher `min-copies` helps. The alternative is
-  to drop both of two look-alikes, which would cost a resting animal more of its track.
-- **Are copies that are all far from their vote's winner one message?** Here they are, since heavy
-  damage looks like that. So without a checksum, one copy each of three rounds of a number gives a
-  blend, where the animal never was. The alternative is to need a copy near the winner.
-- **Should a lone copy be believed on a sum or an xor?** Not by default. In a simulated season with 1%
-  of bits flipped and 1 to 6 copies, `min-copies 1` placed a quarter more positions under `xor 8`, but
-  0.6% of all positions were then false, against 0.1%.
+- **Is a lost message kept from being taken as a whole for strays, like a recovered one?** Here it is.
+  So three equal copies that fail a weak checksum are listed as a lost message, unless what they
+  resemble has twelve. They give no position either way. The alternative is to call each a single stray.
 
 ## Rules that must always hold
 1. Each bit of a recovered message is the one that most of its copies have.
@@ -36,6 +18,22 @@
 9. Passing timed receptions twice never changes the track.
 
 ## Other rules
+The owner has decided these:
+- Every way of filling a tie's bits counts as an answer, and not just the copies that arrived. The tie
+  is broken only if exactly one of them passes the checksum.
+- Such an answer isn't believed if there are 7 or more tied bits, which leave under 8 bits of the
+  checksum to spare, and no copy is within 3 bits of it.
+- A checksum never overrules a majority. A message whose vote fails its checksum is lost, even if an
+  outvoted copy would have passed.
+- If the vote overrules what looks like a message of its own, both are lost, however large the majority.
+  One badly damaged copy that passes an 8-bit checksum can do that.
+- Without a strong checksum (README.md), strays may pose as a message that never arrived: if they share
+  their other damage, if their original has too few copies to claim them (see below), or if it was lost.
+- Copies that are all far from their vote's winner are still one message. So without a checksum, one
+  copy each of three rounds of a number gives a blend, where the animal never was.
+- By default, a lone copy isn't believed on a sum or an xor.
+
+And these are the builder's choices:
 - An outvoted version is a message of its own if it's more than 3 bits from the winner, passes any
   checksum, and arrived identically twice. Once is enough if a checksum of 8 bits or more covers it all.
 - So is the result of a vote among the copies that are over 3 bits from the winner, or among those of
@@ -45,10 +43,11 @@
   lost message.
 - Without such a checksum, a message that equals one with more copies in all but one identifying bit
   is taken for strays of it. If it has three or more copies, the other needs four times as many. Tied
-  bits aren't compared. Under such a checksum, it only goes if its tie was broken, and any more copies do.
-- A lost message with three or more copies has that protection too. The checksum that matters is the
-  message's own, and both messages' copies include any strays that haven't yet been set aside.
-- Without such a checksum, the copies in one vote aren't strays of a message that they outnumber.
+  bits aren't compared. Under a strong checksum, that only happens to a message whose tie was broken,
+  and the other then needs just one copy more.
+- For that rule, the checksum that matters is the message's own, and both messages' copies include any
+  strays that haven't yet been set aside.
+- Without a strong checksum, the copies in one vote aren't strays of a message that they outnumber.
 - Without such a checksum, a message is lost if its vote was tipped: some copies, but not most, differ
   from the winner in over 6 bits and over an eighth of its bits, and without those copies some bit
   would lose its majority.

@@ -195,4 +195,4 @@ src/decoding.stet has the main claims.
   message look like another. The tests simulate seasons with windows, every kind of message, and
   damaged identifying bits under CRCs of 16, 8 and 4 bits, an 8-bit sum or xor, parity or no checksum.
   None of 350 seasons that are crowded with strays has a false position, though others can (NOTES.md
-  has the questions). Another season has a million receptions, and takes seconds.
+  says how). Another season has a million receptions, and takes seconds.
