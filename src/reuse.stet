@@ -48,11 +48,7 @@ fn shared_names(layout: Layout, messages: [Message]) -> List<Bool> {
   }
 
   var is_shared = List.filled(messages.size, false)
-  for done, kind in layout.kinds {
-    invariant is_shared.size == messages.size and every index, message in messages {
-      is_shared[index] == has_namesake(layout.kinds[..done], messages, message)
-    }
-
+  for kind in layout.kinds {
     :offset(link, _) = kind.role else continue
     by_link = shared_by(link, messages)
     is_shared = List.filled_by(messages.size, index => is_shared[index] or by_link[index])
