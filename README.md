@@ -141,8 +141,10 @@ doesn't change, and just before the totals the account says:
     warning: animal 7 seems to reuse the numbers of fix (see window)
 
 **Reuse that shows in fewer than three anchors still goes unnoticed.** An offset whose own anchor was
-never heard, or was heard too badly, is then given another round's. An anchor that's lost for any other
-reason doesn't count, even if its vote is tied between two rounds. So give a `window` if numbers may wrap.
+never heard, or was heard too badly, is then given another round's. Two rounds of one anchor are both
+lost if each was heard well enough to be recovered alone, with no more than 3 bits wrong in a copy. But
+they don't show reuse if the account gives another reason, such as a tied vote. So give a `window` if
+numbers may wrap.
 
 Heavy damage can mimic reuse under a weak checksum. If you know that numbers are never reused, say
 `window none`. That turns this check off, needs no times, and otherwise acts like no `window` line.
@@ -154,7 +156,8 @@ src/decoding.stet has the main claims.
 
 **Proved of the input as a whole:**
 - The order of the lines never changes the track or the account. This one covers the printed text.
-- Passing timed receptions twice, or any number of times, never changes the printed track.
+- The printed track doesn't depend on how often a time and its digits were read, so passing timed
+  receptions twice can't change it. That each spelling of them is read alike is only tested.
 - Every line that isn't blank or a comment is counted, and only a timed line that has another's time
   and digits is counted as repeated. Each reception votes in one message, is a stray, or is
   unrecognized, and it's only unrecognized if no kind has its length and `=` fields.
