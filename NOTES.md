@@ -1,9 +1,9 @@
 # Notes
 
 ## Open questions about the spec
-- **Is a lost message kept from being taken as a whole for strays, like a recovered one?** Here it is.
-  So three equal copies that fail a weak checksum are listed as a lost message, unless what they
-  resemble has twelve. They give no position either way. The alternative is to call each a single stray.
+- **Should a deployment be refused if the layout's `animal` field can't hold its collar,** such as 99 in
+  6 bits? Here it isn't, so that one file can serve collars with several layouts. Its line in the account
+  says `0 placed`.
 
 ## Rules that must always hold
 1. Each bit of a recovered message is the one that most of its copies have.
@@ -16,6 +16,10 @@
 7. Nothing vanishes: every line is counted, and whatever isn't in a track is in the account.
 8. With no `window` line, no offset is placed on anchors that seem reused.
 9. Passing timed receptions twice never changes the track.
+10. With deployments, a position is only ever listed under the animal that wore its collar at that time.
+11. Deployments never move, invent or lose a position. Each one that's placed without them is either
+    listed once, at the same time and place, or withheld with a reason.
+12. The order of the rows in a valid deployments file never changes the output.
 
 ## Other rules
 The owner has decided these:
@@ -32,6 +36,8 @@ The owner has decided these:
 - Copies that are all far from their vote's winner are still one message. So without a checksum, one
   copy each of three rounds of a number gives a blend, where the animal never was.
 - By default, a lone copy isn't believed on a sum or an xor.
+- The four-times rule for strays covers lost messages too. So three equal copies that fail a weak
+  checksum are listed as a lost message, unless what they resemble has twelve.
 
 And these are the builder's choices:
 - An outvoted version is a message of its own if it's more than 3 bits from the winner, passes any
@@ -72,3 +78,11 @@ And these are the builder's choices:
 - Two positions of one animal at the same time are both printed.
 - A message's name gives its fields' numbers as they were sent, before any `scale` or `plus`.
 - The account names things by their contents and never by line number, which depends on the order.
+- Positions that are in no deployment are listed after the other withheld ones, by collar and then time.
+- A deployment's times count to the nanosecond. As in receptions, a time has no space in it.
+- A collar's number may have leading zeros, and a minus sign, since the `animal` field may be signed.
+- The names of columns and animals are compared exactly, so `Ada` and `ada` are two animals.
+- The spaces that are ignored at a cell's ends may be inside or outside its quotes, and include no-break
+  spaces. A tab in a name is a control character, even at its end.
+- A deployments file's lines may end with CR alone. A row that spans lines is known by its first. Only
+  one mistake is reported, and overlaps are looked for last.
