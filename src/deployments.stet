@@ -1,0 +1,59 @@
+// Which animal wore which collar, and when.
+import ./position { Time }
+
+// It lasts up to but not including `end`, which is none while the collar is still worn.
+pub data Deployment { animal: Text, collar: i128, start: Time, end: Time? }
+  where end is none or (end is some(over) and start < over)
+
+pub spec fn is_during(deployment: Deployment, when: Int) -> Bool {
+  deployment.start <= when and match deployment.end {
+    some(end) => when < end
+    none => true
+  }
+}
+
+// Whether they have the same collar or the same animal, and share a moment. If they share any, they
+// share the later of their starts.
+pub spec fn clash(one: Deployment, other: Deployment) -> Bool {
+  later = max(one.start, other.start)
+  (one.collar == other.collar or one.animal == other.animal)
+    and is_during(one, later)
+    and is_during(other, later)
+}
+
+pub data Overlap { first: Deployment, second: Deployment }
+
+// Both lists have all the deployments, and go by start where the animal or the collar is the same.
+pub type Deployments { pub readonly by_animal: List<Deployment>, by_collar: List<Deployment> }
+
+pub fn Deployments.of(rows: [Deployment]) -> Deployments {
+  claim if succeeds { is_permutation(result.by_animal, rows) }
+
+  // The rows are refused just if two of them clash.
+  claim succeeds == every j in 0..rows.size {
+    every i in 0..j { not clash(rows[i], rows[j]) }
+  }
+
+  by_animal = rows.sorted_by(row => (row.animal[..], row.start))
+  by_collar = rows.sorted_by(row => (row.collar, row.start))
+  check_neighbors(by_animal)
+  check_neighbors(by_collar)
+  Deployments { by_animal, by_collar }
+}
+
+// If any of an animal's or a collar's deployments overlap, then two that are next in time do.
+fn check_neighbors(sorted: [Deployment]) {
+  for index in 1..sorted.size {
+    first = sorted[index - 1]
+    second = sorted[index]
+    if first.overlaps(second) { fail Overlap { first, second } }
+  }
+}
+
+fn Deployment.overlaps(self, other: Deployment) -> Bool {
+  (@collar == other.collar or @animal == other.animal)
+    and not @is_over_by(other.start)
+    and not other.is_over_by(@start)
+}
+
+fn Deployment.is_over_by(self, when: Time) -> Bool { @end is some(end) and end <= when }
