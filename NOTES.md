@@ -80,7 +80,7 @@ And these are the builder's choices:
 - The account names things by their contents and never by line number, which depends on the order.
 - Positions that are in no deployment are listed after the other withheld ones, by collar and then time.
 - A deployment's times count to the nanosecond. As in receptions, a time has no space in it.
-- A collar's number may have leading zeros, and a minus sign, since the `animal` field may be signed.
+- A collar's number may have leading zeros and a sign, since the `animal` field may be signed.
 - The names of columns and animals are compared exactly, so `Ada` and `ada` are two animals.
 - The spaces that are ignored at a cell's ends may be inside or outside its quotes, and include no-break
   spaces. A tab in a name is a control character, even at its end.
