@@ -41,6 +41,25 @@ pub fn Deployments.of(rows: [Deployment]) -> Deployments {
   Deployments { by_animal, by_collar }
 }
 
+// Returns the deployment that the collar was on at that time.
+pub fn Deployments.find(self, collar: i128, when: Time) -> Deployment? {
+  claim every row in @by_animal {
+    (result == row) == (row.collar == collar and is_during(row, when))
+  }
+
+  claim if result is some(found) { @by_animal.has(found) }
+
+  begun = @by_collar.partition_point(row => (row.collar, row.start) <= (collar, when))
+  latest = try @by_collar[..begun].last()
+  if latest.collar == collar and not latest.is_over_by(when) { latest } else { none }
+}
+
+pub fn Deployments.has_collar(self, collar: i128) -> Bool {
+  claim result == any row in @by_animal { row.collar == collar }
+
+  @by_collar.get(@by_collar.partition_point(row => row.collar < collar))?.collar == collar
+}
+
 // If any of an animal's or a collar's deployments overlap, then two that are next in time do.
 fn check_neighbors(sorted: [Deployment]) {
   for index in 1..sorted.size {
