@@ -1,7 +1,9 @@
-// collar LAYOUT [RECEPTIONS...]
+// collar [--deployments FILE] LAYOUT [RECEPTIONS...]
 import cli
 import io
 import system
+import ./deployments { Deployments }
+import ./deployments_file { DeploymentsError }
 import ./layout { Layout }
 import ./notation
 import ./report
@@ -10,9 +12,15 @@ import ./statement { LayoutError }
 // Decodes collar messages into tracks. LAYOUT describes the messages, and each line of RECEPTIONS
 // (or of standard input) is one received copy, in hex. The tracks go to standard output as CSV, and
 // the account of what couldn't be recovered goes to standard error.
-data Options { layout: cli.File, receptions: List<cli.FileOrDash> }
+data Options {
+  layout: cli.File,
+  receptions: List<cli.FileOrDash>,
+  deployments: cli.File?,  // a CSV file that says which animal wore each collar, and when
+}
 
-Options is cli.Cli { layout as "LAYOUT", receptions as "RECEPTIONS" }
+Options is cli.Cli {
+  layout as "LAYOUT", receptions as "RECEPTIONS", deployments as "--deployments FILE"
+}
 
 fn read_layout(file: cli.File) -> Layout { notation.parse(io.read_text(file.path())) }
 
@@ -48,8 +56,19 @@ fn main() -> u8 {
     }
   }
 
+  var worn: Deployments? = none
+  if options.deployments is some(file) {
+    worn = deployments_file.parse(io.read(file.path())) catch e {
+      return match e {
+        io.Error(reason) => report_error(2, "{reason}")
+        DeploymentsError(mistake) =>
+          report_error(2, "{file.text()}:{mistake.line}: {mistake.message}")
+      }
+    }
+  }
+
   lines = read_lines(options.receptions) catch e { return report_error(2, "{e}") }
-  made = report.make(declared, lines)
+  made = report.make(declared, lines, worn)
   io.write_stdout(made.track) catch e { return report_error(3, "the track is incomplete: {e}") }
 
   // The account is part of the result, so losing it is a failure too.

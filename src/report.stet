@@ -3,37 +3,59 @@ import codec
 import ./anchors { AnchorKey, Trouble }
 import ./bits
 import ./decoding { Decoded }
+import ./deployments { Deployments }
 import ./layout { Layout, Role }
 import ./messages { Loss, Message, Title }
 import ./position { degrees_text, moment_text, time_text }
 import ./receptions
 import ./strays { Sifted }
 import ./tracks { Point, Tracks, Withheld }
+import ./wearers { Assigned, Stretch, Unworn }
 
 pub data Report { track: Text, account: Text, has_unreadable_lines: Bool }
 
-pub fn make(layout: Layout, take lines: List<List<u8>>) -> Report {
+pub fn make(
+  layout: Layout,
+  take lines: List<List<u8>>,
+  deployments: Deployments? = none,
+) -> Report {
   // Nothing after this can depend on the order in which the lines came.
   lines.sort()
-  of_sorted(layout, lines)
+  of_sorted(layout, lines, deployments)
 }
 
-fn of_sorted(layout: Layout, lines: [List<u8>]) -> Report {
+fn of_sorted(layout: Layout, lines: [List<u8>], deployments: Deployments?) -> Report {
   Decoded { sifted, tracks: built, repeated, unreadable } = decoding.decode(layout, lines)
-
-  var track = "animal,time,latitude,longitude,message,anchor,copies,checksum\n"
-  for point in built.points { track.add(track_row(layout, sifted.messages, point)) }
+  assigned = deployments.map(known => wearers.assign(known, built.points))
 
   Report {
-    track,
-    account: entries(layout, sifted, built, unreadable)
-      + totals(sifted, built, unreadable.size, repeated),
+    track: track_text(layout, sifted.messages, built.points, assigned),
+    account: entries(layout, sifted, built, assigned, unreadable)
+      + totals(sifted, built, assigned?.unworn.size else 0, unreadable.size, repeated),
     has_unreadable_lines: not unreadable.is_empty(),
   }
 }
 
-// No cell needs quotes, since the layout only allows plain names.
-fn track_row(layout: Layout, all: [Message], point: Point) -> Text {
+fn track_text(layout: Layout, all: [Message], points: [Point], assigned: Assigned?) -> Text {
+  var track = "animal,time,latitude,longitude,message,anchor,copies,checksum\n"
+  if assigned?.stretches is some(stretches) {
+    for stretch in stretches {
+      animal = name_cell(stretch.deployment.animal)
+      for point in stretch.points { track.add(track_row(layout, all, animal, point)) }
+    }
+  } else {
+    for point in points { track.add(track_row(layout, all, "{point.animal}", point)) }
+  }
+
+  track
+}
+
+fn name_cell(name: Str) -> Text {
+  if name.has(',') or name.has('"') { "\"{name.replace(`"`, `""`)}\"" } else { name }
+}
+
+// No other cell needs quotes, since the layout only allows plain names.
+fn track_row(layout: Layout, all: [Message], animal: Str, point: Point) -> Text {
   message = all[point.message]
   :recovered(recovered) = message.outcome else panic("only a recovered message gives a point")
   checksum = if layout.kinds[message.kind].checksum is none {
@@ -47,7 +69,7 @@ fn track_row(layout: Layout, all: [Message], point: Point) -> Text {
   at = point.position
   place = "{time_text(at.time)},{degrees_text(at.latitude)},{degrees_text(at.longitude)}"
   anchor = if point.anchor is some(index) { label(layout, all[index].title()) } else { "" }
-  "{point.animal},{place},{label(layout, message.title())},{anchor},{message.copies.size},{checksum}\n"
+  "{animal},{place},{label(layout, message.title())},{anchor},{message.copies.size},{checksum}\n"
 }
 
 // Names a message by what it holds. A line number would change with the order of the input.
@@ -59,7 +81,13 @@ fn label(layout: Layout, title: Title) -> Text {
   text
 }
 
-fn entries(layout: Layout, sifted: Sifted, built: Tracks, unreadable: [List<u8>]) -> Text {
+fn entries(
+  layout: Layout,
+  sifted: Sifted,
+  built: Tracks,
+  assigned: Assigned?,
+  unreadable: [List<u8>],
+) -> Text {
   var text = ""
   for message in sifted.messages {
     :lost(loss) = message.outcome else continue
@@ -68,7 +96,13 @@ fn entries(layout: Layout, sifted: Sifted, built: Tracks, unreadable: [List<u8>]
   }
 
   for withheld in built.withheld {
-    text.add(withheld_entry(layout, sifted.messages[withheld.message], withheld))
+    message = sifted.messages[withheld.message]
+    text.add(withheld_entry(layout, message, withheld.slot, reason_text(layout, message, withheld)))
+  }
+
+  for unworn in assigned?.unworn else [] {
+    message = sifted.messages[unworn.point.message]
+    text.add(withheld_entry(layout, message, unworn.point.slot, unworn_text(unworn)))
   }
 
   for stray in sifted.strays {
@@ -85,9 +119,14 @@ fn entries(layout: Layout, sifted: Sifted, built: Tracks, unreadable: [List<u8>]
     text.add("unreadable \"{codec.escape_bytes(line)}\": expected {form}\n")
   }
 
+  for stretch in assigned?.stretches else [] { text.add(deployment_entry(stretch)) }
+
+  sender = if assigned is none { "animal" } else { "collar" }
   for series in built.reused.keys().sorted_by(series => (series.animal, series.kind)) {
     kind = layout.kinds[series.kind].name
-    text.add("warning: animal {series.animal} seems to reuse the numbers of {kind} (see window)\n")
+    text.add(
+      "warning: {sender} {series.animal} seems to reuse the numbers of {kind} (see window)\n"
+    )
   }
 
   text
@@ -104,18 +143,39 @@ fn loss_text(loss: Loss) -> Text {
   }
 }
 
-fn withheld_entry(layout: Layout, message: Message, withheld: Withheld) -> Text {
+fn withheld_entry(layout: Layout, message: Message, slot: Size, reason: Str) -> Text {
+  has_several = layout.kinds[message.kind].role is :offset(_, slots) and slots.size > 1
+  which = if has_several { ", position {slot + 1}" } else { "" }
+  "withheld {label(layout, message.title())}{which}: {reason}\n"
+}
+
+fn reason_text(layout: Layout, message: Message, withheld: Withheld) -> Text {
   role = layout.kinds[message.kind].role
-  reason = match withheld.reason {
+  match withheld.reason {
     :flaw(:no_fix, _) => "the collar marked it as missing"
     :flaw(:impossible, _) => "its place or time is out of range"
     :anchor(key, trouble) => "its anchor ({anchor_label(layout, role, key)}) {trouble_text(trouble, layout.window is not none)}"
     :reused(key, _) => "its anchor ({anchor_label(layout, role, key)}) may be from another round of its number (see window)"
   }
+}
 
-  has_several = role is :offset(_, slots) and slots.size > 1
-  slot = if has_several { ", position {withheld.slot + 1}" } else { "" }
-  "withheld {label(layout, message.title())}{slot}: {reason}\n"
+fn unworn_text(unworn: Unworn) -> Text {
+  collar = unworn.point.animal
+  match unworn.reason {
+    :unknown_collar => "collar {collar} has no deployment"
+    :off_animal => "collar {collar} wasn't on an animal at {time_text(unworn.point.position.time)}"
+  }
+}
+
+fn deployment_entry(stretch: Stretch) -> Text {
+  Stretch { deployment, points } = stretch
+  span = if points.first() is some(first) and points.last() is some(last) {
+    ", {time_text(first.position.time)} to {time_text(last.position.time)}"
+  } else {
+    ""
+  }
+
+  "deployment {deployment.animal} (collar {deployment.collar}): {points.size} placed{span}\n"
 }
 
 fn anchor_label(layout: Layout, role: Role, key: AnchorKey) -> Text {
@@ -134,7 +194,7 @@ table trouble_text(trouble: Trouble, has_window: Bool) -> Str {
   :too_spread_out | _     => "was heard only partly within the window"
 }
 
-fn totals(sifted: Sifted, built: Tracks, unreadable: Size, repeated: Size) -> Text {
+fn totals(sifted: Sifted, built: Tracks, unworn: Size, unreadable: Size, repeated: Size) -> Text {
   all = sifted.messages
   recovered = all.count(message => message.outcome is :recovered(_))
   voted = all.sum(message => message.copies.size)
@@ -144,23 +204,33 @@ fn totals(sifted: Sifted, built: Tracks, unreadable: Size, repeated: Size) -> Te
   """
     receptions: {voted} voted, {stray} stray, {unrecognized} unrecognized, {unreadable} unreadable{repeats}
     messages: {recovered} recovered, {all.size - recovered} lost
-    positions: {built.points.size} placed, {built.withheld.size} withheld
+    positions: {built.points.size - unworn} placed, {built.withheld.size + unworn} withheld
 
     """
 }
 
-pub proof fn order_never_matters(layout: Layout, lines: List<List<u8>>, shuffled: List<List<u8>>) {
+pub proof fn order_never_matters(
+  layout: Layout,
+  lines: List<List<u8>>,
+  shuffled: List<List<u8>>,
+  deployments: Deployments?,
+) {
   require is_permutation(lines, shuffled)
-  claim if make(layout, lines) returns first {
-    if make(layout, shuffled) returns second { first == second }
+  claim if make(layout, lines, deployments) returns first {
+    if make(layout, shuffled, deployments) returns second { first == second }
   }
 }
 
 // Timed lines can be given any number of times, and written in any way.
-pub proof fn repeats_never_matter(layout: Layout, lines: List<List<u8>>, others: List<List<u8>>) {
+pub proof fn repeats_never_matter(
+  layout: Layout,
+  lines: List<List<u8>>,
+  others: List<List<u8>>,
+  deployments: Deployments?,
+) {
   require receptions.hold_the_same(lines.sorted(), others.sorted(), layout.window is not none)
-  claim if make(layout, lines) returns first {
-    if make(layout, others) returns second { first.track == second.track }
+  claim if make(layout, lines, deployments) returns first {
+    if make(layout, others, deployments) returns second { first.track == second.track }
   }
 
   receptions.same_receptions(lines.sorted(), others.sorted(), layout.window is not none)

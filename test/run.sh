@@ -34,6 +34,10 @@ expect_exit 0 "$PROGRAM" layout heard
 expect_text out '7,1970-01-02T00:00:00Z,61,-10,'
 expect_text err 'positions: 1 placed, 0 withheld'
 
+printf 'animal,collar,start,end\nAda,7,1970-01-01T00:00:00Z,\n' > worn.csv
+expect_exit 0 "$PROGRAM" --deployments worn.csv layout heard
+expect_text out 'Ada,1970-01-02T00:00:00Z,61,-10,'
+
 expect_exit 2 "$PROGRAM" layout missing
 expect_text err 'no such file or folder'
 
