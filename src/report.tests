@@ -1,6 +1,8 @@
 // Whole seasons, checked against where the simulated animals really went.
 import random
 import time
+import ./deployments_file
+import ./notation
 import ./samples { Collar, as_lines, crc16_if, flip }
 
 // A message that a collar sent. `place` is how its row in the track begins.
@@ -153,4 +155,94 @@ test "repeats of timed lines only change their own count, however they are writt
 
 fn without_count_of_repeats(made: Report) -> List<Text> {
   made.account.lines().map(line => "{line.cut_text(" unreadable, ").0.trim_suffix(" unreadable")}")
+}
+
+// A row of a deployments file. Its times are as the track prints them, so they compare as text.
+data Fitting { animal: Text, collar: Int, start: Text, end: Text }
+
+fn Fitting.holds(self, time: Str) -> Bool { @start <= time and (@end.is_empty() or time < @end) }
+
+// Every deployment begins and ends at one of `times`. Collar 10 has none, and collar 11 is silent.
+fn fittings(edit rng: random.Rng, times: [Text]) -> List<Fitting> {
+  var rows = List<Fitting>()
+  for _ in 0..rng.below(20) {
+    row = Fitting {
+      animal: ["Ada", "Ada B", "Bo", "ada"][rng.below(4)],
+      collar: [2, 3, 11][rng.below(3)],
+      start: times[rng.below(times.size)],
+      end: if rng.chance(0.1) { "" } else { times[rng.below(times.size)] },
+    }
+
+    rivals = rows.filter(other => other.animal == row.animal or other.collar == row.collar)
+    is_free = not times.any(time => row.holds(time) and rivals.any(other => other.holds(time)))
+    if row.holds(row.start) and is_free { rows.push(row) }
+  }
+
+  rows
+}
+
+fn deployments_of(rows: [Fitting]) -> Deployments {
+  lines = rows.map(row => "{row.animal},{row.collar},{row.start},{row.end}\n")
+  deployments_file.parse("animal,collar,start,end\n{lines.join("")}")
+}
+
+test "deployments only share out the track's rows, in whatever order they are given" (seed: u32) {
+  var rng = random.new(seed)
+  layout = Collar {}.layout()
+  sent = season(edit rng, true)
+  lines = as_lines(rng.sample(sent, 30).map(message => message.hex))
+  plain = make(layout, lines)
+  cells = plain.track.lines()[1..].map(row => row.split(',').map(cell => "{cell}"))
+  var rows = fittings(edit rng, cells.map(row => row[1]))
+
+  // The track is cut by hand, a row at a time.
+  var listed = List<List<Text>>(), withheld = List<Text>()
+  for row in cells {
+    own = rows.filter(fitting => "{fitting.collar}" == row[0])
+    if own.first_where(fitting => fitting.holds(row[1])) is some(fitting) {
+      listed.push([fitting.animal] + row[1..])
+    } else {
+      reason = if own.is_empty() { "has no deployment" } else { "wasn't on an animal at {row[1]}" }
+      withheld.push("withheld {row[4]}: collar {row[0]} {reason}")
+    }
+  }
+
+  listed.sort_by(row => (row[0][..], row[1][..]))
+  summaries = rows.sorted_by(row => (row.animal[..], row.start[..])).map(fitting => {
+    times =
+      listed.filter(row => row[0] == fitting.animal and fitting.holds(row[1])).map(row => row[1])
+    span = if times.is_empty() { "" } else { ", {times[0]} to {times[times.size - 1]}" }
+    "deployment {fitting.animal} (collar {fitting.collar}): {times.size} placed{span}"
+  })
+
+  made = make(layout, lines, deployments_of(rows))
+  expect made.track.lines()[1..].join("\n") == listed.map(row => row.join(",")).join("\n")
+
+  before = plain.account.lines().map(line => "{line}")
+  entries = before.size - 3
+  positions =
+    "positions: {listed.size} placed, {total(plain, "positions:")[1] + withheld.size} withheld"
+  expect made.account.lines().map(line => "{line}")
+    == before[..entries] + withheld + summaries + before[entries..entries + 2] + [positions]
+
+  rng.shuffle(edit rows)
+  expect make(layout, lines, deployments_of(rows)) == made
+}
+
+test "a position goes by its exact time, and not by the one that's printed" {
+  layout = notation.parse(Collar {}.layout_text().replace("21 scale 60", "21 scale 0.000000001"))
+  change = "2026-01-01T00:00:00.000000002Z"
+  rows = [
+    Fitting { animal: "Ada", collar: 7, start: "2026-01-01T00:00:00Z", end: change },
+    Fitting { animal: "Bo", collar: 7, start: change, end: "" },
+  ]
+  lines = as_lines([Collar {}.fix(1, 1, 100_000, 0), Collar {}.fix(2, 2, 200_000, 0)])
+  expect places(make(layout, lines, deployments_of(rows)))
+    == ["Ada,2026-01-01T00:00:00Z,1,0", "Bo,2026-01-01T00:00:00Z,2,0"]
+}
+
+test "a name is quoted just if it holds a comma or a quote" {
+  expect name_cell("a,b") == `"a,b"` and name_cell(`5"`) == `"5"""`
+  name = each("Ada B", "=1", "#2", "Zo\u{eb}; 'Z'")
+  expect name_cell(name) == name
 }
