@@ -3,6 +3,7 @@
 
 The anchor numbers wrap five times, some anchors are never heard, no copy of any message is whole,
 and each message has a stray copy as well. A second download repeats a quarter of the lines.
+Then it's run again with tens of thousands of deployments.
 """
 import binascii
 import datetime
@@ -84,18 +85,40 @@ with open("layout", "w") as file:
 repeats = lines[::4]
 with open("again", "w") as file:
     file.write("\n".join(repeats).lower())
-run = subprocess.run(
-    [os.environ["PROGRAM"], "layout", "-", "again"],
-    input="\n".join(lines),
-    capture_output=True,
-    text=True,
-)
-assert run.returncode == 0, run.stderr[-1000:]
 
-rows = [row.split(",") for row in run.stdout.splitlines()[1:]]
-found = [(int(r[0]), r[1], round(float(r[2]) * 1e5), round(float(r[3]) * 1e5)) for r in rows]
+
+def decode(*options):
+    run = subprocess.run(
+        [os.environ["PROGRAM"], *options, "layout", "-", "again"],
+        input="\n".join(lines),
+        capture_output=True,
+        text=True,
+    )
+    assert run.returncode == 0, run.stderr[-1000:]
+    rows = [row.split(",") for row in run.stdout.splitlines()[1:]]
+    return run, [(r[0], r[1], round(float(r[2]) * 1e5), round(float(r[3]) * 1e5)) for r in rows]
+
+
+run, found = decode()
 assert len(lines) > 1_000_000
-assert found == expected
+assert found == [(str(collar), *rest) for collar, *rest in expected]
 assert run.stderr.count("never arrived within the window") == withheld
 assert run.stderr.count("probably a damaged copy") == len(lines) // 4
 assert f"0 unreadable, {len(repeats)} repeated\n" in run.stderr
+
+# Every five hours, each collar is put on the next animal for four.
+deployments, wearers = [], {}
+for collar in range(32):
+    for turn, start in enumerate(range(0, 1400 * 360, 300)):
+        animal = f"F{(collar + turn) % 32}"
+        deployments.append(f"{animal},{collar},{timestamp(start)},{timestamp(start + 240)}\n")
+        wearers.update({(collar, timestamp(start + 60 * hour)): animal for hour in range(4)})
+rng.shuffle(deployments)
+with open("worn.csv", "w") as file:
+    file.write("animal,collar,start,end\n" + "".join(deployments))
+
+run, found = decode("--deployments", "worn.csv")
+assert found == sorted((wearers[row[:2]], *row[1:]) for row in expected if row[:2] in wearers)
+assert run.stderr.count("wasn't on an animal") == len(expected) - len(found)
+assert run.stderr.count("\ndeployment ") == len(deployments)
+assert run.stderr.endswith(f"{len(found)} placed, {withheld + len(expected) - len(found)} withheld\n")
