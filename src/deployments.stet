@@ -1,6 +1,8 @@
 // Which animal wore which collar, and when.
 import ./position { Time }
 
+part proofs/deployments
+
 // It lasts up to but not including `end`, which is none while the collar is still worn.
 pub data Deployment { animal: Text, collar: i128, start: Time, end: Time? }
   where end is none or (end is some(over) and start < over)
@@ -23,21 +25,49 @@ pub spec fn clash(one: Deployment, other: Deployment) -> Bool {
 
 pub data Overlap { first: Deployment, second: Deployment }
 
-// Both lists have all the deployments, and go by start where the animal or the collar is the same.
 pub type Deployments { pub readonly by_animal: List<Deployment>, by_collar: List<Deployment> }
+  claim is_permutation(@by_animal, @by_collar)
+  claim every_pair(@by_animal, is_before_by_animal)
+  claim every_pair(@by_collar, is_before_by_collar)
+  claim are_apart(@by_animal)
+
+spec fn every_pair(rows: [Deployment], rule: fn(Deployment, Deployment) -> Bool) -> Bool {
+  every j in 0..rows.size {
+    every i in 0..j { rule(rows[i], rows[j]) }
+  }
+}
+
+spec fn are_apart(rows: [Deployment]) -> Bool {
+  every_pair(rows, (one, other) => not clash(one, other))
+}
+
+spec fn is_before_by_animal(one: Deployment, other: Deployment) -> Bool {
+  one.animal < other.animal or (one.animal == other.animal and ends_before(one, other))
+}
+
+spec fn is_before_by_collar(one: Deployment, other: Deployment) -> Bool {
+  one.collar < other.collar or (one.collar == other.collar and ends_before(one, other))
+}
+
+spec fn ends_before(one: Deployment, other: Deployment) -> Bool {
+  one.end is some(end) and end <= other.start
+}
 
 pub fn Deployments.of(rows: [Deployment]) -> Deployments {
   claim if succeeds { is_permutation(result.by_animal, rows) }
 
   // The rows are refused just if two of them clash.
-  claim succeeds == every j in 0..rows.size {
-    every i in 0..j { not clash(rows[i], rows[j]) }
-  }
+  claim succeeds == are_apart(rows)
 
   by_animal = rows.sorted_by(row => (row.animal[..], row.start))
   by_collar = rows.sorted_by(row => (row.collar, row.start))
+  proof apart_in_any_order(by_animal, rows)
+  proof apart_in_any_order(by_collar, rows)
   check_neighbors(by_animal)
   check_neighbors(by_collar)
+  proof neighbors_suffice_by_animal(by_animal)
+  proof neighbors_suffice_by_collar(by_collar)
+  proof apart_by_both(by_animal, by_collar)
   Deployments { by_animal, by_collar }
 }
 
@@ -62,6 +92,8 @@ pub fn Deployments.has_collar(self, collar: i128) -> Bool {
 
 // If any of an animal's or a collar's deployments overlap, then two that are next in time do.
 fn check_neighbors(sorted: [Deployment]) {
+  claim succeeds == are_neighbors_apart(sorted)
+
   for index in 1..sorted.size {
     first = sorted[index - 1]
     second = sorted[index]

@@ -3,7 +3,7 @@ import codec
 import ./anchors { AnchorKey, Trouble }
 import ./bits
 import ./decoding { Decoded }
-import ./deployments { Deployments }
+import ./deployments { Deployment, Deployments }
 import ./layout { Layout, Role }
 import ./messages { Loss, Message, Title }
 import ./position { degrees_text, moment_text, time_text }
@@ -234,4 +234,22 @@ pub proof fn repeats_never_matter(
   }
 
   receptions.same_receptions(lines.sorted(), others.sorted(), layout.window is not none)
+}
+
+pub proof fn order_of_deployments_never_matters(
+  layout: Layout,
+  lines: List<List<u8>>,
+  rows: [Deployment],
+  shuffled: [Deployment],
+) {
+  require is_permutation(rows, shuffled)
+  claim if Deployments.of(rows) returns one {
+    if Deployments.of(shuffled) returns other {
+      if make(layout, lines, one) returns first {
+        if make(layout, lines, other) returns second { first == second }
+      }
+    }
+  }
+
+  deployments.same_in_any_order(rows, shuffled)
 }

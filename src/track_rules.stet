@@ -28,7 +28,7 @@ spec fn is_among_reused(layout: Layout, messages: [Message], anchor: Message) ->
   anchor.name.first() is some(animal) and seems_reused(layout, messages, animal, anchor.kind)
 }
 
-spec fn is_in_order(first: Point, next: Point) -> Bool {
+pub spec fn is_in_order(first: Point, next: Point) -> Bool {
   first.animal < next.animal
     or (first.animal == next.animal and first.position.time <= next.position.time)
 }

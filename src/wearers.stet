@@ -1,7 +1,7 @@
 // Gives each position to the animal that wore its collar. Up to here, a point's `animal` is what
 // the layout's `animal` field holds, which is really the collar's number.
 import ./deployments { Deployment, Deployments, is_during }
-import ./tracks { Point }
+import ./tracks { Point, is_in_order }
 
 // The part of an animal's track that one deployment gave.
 pub data Stretch { deployment: Deployment, points: List<Point> }
@@ -14,6 +14,8 @@ pub type Reason = unknown_collar | off_animal
 pub data Assigned { stretches: List<Stretch>, unworn: List<Unworn> }
 
 pub fn assign(deployments: Deployments, points: [Point]) -> Assigned {
+  proved require every index in 1..points.size { is_in_order(points[index - 1], points[index]) }
+
   // Each deployment has just the positions that it holds, in the order that they had.
   claim result.stretches.map(stretch => stretch.deployment) == deployments.by_animal
   claim every stretch in result.stretches {
@@ -28,7 +30,35 @@ pub fn assign(deployments: Deployments, points: [Point]) -> Assigned {
       == any row in deployments.by_animal { row.collar == unworn.point.animal }
   }
 
+  // No position is listed twice, and the track goes by name and then by time.
+  claim every j, later in result.stretches {
+    every earlier in result.stretches[..j] { comes_before(earlier, later) }
+  }
+
+  claim every stretch in result.stretches { is_by_time(stretch.points) }
+
   groups = points.group_by(point => deployments.find(point.animal, point.position.time))
+  prove every row in deployments.by_animal {
+    (groups.get(row) else []) == points.filter(point => holds(row, point))
+  } by {
+    filter_same(
+      points,
+      point => deployments.find(point.animal, point.position.time) == row,
+      point => holds(row, point),
+    )
+  }
+
+  proof filter_same(
+    points,
+    point => deployments.find(point.animal, point.position.time) == none,
+    point => not deployments.by_animal.any(row => holds(row, point)),
+  )
+  prove every row in deployments.by_animal {
+    is_by_time(points.filter(point => holds(row, point)))
+  } by {
+    held_by_time(row, points)
+  }
+
   Assigned {
     stretches: deployments.by_animal.map(deployment => Stretch {
       deployment,
@@ -43,4 +73,29 @@ pub fn assign(deployments: Deployments, points: [Point]) -> Assigned {
 
 spec fn holds(deployment: Deployment, point: Point) -> Bool {
   deployment.collar == point.animal and is_during(deployment, point.position.time)
+}
+
+spec fn comes_before(earlier: Stretch, later: Stretch) -> Bool {
+  earlier.deployment.animal <= later.deployment.animal and every one in earlier.points {
+    every other in later.points {
+      one != other
+        and (earlier.deployment.animal < later.deployment.animal
+          or one.position.time < other.position.time)
+    }
+  }
+}
+
+spec fn is_by_time(points: [Point]) -> Bool {
+  every j in 0..points.size {
+    every i in 0..j { points[i].position.time <= points[j].position.time }
+  }
+}
+
+proof fn held_by_time(deployment: Deployment, points: [Point]) {
+  require every index in 1..points.size { is_in_order(points[index - 1], points[index]) }
+  claim is_by_time(points.filter(point => holds(deployment, point)))
+
+  prove every j in 0..points.size {
+    every i in 0..j { is_in_order(points[i], points[j]) }
+  }
 }
