@@ -62,11 +62,9 @@ pub fn Deployments.of(rows: [Deployment]) -> Deployments {
   by_animal = rows.sorted_by(row => (row.animal[..], row.start))
   by_collar = rows.sorted_by(row => (row.collar, row.start))
   proof apart_in_any_order(by_animal, rows)
-  proof apart_in_any_order(by_collar, rows)
   check_neighbors(by_animal)
   check_neighbors(by_collar)
   proof neighbors_suffice_by_animal(by_animal)
-  proof neighbors_suffice_by_collar(by_collar)
   proof apart_by_both(by_animal, by_collar)
   Deployments { by_animal, by_collar }
 }

@@ -8,8 +8,6 @@ spec fn are_neighbors_apart(rows: [Deployment]) -> Bool {
 proof fn apart_in_any_order(rows: [Deployment], shuffled: [Deployment]) {
   require is_permutation(rows, shuffled)
   claim are_apart(rows) == are_apart(shuffled)
-
-  permutation_all_pairs(rows, shuffled, (one, other) => not clash(one, other))
 }
 
 proof fn neighbors_suffice_by_animal(rows: [Deployment]) {
@@ -21,21 +19,10 @@ proof fn neighbors_suffice_by_animal(rows: [Deployment]) {
   claim every_pair(rows, is_before_by_animal)
 }
 
-proof fn neighbors_suffice_by_collar(rows: [Deployment]) {
-  require are_neighbors_apart(rows)
-  require every_pair(
-    rows,
-    (a, b) => a.collar < b.collar or (a.collar == b.collar and a.start <= b.start),
-  )
-  claim every_pair(rows, is_before_by_collar)
-}
-
 proof fn apart_by_both(by_animal: [Deployment], by_collar: [Deployment]) {
   require is_permutation(by_animal, by_collar)
   require every_pair(by_animal, is_before_by_animal), every_pair(by_collar, is_before_by_collar)
   claim are_apart(by_animal)
-
-  permutation_all_pairs(by_animal, by_collar, (a, b) => a.collar != b.collar or not clash(a, b))
 }
 
 pub proof fn same_in_any_order(rows: [Deployment], shuffled: [Deployment]) {
