@@ -28,6 +28,9 @@ The `checksum` column is `passed`, `broke tie` or `none`. Lost messages are rout
 is still 0. It's 1 if some lines weren't receptions at all (the rest are decoded), 2 for a bad layout,
 command line or file, and 3 if the output couldn't be written.
 
+An "animal" here is really a collar's number. To get tracks by the animals' names, and leave out the
+times when a collar wasn't worn, add [deployments](#deployments).
+
 ## Receptions
 Each line is one received copy in hex, with or without spaces, padded at its end to a whole digit or
 byte. It may begin with the time it was heard, as in `2026-05-01T06:12:00Z 47 01 15 …`. In receptions
@@ -106,6 +109,55 @@ Its `field` and `checksum` lines lay out its bits in order, highest bit first.
 | `init 0xffff`, `xorout 0xffff` | What a checksum starts from, and what its result is XORed with. |
 | `over FIRST..LAST` | The fields that a checksum covers. The default is all of them. |
 
+## Deployments
+`--deployments FILE` says which animal wore each collar, and when. This is examples/deployments.csv:
+
+    animal,collar,start,end,notes
+    Ada,12,2026-03-14T19:00:00Z,2026-05-01T07:00:00Z,
+    Ada,7,2026-05-01T07:00:00Z,,"recaptured, and given a new collar"
+    Bo,12,2026-05-20T18:30:00Z,,
+
+With it, Ada's track follows her from one collar to the next:
+
+    tmp/collar --deployments examples/deployments.csv examples/caribou.layout examples/caribou.txt
+
+    animal,time,latitude,longitude,message,anchor,copies,checksum
+    Ada,2026-05-01T06:30:00Z,67.9011,-150.20455,fix collar=12 number=40,,1,passed
+    Ada,2026-05-01T08:00:00Z,68.12695,-149.55441,step collar=7 anchor=1 index=0,fix collar=7 number=1,2,broke tie
+
+The account gains these lines. Each deployment has one, after the entries and before any warnings, with
+the times of its first and last positions, so that a silent collar stands out.
+
+    withheld fix collar=7 number=1: collar 7 wasn't on an animal at 2026-05-01T06:00:00Z
+    deployment Ada (collar 12): 1 placed, 2026-05-01T06:30:00Z to 2026-05-01T06:30:00Z
+    deployment Ada (collar 7): 1 placed, 2026-05-01T08:00:00Z to 2026-05-01T08:00:00Z
+    deployment Bo (collar 12): 0 placed
+
+The file is CSV in UTF-8, as a spreadsheet saves it, and has no comments. Spaces at a cell's ends are
+ignored, and so are empty rows. The header names these columns, in any order, and others are ignored:
+
+| Column | Meaning |
+|-|-|
+| `animal` | A name, which isn't empty and has no control characters. |
+| `collar` | The whole number, in decimal, that the layout's `animal` field holds. |
+| `start` | When the deployment begins, written as in receptions. |
+| `end` | The first moment that isn't part of it, or empty if the collar is still worn. |
+
+A collar or an animal may have many rows, but no two of them may share a moment. Such an overlap, an end
+that isn't after its start, or any other mistake ends the run with exit code 2 and no track. The message
+gives the file and the line, or both lines of an overlap.
+
+Messages are still voted on, and anchors found, by collar. Then each position that would be placed goes
+to the deployment of its collar that holds its own exact time, whenever it was heard. Each of an offset's
+positions is judged separately, and its anchor may lie outside the deployment. A position in no
+deployment is withheld, and if no row has its collar, the reason is `collar 9 has no deployment`. Rows go
+by name, compared by code point (so `F10` is before `F9`), and then by time.
+
+**A collar whose numbers restart on refitting needs a [`window`](#when-numbers-are-reused).** Deployments
+don't keep two rounds of a number apart, so without one an offset could take an anchor from the collar's
+time on another animal. Reuse is still judged over all of a collar's anchors, and its warning then begins
+`warning: collar 7`.
+
 ## How copies are settled
 1. Copies are grouped only if all their identifying bits agree.
 2. Each bit goes to the majority. A tie is broken only if exactly one way to fill the tied bits passes
@@ -150,9 +202,9 @@ Heavy damage can mimic reuse under a weak checksum. If you know that numbers are
 `window none`. That turns this check off, needs no times, and otherwise acts like no `window` line.
 
 ## What's proved and what's tested
-The proofs begin with the layout and the receptions as they were read, and end with the positions and
-entries that are about to be printed. They hold for every input on which the program finishes.
-src/decoding.stet has the main claims.
+The proofs begin with the layout, the receptions and any deployments as they were read, and end with the
+positions and entries that are about to be printed. They hold for every input on which the program
+finishes. src/decoding.stet and src/wearers.stet have the main claims.
 
 **Proved of the input as a whole:**
 - The order of the lines never changes the track or the account. This one covers the printed text.
@@ -172,7 +224,7 @@ src/decoding.stet has the main claims.
 - It's only lost if its vote is tied or fails the checksum, if it has too few copies, or if some copy
   is more than 3 bits from the winner.
 
-**Proved of the track:**
+**Proved of the track, before any deployments are applied:**
 - Positions are listed by animal and then by time.
 - An anchor's time and place are what its fields hold, by their sign, scale and bias, counted from the
   epoch. An offset's are its anchor's plus its own fields, exactly, to a billionth of a second or a
@@ -186,9 +238,19 @@ src/decoding.stet has the main claims.
 - Each position of each recovered message is placed or withheld, just once, and the reason for
   withholding it is true. So whatever can be placed is.
 
+**Proved of deployments:**
+- They are refused as overlapping just if two with the same collar or animal share a moment. That the
+  message gives the right lines is only tested.
+- A position is only listed under the animal that wore its collar at that time.
+- Each position that's placed without deployments is listed once, unchanged, if one holds it. Otherwise
+  it's withheld, for a reason that's true. No other position is listed.
+- Positions are listed by name and then by time.
+- The order of the deployments never changes the track or the account. This one covers the printed text.
+
 **Only tested:**
-- Reading layouts, times and hex, however they are written, and printing the rows, entries, warnings
-  and totals. That a layout's animal field is among its identifying bits is checked as it's read.
+- Reading layouts, deployments files, times and hex, however they are written, and printing the rows,
+  entries, deployments' lines, warnings and totals. That a layout's animal field is among its identifying
+  bits is checked as it's read.
 - That the checksums are the standard ones (against published check values), and that a tie which has
   one answer does get broken (against trying every answer, up to 17 tied bits with the layout above).
 - Which copies are strays, that a long gap starts a new message, that a message counts as heard at its
@@ -198,4 +260,5 @@ src/decoding.stet has the main claims.
   message look like another. The tests simulate seasons with windows, every kind of message, and
   damaged identifying bits under CRCs of 16, 8 and 4 bits, an 8-bit sum or xor, parity or no checksum.
   None of 350 seasons that are crowded with strays has a false position, though others can (NOTES.md
-  says how). Another season has a million receptions, and takes seconds.
+  says how). Another season has a million receptions, and takes seconds, with or without 53,760
+  deployments.

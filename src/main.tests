@@ -524,3 +524,18 @@ test "deployments that overlap, or can't be read, stop the run" with scenarios {
       == CommandResult { exit_code: 2, stderr: "collar: \"x\": no such file or folder\n" }
   })
 }
+
+const example_deployments: [u8] = embed "../examples/deployments.csv"
+const deployed_track: [u8] = embed "../examples/deployed_track.csv"
+const deployed_account: [u8] = embed "../examples/deployed_account.txt"
+
+test "the README's example of deployments" with scenarios {
+  with_tool(() => {
+    write_file("layout", example_layout)
+    write_file("heard", example_receptions)
+    write_file("d.csv", example_deployments)
+    result = run_command("--deployments d.csv layout heard")
+    expect result.exit_code == 0
+    expect result.stdout.bytes == deployed_track and result.stderr.bytes == deployed_account
+  })
+}
