@@ -242,8 +242,8 @@ finishes. src/decoding.stet and src/wearers.stet have the main claims.
 - They are refused as overlapping just if two with the same collar or animal share a moment. That the
   message gives the right lines is only tested.
 - A position is only listed under the animal that wore its collar at that time.
-- Each position that's placed without deployments is listed once, unchanged, if one holds it. Otherwise
-  it's withheld, for a reason that's true. No other position is listed.
+- Each position that would be placed is listed once, unchanged, if it's in a deployment. Otherwise it's
+  withheld, for a reason that's true. No other position is listed.
 - Positions are listed by name and then by time.
 - The order of the deployments never changes the track or the account. This one covers the printed text.
 
