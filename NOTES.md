@@ -1,9 +1,13 @@
 # Notes
 
 ## Open questions about the spec
-- **Should a deployment be refused if the layout's `animal` field can't hold its collar,** such as 99 in
-  6 bits? Here it isn't, so that one file can serve collars with several layouts. Its line in the account
-  says `0 placed`.
+- **For `--no-duplicates`, which message "came in first" if the lines have no times?** Only their order
+  could say, and rule 5 forbids that. So here it goes by the times on the lines, with or without a window,
+  and a message with a timed copy beats one with none. If that doesn't settle it, the kind that's earlier
+  in the layout wins, and then the lower numbers in the message's name, from left to right.
+- **Are two positions duplicates if their times differ by less than a millisecond?** Here they aren't,
+  since the ticket says "exactly the same time". Their rows can then show the same time. It takes a time
+  field whose `scale` or `plus`, or an epoch, isn't a whole number of milliseconds.
 
 ## Rules that must always hold
 1. Each bit of a recovered message is the one that most of its copies have.
@@ -20,6 +24,8 @@
 11. Deployments never move, invent or lose a position. Each one that's placed without them is either
     listed once, at the same time and place, or withheld with a reason.
 12. The order of the rows in a valid deployments file never changes the output.
+13. With `--no-duplicates`, no animal has two rows at exactly the same time.
+14. Each animal and time that has rows without `--no-duplicates` keeps one of those rows with it.
 
 ## Other rules
 The owner has decided these:
@@ -38,6 +44,8 @@ The owner has decided these:
 - By default, a lone copy isn't believed on a sum or an xor.
 - The four-times rule for strays covers lost messages too. So three equal copies that fail a weak
   checksum are listed as a lost message, unless what they resemble has twelve.
+- A deployment is accepted even if the layout's `animal` field can't hold its collar, such as 99 in 6
+  bits. Its line in the account says `0 placed`.
 
 And these are the builder's choices:
 - An outvoted version is a message of its own if it's more than 3 bits from the winner, passes any
@@ -64,8 +72,8 @@ And these are the builder's choices:
   fix. An animal's warnings are in the layout's order, and are given even if no offset was withheld.
 - An anchor that was lost still makes an offset ambiguous, if any of its copies has the offset's number.
 - With a window, a gap longer than the window starts a new message, and a message counts as heard when
-  its middle copy was. Without one, the times of receptions only serve to find repeats. The gaps are
-  measured again once strays are set aside.
+  its middle copy was. Without one, the times of receptions only serve to find repeats and to
+  choose among duplicates. The gaps are measured again once strays are set aside.
 - If some copies are within 3 bits of a recovered message, the times of the others don't count, either
   for its middle copy or for whether an offset and its anchor were heard within one window.
 - A message is lost if its copies were heard over more than a window, and two or more of them are over
@@ -75,10 +83,13 @@ And these are the builder's choices:
 - Longitude wraps into -180 up to 180. A latitude beyond a pole, a longitude field beyond ±360, or a
   time outside the years 0 to 9999 is withheld, and so are the offsets of such an anchor.
 - Degrees are printed to at most 9 places, and times in UTC, rounded down to the millisecond.
-- Two positions of one animal at the same time are both printed.
+- Without `--no-duplicates`, two positions of one animal at the same time are both printed.
+- Among duplicates, a message's first copy is the earliest, to the nanosecond, of the timed ones that
+  `copies` counts. So a damaged copy that voted can be the first, and a stray can't.
 - A message's name gives its fields' numbers as they were sent, before any `scale` or `plus`.
 - The account names things by their contents and never by line number, which depends on the order.
 - Positions that are in no deployment are listed after the other withheld ones, by collar and then time.
+  Only duplicates come later. They are in the track's order, and at one time the runner-up is first.
 - A deployment's times count to the nanosecond. As in receptions, a time has no space in it.
 - A collar's number may have leading zeros and a sign, since the `animal` field may be signed.
 - The names of columns and animals are compared exactly, so `Ada` and `ada` are two animals.
