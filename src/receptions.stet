@@ -4,9 +4,12 @@ import ./bits { Bits }
 
 part proofs/receptions
 
-// One copy of a message as it was received, with any padding. Either every reception has a
-// time or none has, since times are only kept when the layout has a window.
-pub data Reception { bits: Bits, heard: Moment? }
+// One copy of a message as it was received, with any padding.
+pub data Reception {
+  bits: Bits,
+  heard: Moment?,     // every reception has this if the layout has a window, and otherwise none has
+  stamp: Timestamp?,  // the time on its line, with or without a window. Decoding ignores it.
+}
 
 pub data Input {
   receptions: List<Reception>,
@@ -78,14 +81,17 @@ fn once_each(take timed: List<TimedLine>) -> List<TimedLine> {
   timed
 }
 
-fn merge(take timed: List<TimedLine>, untimed: [Digits], keeps_times: Bool) -> List<Reception> {
-  once_each(timed).map(
-    ((heard, digits)) => Reception.of(digits, if keeps_times { heard.moment() } else { none })
-  ) + untimed.map(digits => Reception.of(digits, none))
+fn merge(take timed: List<TimedLine>, untimed: [Digits], has_window: Bool) -> List<Reception> {
+  once_each(timed).map(((stamp, digits)) => Reception.of(digits, stamp, has_window))
+    + untimed.map(digits => Reception.of(digits, none, has_window))
 }
 
-fn Reception.of(digits: [u8], heard: Moment?) -> Reception {
-  Reception { bits: bits.from_hex(digits) else panic("`parse_reception` only gives hex"), heard }
+fn Reception.of(digits: [u8], stamp: Timestamp?, has_window: Bool) -> Reception {
+  Reception {
+    bits: bits.from_hex(digits) else panic("`parse_reception` only gives hex"),
+    heard: if has_window { stamp?.moment() } else { none },
+    stamp,
+  }
 }
 
 // Whether both have the same untimed lines, and the same timed ones, however often each is there.
@@ -125,6 +131,12 @@ test "a line may begin with a time, and has to if times are needed" {
   expect parse(lines, false).receptions.map(reception => reception.heard) == [none, none]
   expect parse(lines, true).receptions.map(reception => reception.heard) == [Moment.epoch() + 1h]
   expect parse(lines, true).unreadable.size == 2
+}
+
+test "a reception keeps the exact time on its line, even if times aren't needed" {
+  lines = ["1970-01-01T01:00:00.000000007+01:00 A1", "A1"].map(s => copy s.bytes)
+  expect parse(lines, false).receptions.map(one => one.stamp) == [Timestamp.from_nanos(7), none]
+  expect parse(lines, true).receptions.map(one => one.stamp) == [Timestamp.from_nanos(7)]
 }
 
 test "a line is only a repeat if it has a time, and just that time and those digits" {

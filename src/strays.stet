@@ -261,7 +261,7 @@ fn echoes(layout: Layout, originals: Originals, message: Message, winner: Bits) 
   if layout.kinds[message.kind].is_self_checking() and not was_tied { return false }
 
   padding = message.copies[0].bits[winner.size..]
-  voted = Reception { bits: winner + padding, heard: message.heard() }
+  voted = Reception { bits: winner + padding, heard: message.heard(), stamp: none }
   is_echo_by(layout, originals, message, voted)
     or (was_tied and is_echo_by(layout, originals, message, message.copies[0]))
 }
