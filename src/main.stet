@@ -1,4 +1,4 @@
-// collar [--deployments FILE] LAYOUT [RECEPTIONS...]
+// collar [--deployments FILE] [--no-duplicates] LAYOUT [RECEPTIONS...]
 import cli
 import io
 import system
@@ -16,6 +16,7 @@ data Options {
   layout: cli.File,
   receptions: List<cli.FileOrDash>,
   deployments: cli.File?,  // a CSV file that says which animal wore each collar, and when
+  no_duplicates: Bool,     // keep just one position for each animal and time
 }
 
 Options is cli.Cli {
@@ -68,7 +69,7 @@ fn main() -> u8 {
   }
 
   lines = read_lines(options.receptions) catch e { return report_error(2, "{e}") }
-  made = report.make(declared, lines, worn)
+  made = report.make(declared, lines, worn, options.no_duplicates)
   io.write_stdout(made.track) catch e { return report_error(3, "the track is incomplete: {e}") }
 
   // The account is part of the result, so losing it is a failure too.

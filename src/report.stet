@@ -4,6 +4,7 @@ import ./anchors { AnchorKey, Trouble }
 import ./bits
 import ./decoding { Decoded }
 import ./deployments { Deployment, Deployments }
+import ./duplicates { Duplicate }
 import ./layout { Layout, Role }
 import ./messages { Loss, Message, Title }
 import ./position { degrees_text, moment_text, time_text }
@@ -18,20 +19,36 @@ pub fn make(
   layout: Layout,
   take lines: List<List<u8>>,
   deployments: Deployments? = none,
+  no_duplicates: Bool = false,
 ) -> Report {
   // Nothing after this can depend on the order in which the lines came.
   lines.sort()
-  of_sorted(layout, lines, deployments)
+  of_sorted(layout, lines, deployments, no_duplicates)
 }
 
-fn of_sorted(layout: Layout, lines: [List<u8>], deployments: Deployments?) -> Report {
-  Decoded { sifted, tracks: built, repeated, unreadable } = decoding.decode(layout, lines)
-  assigned = deployments.map(known => wearers.assign(known, built.points))
+fn of_sorted(
+  layout: Layout,
+  lines: [List<u8>],
+  deployments: Deployments?,
+  no_duplicates: Bool,
+) -> Report {
+  Decoded { sifted, tracks: decoded, repeated, unreadable } = decoding.decode(layout, lines)
+  var built = decoded
+  var assigned = deployments.map(known => wearers.assign(known, built.points))
+
+  // This comes last, since a position that's withheld for another reason keeps that reason.
+  removed: List<Duplicate> = if not no_duplicates {
+    []
+  } else if edit assigned is some(worn) {
+    duplicates.remove_from_each(sifted.messages, edit worn.stretches)
+  } else {
+    duplicates.remove(sifted.messages, edit built.points)
+  }
 
   Report {
     track: track_text(layout, sifted.messages, built.points, assigned),
-    account: entries(layout, sifted, built, assigned, unreadable)
-      + totals(sifted, built, assigned?.unworn.size else 0, unreadable.size, repeated),
+    account: entries(layout, sifted, built, assigned, removed, unreadable)
+      + totals(sifted, built, assigned, removed.size, unreadable.size, repeated),
     has_unreadable_lines: not unreadable.is_empty(),
   }
 }
@@ -86,6 +103,7 @@ fn entries(
   sifted: Sifted,
   built: Tracks,
   assigned: Assigned?,
+  removed: [Duplicate],
   unreadable: [List<u8>],
 ) -> Text {
   var text = ""
@@ -103,6 +121,12 @@ fn entries(
   for unworn in assigned?.unworn else [] {
     message = sifted.messages[unworn.point.message]
     text.add(withheld_entry(layout, message, unworn.point.slot, unworn_text(unworn)))
+  }
+
+  for duplicate in removed {
+    Duplicate { point, kept } = duplicate
+    reason = "same time as {position_label(layout, sifted.messages[kept.message], kept.slot)}"
+    text.add(withheld_entry(layout, sifted.messages[point.message], point.slot, reason))
   }
 
   for stray in sifted.strays {
@@ -144,9 +168,13 @@ fn loss_text(loss: Loss) -> Text {
 }
 
 fn withheld_entry(layout: Layout, message: Message, slot: Size, reason: Str) -> Text {
+  "withheld {position_label(layout, message, slot)}: {reason}\n"
+}
+
+fn position_label(layout: Layout, message: Message, slot: Size) -> Text {
   has_several = layout.kinds[message.kind].role is :offset(_, slots) and slots.size > 1
   which = if has_several { ", position {slot + 1}" } else { "" }
-  "withheld {label(layout, message.title())}{which}: {reason}\n"
+  "{label(layout, message.title())}{which}"
 }
 
 fn reason_text(layout: Layout, message: Message, withheld: Withheld) -> Text {
@@ -194,17 +222,26 @@ table trouble_text(trouble: Trouble, has_window: Bool) -> Str {
   :too_spread_out | _     => "was heard only partly within the window"
 }
 
-fn totals(sifted: Sifted, built: Tracks, unworn: Size, unreadable: Size, repeated: Size) -> Text {
+fn totals(
+  sifted: Sifted,
+  built: Tracks,
+  assigned: Assigned?,
+  removed: Size,
+  unreadable: Size,
+  repeated: Size,
+) -> Text {
   all = sifted.messages
   recovered = all.count(message => message.outcome is :recovered(_))
   voted = all.sum(message => message.copies.size)
   stray = sifted.strays.size
   unrecognized = sifted.unrecognized.size
   repeats = if repeated > 0 { ", {repeated} repeated" } else { "" }
+  placed = assigned?.stretches.sum(stretch => stretch.points.size) else built.points.size
+  withheld = built.withheld.size + (assigned?.unworn.size else 0) + removed
   """
     receptions: {voted} voted, {stray} stray, {unrecognized} unrecognized, {unreadable} unreadable{repeats}
     messages: {recovered} recovered, {all.size - recovered} lost
-    positions: {built.points.size - unworn} placed, {built.withheld.size + unworn} withheld
+    positions: {placed} placed, {withheld} withheld
 
     """
 }
@@ -214,10 +251,11 @@ pub proof fn order_never_matters(
   lines: List<List<u8>>,
   shuffled: List<List<u8>>,
   deployments: Deployments?,
+  no_duplicates: Bool,
 ) {
   require is_permutation(lines, shuffled)
-  claim if make(layout, lines, deployments) returns first {
-    if make(layout, shuffled, deployments) returns second { first == second }
+  claim if make(layout, lines, deployments, no_duplicates) returns first {
+    if make(layout, shuffled, deployments, no_duplicates) returns second { first == second }
   }
 }
 
@@ -227,10 +265,13 @@ pub proof fn repeats_never_matter(
   lines: List<List<u8>>,
   others: List<List<u8>>,
   deployments: Deployments?,
+  no_duplicates: Bool,
 ) {
   require receptions.hold_the_same(lines.sorted(), others.sorted(), layout.window is not none)
-  claim if make(layout, lines, deployments) returns first {
-    if make(layout, others, deployments) returns second { first.track == second.track }
+  claim if make(layout, lines, deployments, no_duplicates) returns first {
+    if make(layout, others, deployments, no_duplicates) returns second {
+      first.track == second.track
+    }
   }
 
   receptions.same_receptions(lines.sorted(), others.sorted(), layout.window is not none)
@@ -241,12 +282,13 @@ pub proof fn order_of_deployments_never_matters(
   lines: List<List<u8>>,
   rows: [Deployment],
   shuffled: [Deployment],
+  no_duplicates: Bool,
 ) {
   require is_permutation(rows, shuffled)
   claim if Deployments.of(rows) returns one {
     if Deployments.of(shuffled) returns other {
-      if make(layout, lines, one) returns first {
-        if make(layout, lines, other) returns second { first == second }
+      if make(layout, lines, one, no_duplicates) returns first {
+        if make(layout, lines, other, no_duplicates) returns second { first == second }
       }
     }
   }
