@@ -162,6 +162,13 @@ data Fitting { animal: Text, collar: Int, start: Text, end: Text }
 
 fn Fitting.holds(self, time: Str) -> Bool { @start <= time and (@end.is_empty() or time < @end) }
 
+// Its line in the account, given the cells of the track.
+fn Fitting.summary(self, track: [List<Text>]) -> Text {
+  times = track.filter(row => row[0] == @animal and @holds(row[1])).map(row => row[1])
+  span = if times.is_empty() { "" } else { ", {times[0]} to {times[times.size - 1]}" }
+  "deployment {@animal} (collar {@collar}): {times.size} placed{span}"
+}
+
 // Every deployment begins and ends at one of `times`. Collar 10 has none, and collar 11 is silent.
 fn fittings(edit rng: random.Rng, times: [Text]) -> List<Fitting> {
   var rows = List<Fitting>()
@@ -208,12 +215,7 @@ test "deployments only share out the track's rows, in whatever order they are gi
   }
 
   listed.sort_by(row => (row[0][..], row[1][..]))
-  summaries = rows.sorted_by(row => (row.animal[..], row.start[..])).map(fitting => {
-    times =
-      listed.filter(row => row[0] == fitting.animal and fitting.holds(row[1])).map(row => row[1])
-    span = if times.is_empty() { "" } else { ", {times[0]} to {times[times.size - 1]}" }
-    "deployment {fitting.animal} (collar {fitting.collar}): {times.size} placed{span}"
-  })
+  summaries = rows.sorted_by(row => (row.animal[..], row.start[..])).map(row => row.summary(listed))
 
   made = make(layout, lines, deployments_of(rows))
   expect made.track.lines()[1..].join("\n") == listed.map(row => row.join(",")).join("\n")
@@ -245,4 +247,121 @@ test "a name is quoted just if it holds a comma or a quote" {
   expect name_cell("a,b") == `"a,b"` and name_cell(`5"`) == `"5"""`
   name = each("Ada B", "=1", "#2", "Zo\u{eb}; 'Z'")
   expect name_cell(name) == name
+}
+
+// A message's name, and when the first of its timed copies was heard.
+data Arrival { name: Text, minute: Int? }
+
+// Returns the lines, and the messages by collar, kind and name. Positions crowd into a few minutes,
+// and a trail's longitudes give its positions' numbers.
+fn crowded_season(edit rng: random.Rng, has_window: Bool) -> (List<Text>, List<Arrival>) {
+  var lines = List<Text>(), arrivals = List<Arrival>()
+  for id in [2, 3, 10] {
+    collar = Collar { id }
+    var sent = List<(Text, Text)>()
+    for number in 0..3 {
+      hex = collar.fix(number, rng.below(4), rng.below(999), 0)
+      sent.push(("fix collar={id} number={number}", hex))
+    }
+
+    for index in 0..6 {
+      hex = collar.step(index / 2, index, rng.below(4) - 1, rng.below(999), 0)
+      sent.push(("step collar={id} fix={index / 2} index={index}", hex))
+    }
+
+    for number in 0..3 {
+      legs = List.filled_by(3, slot => (rng.below(4), rng.below(99), slot + 1))
+      sent.push(("trail collar={id} from={number}", collar.trail(number, legs)))
+    }
+
+    for (name, hex) in sent {
+      var minutes = List<Int>()
+      for _ in 0..rng.below(4) {
+        if has_window or rng.chance(0.6) {
+          minutes.push(rng.below(5))
+          lines.push(spelled(edit rng, minutes[minutes.size - 1], hex))
+        } else {
+          lines.push(hex)
+        }
+      }
+
+      arrivals.push(Arrival { name, minute: minutes.min() })
+    }
+  }
+
+  (lines, arrivals)
+}
+
+// A row of a crowded season's track. `sent` is its message's place among the arrivals.
+data Row { cells: List<Text>, name: Text, copies: Int, minute: Int?, sent: Int }
+
+fn Row.of(line: Str, arrivals: [Arrival]) -> Row {
+  cells = line.split(',').map(cell => "{cell}")
+  sent =
+    arrivals.find_where(one => one.name == cells[4].cut_text(" heard").0) else panic("it was sent")
+  number = if cells[4].starts_with("trail") { ", position {cells[3].last_bytes(1)}" } else { "" }
+  copies = cells[6].to_int() else panic("that's a count")
+  Row { name: cells[4] + number, cells, copies, minute: arrivals[sent].minute, sent }
+}
+
+// Each rule in turn narrows the rows down, if any of them meets it.
+fn best_of(rows: [Row]) -> Row {
+  var left = copy rows
+  if left.any(row => row.cells[5].is_empty()) { left.retain(row => row.cells[5].is_empty()) }
+  most = left.map(row => row.copies).max()
+  left.retain(row => row.copies == most)
+  earliest = left.filter_map(row => row.minute).min()
+  left.retain(row => row.minute == earliest)
+  sent = left.map(row => row.sent).min()
+  left.retain(row => row.sent == sent)
+  left.min_by(row => row.name[..]) else panic("one is left")
+}
+
+test "dropping duplicates gives the track that's weeded by hand, in any order of the input" (
+  seed: u32,
+  has_window: Bool,
+  has_deployments: Bool,
+) {
+  var rng = random.new(seed)
+  layout = Collar {}.layout(if has_window { "window 2d" } else { "" })
+  (lines, arrivals) = crowded_season(edit rng, has_window)
+  times = List.filled_by(6, minute => "2026-01-01T00:0{minute}:00Z")
+  fitted = fittings(edit rng, times).sorted_by(row => (row.animal[..], row.start[..]))
+  worn: Deployments? = if has_deployments { deployments_of(fitted) } else { none }
+  plain = make(layout, as_lines(lines), worn)
+
+  rows = plain.track.lines()[1..].map(line => Row.of(line, arrivals))
+  var kept = List<List<Text>>(), withheld = List<Text>()
+  for _, rivals in rows.group_by(row => row.cells[..2].join(",")) {
+    winner = best_of(rivals)
+    kept.push(winner.cells)
+    var left = rivals.filter(row => row != winner)
+    while not left.is_empty() {
+      next = best_of(left)
+      withheld.push("withheld {next.name}: same time as {winner.name}")
+      left.retain(row => row != next)
+    }
+  }
+
+  summaries = fitted.filter(_ => has_deployments).map(fitting => fitting.summary(kept))
+  before = plain.account.lines().map(line => "{line}")
+  entries = before.size - 3 - summaries.size
+  positions =
+    "positions: {kept.size} placed, {total(plain, "positions:")[1] + withheld.size} withheld"
+
+  made = make(layout, as_lines(lines), worn, no_duplicates: true)
+  expect made.track.lines()[1..].join("\n") == kept.map(row => row.join(",")).join("\n")
+  expect made.account.lines().map(line => "{line}")
+    == before[..entries] + withheld + summaries + before.last_items(3)[..2] + [positions]
+
+  var shuffled = copy lines
+  rng.shuffle(edit shuffled)
+  expect make(layout, as_lines(shuffled), worn, no_duplicates: true) == made
+}
+
+test "duplicates go by their exact times too" {
+  layout = notation.parse(Collar {}.layout_text().replace("21 scale 60", "21 scale 0.000000001"))
+  lines = [(1, 1), (2, 2), (3, 2)].map(((number, nanos)) => Collar {}.fix(number, nanos, number, 0))
+  expect places(make(layout, as_lines(lines), no_duplicates: true))
+    == ["7,2026-01-01T00:00:00Z,0.00001,0", "7,2026-01-01T00:00:00Z,0.00002,0"]
 }
