@@ -4,7 +4,7 @@ import ./anchors { AnchorKey, Trouble }
 import ./bits
 import ./decoding { Decoded }
 import ./deployments { Deployment, Deployments }
-import ./duplicates { Duplicate }
+import ./duplicates { Duplicate, has_no_repeated_time, is_strictly_in_order }
 import ./layout { Layout, Role }
 import ./messages { Loss, Message, Title }
 import ./position { degrees_text, moment_text, time_text }
@@ -32,6 +32,16 @@ fn of_sorted(
   deployments: Deployments?,
   no_duplicates: Bool,
 ) -> Report {
+  // With the option, no animal has two rows at one time.
+  claim before track_text(_, _, points, worn) {
+    if no_duplicates {
+      match worn {
+        some(listed) => has_no_repeated_time(listed.stretches)
+        none => is_strictly_in_order(points)
+      }
+    }
+  }
+
   Decoded { sifted, tracks: decoded, repeated, unreadable } = decoding.decode(layout, lines)
   var built = decoded
   var assigned = deployments.map(known => wearers.assign(known, built.points))

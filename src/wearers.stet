@@ -31,10 +31,7 @@ pub fn assign(deployments: Deployments, points: [Point]) -> Assigned {
   }
 
   // No position is listed twice, and the track goes by name and then by time.
-  claim every j, later in result.stretches {
-    every earlier in result.stretches[..j] { comes_before(earlier, later) }
-  }
-
+  claim are_in_order(result.stretches)
   claim every stretch in result.stretches { is_by_time(stretch.points) }
 
   groups = points.group_by(point => deployments.find(point.animal, point.position.time))
@@ -73,6 +70,12 @@ pub fn assign(deployments: Deployments, points: [Point]) -> Assigned {
 
 spec fn holds(deployment: Deployment, point: Point) -> Bool {
   deployment.collar == point.animal and is_during(deployment, point.position.time)
+}
+
+pub spec fn are_in_order(stretches: [Stretch]) -> Bool {
+  every j, later in stretches {
+    every earlier in stretches[..j] { comes_before(earlier, later) }
+  }
 }
 
 spec fn comes_before(earlier: Stretch, later: Stretch) -> Bool {

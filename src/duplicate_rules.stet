@@ -1,0 +1,80 @@
+// What the claims about duplicates mean. These call none of the code that ranks the positions.
+part of duplicates
+
+spec fn are_from(messages: [Message], points: [Point]) -> Bool {
+  every point in points { point.message < messages.size }
+}
+
+spec fn are_duplicates(one: Point, other: Point) -> Bool {
+  one.animal == other.animal and one.position.time == other.position.time
+}
+
+// The points are by animal and then by time, and no two have both the same.
+pub spec fn is_strictly_in_order(points: [Point]) -> Bool {
+  every j in 0..points.size {
+    every i in 0..j {
+      points[i].animal < points[j].animal
+        or (points[i].animal == points[j].animal
+          and points[i].position.time < points[j].position.time)
+    }
+  }
+}
+
+// Each animal and time keeps just one of its points, and none of the others beats it.
+spec fn keeps_the_best(messages: [Message], all: [Point], kept: [Point]) -> Bool {
+  is_strictly_in_order(kept) and (every point in kept { all.has(point) }) and every point in all {
+    any best in kept {
+      are_duplicates(point, best) and not beats(messages, point, best)
+    }
+  }
+}
+
+// README.md's rules, in their order.
+spec fn beats(messages: [Message], one: Point, other: Point) -> Bool {
+  (some(own), some(rival)) =
+    (messages.get(one.message), messages.get(other.message)) else return true
+  if (one.anchor is none) != (other.anchor is none) { return one.anchor is none }
+  if own.copies.size != rival.copies.size { return own.copies.size > rival.copies.size }
+  if came_first(own, rival) { return true }
+  if came_first(rival, own) { return false }
+  if one.message != other.message { one.message < other.message } else { one.slot < other.slot }
+}
+
+// Whether one of its copies has a time that's earlier than any of the rival's.
+spec fn came_first(message: Message, rival: Message) -> Bool {
+  any one in message.copies {
+    one.stamp is some(early) and every other in rival.copies {
+      if other.stamp is some(late) { early < late }
+    }
+  }
+}
+
+spec fn names_one_of(duplicate: Duplicate, kept: [Point]) -> Bool {
+  kept.has(duplicate.kept) and are_duplicates(duplicate.point, duplicate.kept)
+}
+
+spec fn times_in(points: [Point], point: Point) -> Int { points.count(one => one == point) }
+
+spec fn times_listed(stretches: [Stretch], point: Point) -> Int {
+  stretches.sum(stretch => times_in(stretch.points, point))
+}
+
+spec fn times_withheld(removed: [Duplicate], point: Point) -> Int {
+  removed.count(duplicate => duplicate.point == point)
+}
+
+// Whether no two rows have the same name and time, even from different collars.
+pub spec fn has_no_repeated_time(stretches: [Stretch]) -> Bool {
+  every a, one in stretches {
+    every b, other in stretches {
+      every i, first in one.points {
+        every j, second in other.points {
+          if one.deployment.animal == other.deployment.animal
+              and first.position.time == second.position.time {
+            a == b and i == j
+          }
+        }
+      }
+    }
+  }
+}
