@@ -155,6 +155,7 @@ fn split_at_gaps(take copies: List<Reception>, window: Duration?) -> List<List<R
   var runs = List<List<Reception>>(), previous: Moment? = none
   spec in_order = copies
   for done, reception in take copies {
+    // The runs so far are more than a window apart.
     invariant are_parted(runs, window)
     invariant runs.is_empty() == (done == 0) and (done == 0 or previous == in_order[done - 1].heard)
     invariant every run in runs {
