@@ -29,7 +29,8 @@ is still 0. It's 1 if some lines weren't receptions at all (the rest are decoded
 command line or file, and 3 if the output couldn't be written.
 
 An "animal" here is really a collar's number. To get tracks by the animals' names, and leave out the
-times when a collar wasn't worn, add [deployments](#deployments).
+times when a collar wasn't worn, add [deployments](#deployments). To get just one row for each animal
+and time, add [`--no-duplicates`](#duplicates).
 
 ## Receptions
 Each line is one received copy in hex, with or without spaces, padded at its end to a whole digit or
@@ -158,6 +159,31 @@ don't keep two rounds of a number apart, so without one an offset could take an 
 time on another animal. Reuse is still judged over all of a collar's anchors, and its warning then begins
 `warning: collar 7`.
 
+## Duplicates
+Many collars repeat a position in their next message, and by default it's then listed twice. With
+`--no-duplicates`, positions that would be listed under one animal at exactly the same time are
+duplicates, even if their places differ. Just one of them is kept, with its row unchanged:
+
+1. An anchor's position beats an offset's.
+2. Then the message with more `copies` wins.
+3. Then the message that came in first wins, going by the time on its earliest copy's line, with or
+   without a window. A message with a timed copy beats one with none. **The order of the lines never
+   counts,** so if times don't settle it, the kind that's earlier in the layout wins, and then the lower
+   numbers in the message's name.
+4. Within one message, the earlier `position` line wins.
+
+Each of the others is withheld, and counted so in the totals. Its entry names the one that was kept:
+
+    withheld step collar=7 anchor=1 index=5: same time as fix collar=7 number=2
+    withheld step collar=7 anchor=1 index=0, position 2: same time as step collar=7 anchor=1 index=1, position 1
+
+A position that's withheld for another reason, such as being in no deployment, keeps that reason and
+displaces nothing. An anchor that loses its row still places its offsets. With `--deployments`, each
+deployment's line counts only the rows that are kept.
+
+Times are compared to the nanosecond, but printed to the millisecond. So if a layout's times are finer
+than that, two rows may still show the same time.
+
 ## How copies are settled
 1. Copies are grouped only if all their identifying bits agree.
 2. Each bit goes to the majority. A tie is broken only if exactly one way to fill the tied bits passes
@@ -204,9 +230,9 @@ Heavy damage can mimic reuse under a weak checksum. If you know that numbers are
 ## What's proved and what's tested
 The proofs begin with the layout, the receptions and any deployments as they were read, and end with the
 positions and entries that are about to be printed. They hold for every input on which the program
-finishes. src/decoding.stet and src/wearers.stet have the main claims.
+finishes. src/decoding.stet, src/wearers.stet and src/duplicates.stet have the main claims.
 
-**Proved of the input as a whole:**
+**Proved of the input as a whole, with or without the options:**
 - The order of the lines never changes the track or the account. This one covers the printed text.
 - The printed track doesn't depend on how often a time and its digits were read, so passing timed
   receptions twice can't change it. That each spelling of them is read alike is only tested.
@@ -224,7 +250,7 @@ finishes. src/decoding.stet and src/wearers.stet have the main claims.
 - It's only lost if its vote is tied or fails the checksum, if it has too few copies, or if some copy
   is more than 3 bits from the winner.
 
-**Proved of the track, before any deployments are applied:**
+**Proved of the track, before any deployments are applied or duplicates withheld:**
 - Positions are listed by animal and then by time.
 - An anchor's time and place are what its fields hold, by their sign, scale and bias, counted from the
   epoch. An offset's are its anchor's plus its own fields, exactly, to a billionth of a second or a
@@ -238,7 +264,7 @@ finishes. src/decoding.stet and src/wearers.stet have the main claims.
 - Each position of each recovered message is placed or withheld, just once, and the reason for
   withholding it is true. So whatever can be placed is.
 
-**Proved of deployments:**
+**Proved of deployments, before any duplicates are withheld:**
 - They are refused as overlapping just if two with the same collar or animal share a moment. That the
   message gives the right lines is only tested.
 - A position is only listed under the animal that wore its collar at that time.
@@ -247,7 +273,16 @@ finishes. src/decoding.stet and src/wearers.stet have the main claims.
 - Positions are listed by name and then by time.
 - The order of the deployments never changes the track or the account. This one covers the printed text.
 
+**Proved of `--no-duplicates`, with or without deployments:**
+- No animal has two positions listed at exactly the same time, even from different collars, and the track
+  stays in order.
+- Each animal and time keeps one of its positions, unchanged, and none of the others beats it by the four
+  rules. That a copy's time is the one on its line, and that a tie in rule 3 goes by kind and name, are
+  only tested.
+- Each of the others is withheld just once, in favor of the one that was kept for its animal and time.
+
 **Only tested:**
+- That no duplicate is withheld without `--no-duplicates`.
 - Reading layouts, deployments files, times and hex, however they are written, and printing the rows,
   entries, deployments' lines, warnings and totals. That a layout's animal field is among its identifying
   bits is checked as it's read.
@@ -261,4 +296,4 @@ finishes. src/decoding.stet and src/wearers.stet have the main claims.
   damaged identifying bits under CRCs of 16, 8 and 4 bits, an 8-bit sum or xor, parity or no checksum.
   None of 350 seasons that are crowded with strays has a false position, though others can (NOTES.md
   says how). Another season has a million receptions, and takes seconds, with or without 53,760
-  deployments.
+  deployments. So does one with over half a million duplicates.
