@@ -220,17 +220,19 @@ doesn't change, and just before the totals the account says:
 
 **Reuse that shows in fewer than three anchors still goes unnoticed.** An offset whose own anchor was
 never heard, or was heard too badly, is then given another round's. Two rounds of one anchor are both
-lost if each was heard well enough to be recovered alone, with no more than 3 bits wrong in a copy. But
-they don't show reuse if the account gives another reason, such as a tied vote. So give a `window` if
-numbers may wrap.
+lost if they differ in over 3 bits, and each was heard well enough to be recovered alone, with no more
+than 3 bits wrong in a copy. But they don't show reuse if the account gives another reason, such as a
+tied vote. So give a `window` if numbers may wrap.
 
 Heavy damage can mimic reuse under a weak checksum. If you know that numbers are never reused, say
 `window none`. That turns this check off, needs no times, and otherwise acts like no `window` line.
 
 ## What's proved and what's tested
-The proofs begin with the layout, the receptions and any deployments as they were read, and end with the
-positions and entries that are about to be printed. They hold for every input on which the program
-finishes. src/decoding.stet, src/wearers.stet and src/duplicates.stet have the main claims.
+The proofs cover three steps: decoding (src/decoding.stet), applying deployments (src/wearers.stet) and
+withholding duplicates (src/duplicates.stet). They hold for every input on which the program finishes.
+Unless a rule says otherwise, reading the files, handing each step's result to the next, and printing
+are only tested. **No proof says that a row is where the animal really was,** since damage or a reused
+number can make one message look like another.
 
 **Proved of the input as a whole, with or without the options:**
 - The order of the lines never changes the track or the account. This one covers the printed text.
@@ -240,11 +242,12 @@ finishes. src/decoding.stet, src/wearers.stet and src/duplicates.stet have the m
   and digits is counted as repeated. Each reception votes in one message, is a stray, or is
   unrecognized, and it's only unrecognized if no kind has its length and `=` fields.
 
-**Proved of each message, once strays are set aside:**
+**Proved of each message, once strays are set aside (which copies are strays is only tested):**
 - Its copies agree on every identifying bit. Copies that agree so vote together, unless they were heard
   more than a window apart.
-- If it's recovered, it has `min-copies` copies, no majority of them is overruled on any bit, and it
-  passes its checksum. After a tie, the checksum is tested again on every call.
+- If it's recovered, it has at least `min-copies` copies, no majority of them is overruled on any bit,
+  and it passes its checksum. For a broken tie, that last rule is checked on every call, and the program
+  stops if it fails.
 - A tie is never broken without a checksum, nor if a second way to fill the tied bits would pass. That
   holds for every method and width.
 - It's only lost if its vote is tied or fails the checksum, if it has too few copies, or if some copy
@@ -253,20 +256,23 @@ finishes. src/decoding.stet, src/wearers.stet and src/duplicates.stet have the m
 **Proved of the track, before any deployments are applied or duplicates withheld:**
 - Positions are listed by animal and then by time.
 - An anchor's time and place are what its fields hold, by their sign, scale and bias, counted from the
-  epoch. An offset's are its anchor's plus its own fields, exactly, to a billionth of a second or a
-  degree. Every copy of both messages names the track's animal.
-- That anchor was recovered and matches the `from` line. With a window, each of its copies was heard
-  within the window of each of the offset's, leaving out any that is over 3 bits from its message while
-  another isn't. No other anchor, recovered or lost, both matches and counts as heard in that time.
+  epoch. An offset's are its anchor's plus its own fields. Each field is first rounded to a billionth of
+  a second or a degree. Every copy of both messages names the track's animal.
+- An offset's anchor was recovered, and is the only one, recovered or lost, that matches the `from` line
+  and counts as heard within any window. It may still be from [another round](#when-numbers-are-reused)
+  of its number.
+- With a window, each of that anchor's copies was heard within the window of each of the offset's. If a
+  message has copies within 3 bits of it, only those count here.
 - With no `window` line, no offset is placed on an animal's anchors of a kind if three or more of them
   show reuse. Just those animals and kinds are listed for a warning. Whether a vote shows two different
   messages is only tested.
 - Each position of each recovered message is placed or withheld, just once, and the reason for
-  withholding it is true. So whatever can be placed is.
+  withholding it is true. So whatever can be placed is. But an anchor also counts as "never arrived" if
+  all its copies were taken for strays, and as "couldn't be recovered" if it had no usable fix.
 
 **Proved of deployments, before any duplicates are withheld:**
-- They are refused as overlapping just if two with the same collar or animal share a moment. That the
-  message gives the right lines is only tested.
+- They are refused as overlapping if, and only if, two with the same collar or animal share a moment.
+  That the error gives the right lines is only tested.
 - A position is only listed under the animal that wore its collar at that time.
 - Each position that would be placed is listed once, unchanged, if it's in a deployment. Otherwise it's
   withheld, for a reason that's true. No other position is listed.
@@ -274,15 +280,16 @@ finishes. src/decoding.stet, src/wearers.stet and src/duplicates.stet have the m
 - The order of the deployments never changes the track or the account. This one covers the printed text.
 
 **Proved of `--no-duplicates`, with or without deployments:**
-- No animal has two positions listed at exactly the same time, even from different collars, and the track
-  stays in order.
-- Each animal and time keeps one of its positions, unchanged, and none of the others beats it by the four
-  rules. That a copy's time is the one on its line, and that a tie in rule 3 goes by kind and name, are
-  only tested.
+- No animal has two positions listed at the same nanosecond, even from different collars, and the track
+  stays in order. Two rows can still show the same time if the layout's times aren't whole milliseconds.
+  With a scale such as `1/1024`, rounding can even keep two that are exactly equal (see REVIEWS.md).
+- Each animal and time keeps one of its positions, unchanged, and none of the others beats it by the
+  [four rules](#duplicates). That a tie in rule 3 goes by kind and name is only tested.
 - Each of the others is withheld just once, in favor of the one that was kept for its animal and time.
 
 **Only tested:**
 - That no duplicate is withheld without `--no-duplicates`.
+- That a copy's time is the one on its line. The rules for windows and for duplicates both rely on it.
 - Reading layouts, deployments files, times and hex, however they are written, and printing the rows,
   entries, deployments' lines, warnings and totals. That a layout's animal field is among its identifying
   bits is checked as it's read.
@@ -291,9 +298,9 @@ finishes. src/decoding.stet, src/wearers.stet and src/duplicates.stet have the m
 - Which copies are strays, that a long gap starts a new message, that a message counts as heard at its
   middle copy, and the exact limits for losing a message whose copies look like different ones.
   The claims would still hold if every copy were called a stray, or a vote missed a reused number.
-- That the track is where the animal really went. No proof can show that, since damage can make one
-  message look like another. The tests simulate seasons with windows, every kind of message, and
-  damaged identifying bits under CRCs of 16, 8 and 4 bits, an 8-bit sum or xor, parity or no checksum.
-  None of 350 seasons that are crowded with strays has a false position, though others can (NOTES.md
-  says how). Another season has a million receptions, and takes seconds, with or without 53,760
-  deployments. So does one with over half a million duplicates.
+- That the track is where the animal really went. The tests simulate seasons with windows, every kind of
+  message, and damaged identifying bits under CRCs of 16, 8 and 4 bits, an 8-bit sum or xor, parity or
+  no checksum. None of 350 seasons with light damage and many strays has a false position. Random damage
+  does give some, and heavy damage gives a few even under a 16-bit CRC. REVIEWS.md has the counts.
+- Speed. A season of a million receptions takes seconds, with or without 53,760 deployments. So does one
+  with over half a million duplicates.
