@@ -1,10 +1,6 @@
 # Notes
 
 ## Open questions about the spec
-- **For `--no-duplicates`, which message "came in first" if the lines have no times?** Only their order
-  could say, and rule 5 forbids that. So here it goes by the times on the lines, with or without a window,
-  and a message with a timed copy beats one with none. If that doesn't settle it, the kind that's earlier
-  in the layout wins, and then the lower numbers in the message's name, from left to right.
 - **Are two positions duplicates if their times differ by less than a millisecond?** Here they aren't,
   since the ticket says "exactly the same time". Their rows can then show the same time. It takes a time
   field whose `scale` or `plus`, or an epoch, isn't a whole number of milliseconds.
@@ -46,6 +42,10 @@ The owner has decided these:
   checksum are listed as a lost message, unless what they resemble has twelve.
 - A deployment is accepted even if the layout's `animal` field can't hold its collar, such as 99 in 6
   bits. Its line in the account says `0 placed`.
+- For `--no-duplicates`, which message "came in first" goes by the times on the lines, with or without a
+  window, and never by their order. A message with a timed copy beats one with none. If that doesn't
+  settle it, the kind that's earlier in the layout wins, and then the lower numbers in the message's name,
+  from left to right.
 
 And these are the builder's choices:
 - An outvoted version is a message of its own if it's more than 3 bits from the winner, passes any
