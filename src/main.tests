@@ -229,6 +229,70 @@ test "recovered anchors that share their numbers show reuse too, and are placed"
   })
 }
 
+const window_warning =
+  "seems to reuse the numbers of fix within the window (try a shorter one)\nreceptions: "
+
+test "a window that's too long gets a warning, and the offsets are still placed" with scenarios {
+  lines = [
+    "2026-01-01T12:05:00Z 47010016819F0A031CA4E0B486",
+    "2026-01-01T12:10:00Z 47010016819F0A031CA4E0B486",
+    "2026-01-02T00:05:00Z 4702002D019F0A031CA4E03EC3",
+    "2026-01-02T00:10:00Z 4702002D019F0A031CA4E03EC3",
+    "2026-01-02T12:05:00Z 47030043819F0A031CA4E0E9D6",
+    "2026-01-02T12:10:00Z 47030043819F0A031CA4E0E9D6",
+    "2026-05-09T12:05:00Z 4701169681A831C325CCA0657A",
+    "2026-05-10T00:05:00Z 470216AD01A831C325CCA0EF3F",
+    "2026-05-10T12:05:00Z 470316C381A831C325CCA0382A",
+    "2026-05-11T00:05:00Z 470416DA01A831C325CCA0EB94",
+    "2026-05-11T02:05:00Z 8704007800A00A3E50",
+  ]
+  layout = "window 180d\n{caribou_layout()}"
+  with_tool(() => {
+    write_file("layout", layout)
+    result = run_command("layout", input: lines.join("\n"))
+    expect result.exit_code == 0 and result.stdout == """
+      {header}7,2026-05-11T00:00:00Z,69.5,-143,fix collar=7 number=4 heard 2026-05-11T00:05:00Z,,1,passed
+      7,2026-05-11T02:00:00Z,69.501,-142.999,step collar=7 anchor=4 index=0 heard 2026-05-11T02:05:00Z,fix collar=7 number=4 heard 2026-05-11T00:05:00Z,1,passed
+
+      """
+    expect result.stderr.contains("warning: animal 7 {window_warning}11 voted")
+
+    deployed = run_deployed(layout, "animal,collar,start,end\nAda,7,2026-01-01T00:00:00Z,", lines)
+    expect deployed.stderr.contains("02:00:00Z\nwarning: collar 7 {window_warning}11 voted")
+  })
+}
+
+// Collar 7's numbers come round after 20 days, and collar 12's after 70.
+test "recovered anchors only show reuse if they were heard within the window" with scenarios {
+  lines = [
+    "2026-01-01T12:12:00Z 47010016B9A0C4871CA7E9BB8A",
+    "2026-01-02T00:12:00Z 4702002D39A0C98B1CAAF28A81",
+    "2026-01-21T12:12:00Z 4701039AB9A9EC471D9249F39D",
+    "2026-01-22T00:12:00Z 470203B139A9F14B1D955214B3",
+    "2026-01-01T12:17:00Z 4C010016E1A1FD071CA7E924CE",
+    "2026-01-02T00:17:00Z 4C02002D61A2020B1CAAF2A0F0",
+    "2026-03-12T12:17:00Z 4C010C64E1AB24C71D92497CF6",
+    "2026-03-13T00:17:00Z 4C020C7B61AB29CB1D9552D633",
+  ]
+  layout = caribou_layout().replace("identify number", "identify minutes")
+  with_tool(() => {
+    write_file("layout", "window 30d\n{layout}")
+    result = run_command("layout", input: lines.join("\n"))
+    expect result.exit_code == 0 and result.stdout == """
+      {header}7,2026-01-01T12:07:00Z,68.28321,-148.99223,fix collar=7 minutes=727 heard 2026-01-01T12:12:00Z,,1,passed
+      7,2026-01-02T00:07:00Z,68.28642,-148.98446,fix collar=7 minutes=1447 heard 2026-01-02T00:12:00Z,,1,passed
+      7,2026-01-21T12:07:00Z,69.78321,-148.39223,fix collar=7 minutes=29527 heard 2026-01-21T12:12:00Z,,1,passed
+      7,2026-01-22T00:07:00Z,69.78642,-148.38446,fix collar=7 minutes=30247 heard 2026-01-22T00:12:00Z,,1,passed
+      12,2026-01-01T12:12:00Z,68.48321,-148.99223,fix collar=12 minutes=732 heard 2026-01-01T12:17:00Z,,1,passed
+      12,2026-01-02T00:12:00Z,68.48642,-148.98446,fix collar=12 minutes=1452 heard 2026-01-02T00:17:00Z,,1,passed
+      12,2026-03-12T12:12:00Z,69.98321,-148.39223,fix collar=12 minutes=101532 heard 2026-03-12T12:17:00Z,,1,passed
+      12,2026-03-13T00:12:00Z,69.98642,-148.38446,fix collar=12 minutes=102252 heard 2026-03-13T00:17:00Z,,1,passed
+
+      """
+    expect result.stderr.starts_with("warning: animal 7 {window_warning}8 voted")
+  })
+}
+
 fn unchecked_caribou_layout() -> Text { caribou_layout().replace("checksum", "#") }
 
 test "a damaged copy doesn't confirm itself by being in two downloads" with scenarios {
