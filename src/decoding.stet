@@ -48,7 +48,7 @@ pub fn decode(layout: Layout, lines: [List<u8>]) -> Decoded {
 
   // With no `window` line, no offset is placed on anchors that seem reused.
   claim every point in result.tracks.points {
-    if point.anchor is some(anchor) {
+    if point.anchor is some(anchor) and not layout.has_window_line {
       not seems_reused(
         layout,
         result.sifted.messages,
@@ -56,6 +56,11 @@ pub fn decode(layout: Layout, lines: [List<u8>]) -> Decoded {
         result.sifted.messages[anchor].kind,
       )
     }
+  }
+
+  // With one, a warning never costs the track a position.
+  claim if layout.has_window_line {
+    every withheld in result.tracks.withheld { withheld.reason is not :reused(_, _) }
   }
 
   receptions.Input { receptions: received, repeated, unreadable } =

@@ -4,7 +4,7 @@
 // those two messages shows it. So the evidence is taken from all of the animal's anchors.
 import ./anchors { AnchorKey }
 import ./field { number_in }
-import ./layout { Kind, Layout, Link }
+import ./layout { Kind, Layout, Link, heard_together }
 import ./messages { Message }
 
 // All of one animal's anchors of one kind.
@@ -44,7 +44,7 @@ pub fn find(layout: Layout, messages: [Message]) -> Set<Series> {
 fn shared_names(layout: Layout, messages: [Message]) -> List<Bool> {
   claim result.size == messages.size
   claim every index, message in messages {
-    result[index] == has_namesake(layout.kinds, messages, message)
+    result[index] == has_namesake(layout, messages, message)
   }
 
   var is_shared = List.filled(messages.size, false)
@@ -97,10 +97,10 @@ fn key_of(link: Link, message: Message) -> AnchorKey? {
   }
 }
 
-// Whether the layout says nothing about reuse, and three of the animal's anchors of the kind show
-// it.
+// Whether three of the animal's anchors of the kind show reuse, and the layout doesn't say `window
+// none`.
 pub spec fn seems_reused(layout: Layout, messages: [Message], animal: Int, kind: Int) -> Bool {
-  not layout.has_window_line
+  (not layout.has_window_line or layout.window is not none)
     and messages.count(
       one => one.name.first() == animal and one.kind == kind and shows_reuse(layout, messages, one)
     ) >= 3
@@ -109,15 +109,19 @@ pub spec fn seems_reused(layout: Layout, messages: [Message], animal: Int, kind:
 spec fn shows_reuse(layout: Layout, messages: [Message], anchor: Message) -> Bool {
   kind = layout.kinds.get(anchor.kind) else return false
   kind.role is :anchor(_)
-    and (anchor.outcome is :lost(:reused_identity(_))
-      or has_namesake(layout.kinds, messages, anchor))
+    and (anchor.outcome is :lost(:reused_identity(_)) or has_namesake(layout, messages, anchor))
 }
 
-spec fn has_namesake(kinds: [Kind], messages: [Message], anchor: Message) -> Bool {
-  any offset in kinds {
+spec fn has_namesake(layout: Layout, messages: [Message], anchor: Message) -> Bool {
+  any offset in layout.kinds {
     offset.role is :offset(link, _)
-      and messages.count(other => are_named_alike(link, anchor, other)) >= 2
+      and messages.count(other => are_namesakes(link, layout.window, anchor, other)) >= 2
   }
+}
+
+spec fn are_namesakes(link: Link, window: Duration?, one: Message, other: Message) -> Bool {
+  are_named_alike(link, one, other)
+    and heard_together(one.hearing?.middle, other.hearing?.middle, window)
 }
 
 // Whether both are recovered anchors of one animal, which the `from` line can't tell apart.

@@ -144,12 +144,51 @@ test "any `from` line can show an anchor's reuse, and each anchor counts once" {
   expect not is_warned_of(layout, ["070303", "07030C", "0B0303", "0B030C"])
 }
 
-test "a window turns the check off, even if its anchors show reuse" {
+// Each round of a number is a message of its own here, and is heard on one day. Its offset is heard
+// on that day too.
+test "under a window, anchors that are heard within it of each other get a warning, and no more" (
+  seed: u32,
+) {
+  var rng = random.new(seed), lines = List<Text>(), warnings = List<Text>(), placed = 0
+  window = 1 + rng.below(8)
+  for id in [2, 3, 10] {
+    collar = Collar { id }
+    var evidence = 0
+    for number in 0..4 {
+      days = List.filled_by(rng.below(4), _ => 1 + rng.below(31))
+      for round, day in days {
+        lines.push(heard_on(day, collar.fix(number, rng.below(999) * 4 + round, 0, 0)))
+        is_shared = days.count(other => (other - day).abs() <= window) >= 2
+        evidence += Int(is_shared)
+        placed += 1
+        if not is_shared {
+          lines.push(heard_on(day, collar.step(number, 0, 1, 1, 1)))
+          placed += 1
+        }
+      }
+    }
+
+    if evidence >= 3 {
+      warnings.push(
+        "warning: animal {id} seems to reuse the numbers of fix within the window (try a shorter one)"
+      )
+    }
+  }
+
+  rng.shuffle(edit lines)
+  made = report.make(two_kinds("window {window}d", true), as_lines(lines))
+  account: List<Text> = made.account.lines().map(line => "{line}")
+  expect account[..account.size - 3] == warnings
+  expect made.track.lines().size == 1 + placed
+}
+
+test "anchors that are lost to reuse get a warning, unless the layout says `window none`" {
   collar = Collar {}
   lines = List
     .filled_by(3, number => anchor_lines(collar, "fix", number, :in_two_rounds))
     .flat_map(copies => copies)
   timed = List.filled_by(lines.size, at => heard_on(1 + at, lines[at]))
-  expect is_warned_of(collar.layout(), timed)
-  expect not is_warned_of(collar.layout("window 30d"), timed)
+  layout = collar.layout(each("", "window 30d"))
+  expect is_warned_of(layout, timed) and not is_warned_of(layout, timed[3..])
+  expect not is_warned_of(collar.layout("window none"), timed)
 }

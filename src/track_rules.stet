@@ -24,8 +24,11 @@ spec fn are_the_reused(reused: Set<Series>, layout: Layout, messages: [Message])
   }
 }
 
-spec fn is_among_reused(layout: Layout, messages: [Message], anchor: Message) -> Bool {
-  anchor.name.first() is some(animal) and seems_reused(layout, messages, animal, anchor.kind)
+// Whether no offset may take the anchor. With a window, reuse only gets a warning.
+spec fn is_in_doubt(layout: Layout, messages: [Message], anchor: Message) -> Bool {
+  not layout.has_window_line
+    and anchor.name.first() is some(animal)
+    and seems_reused(layout, messages, animal, anchor.kind)
 }
 
 pub spec fn is_in_order(first: Point, next: Point) -> Bool {
@@ -79,12 +82,12 @@ spec fn means_only(layout: Layout, messages: [Message], offset: Message, index: 
 }
 
 // What a message's position fields are added to: the epoch for an anchor, and for an offset the
-// place of its one possible anchor, unless that anchor's numbers seem reused.
+// place of its one possible anchor, unless that anchor is in doubt.
 spec fn base_of(layout: Layout, messages: [Message], message: Message, anchor: Size?) -> Place? {
   kind = try layout.kinds.get(message.kind)
   index = anchor else return if kind.role is :anchor(_) { start_of(layout.epoch) } else { none }
   if not means_only(layout, messages, message, index) { return none }
-  if is_among_reused(layout, messages, messages[index]) { return none }
+  if is_in_doubt(layout, messages, messages[index]) { return none }
   anchor_place(layout, messages[index])
 }
 
@@ -125,7 +128,7 @@ spec fn is_rightly_withheld(layout: Layout, messages: [Message], withheld: Withh
       and is_key(key, message, link.own_fields, recovered.bits)
       and means_only(layout, messages, message, anchor)
       and anchor_place(layout, messages[anchor]) is not none
-      and is_among_reused(layout, messages, messages[anchor])
+      and is_in_doubt(layout, messages, messages[anchor])
   }
 }
 
