@@ -14,7 +14,8 @@
 5. The order of the input never changes the output.
 6. Each animal's track is in time order.
 7. Nothing vanishes: every line is counted, and whatever isn't in a track is in the account.
-8. With no `window` line, no offset is placed on anchors that seem reused.
+8. With no `window` line, no offset is placed on anchors that seem reused. With a window they get a
+   warning, which never changes the track.
 9. Passing timed receptions twice never changes the track.
 10. With deployments, a position is only ever listed under the animal that wore its collar at that time.
 11. Deployments never move, invent or lose a position. Each one that's placed without them is either

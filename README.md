@@ -218,14 +218,25 @@ doesn't change, and just before the totals the account says:
 
     warning: animal 7 seems to reuse the numbers of fix (see window)
 
-**Reuse that shows in fewer than three anchors still goes unnoticed.** An offset whose own anchor was
-never heard, or was heard too badly, is then given another round's. Two rounds of one anchor are both
-lost if they differ in over 3 bits, and each was heard well enough to be recovered alone, with no more
+**With a window, reuse only gets a warning.** The anchors are counted in the same way, except that two
+recovered ones only count if their middle copies were heard within the window of each other. The track,
+the other entries, the totals and the exit code don't change, so **the track may have false rows:**
+
+    warning: animal 7 seems to reuse the numbers of fix within the window (try a shorter one)
+
+No warning doesn't mean that the window is short enough. Rounds that are heard more than a window apart
+show nothing, though an offset can take the wrong one if they are within two. And heavy damage can bring
+the warning on a window that's right.
+
+**With or without one, reuse that shows in fewer than three anchors goes unnoticed.** An offset whose own
+anchor was never heard, or was heard too badly, is then given another round's. Two rounds of one anchor are
+both lost if they differ in over 3 bits, and each was heard well enough to be recovered alone, with no more
 than 3 bits wrong in a copy. But they don't show reuse if the account gives another reason, such as a
 tied vote. So give a `window` if numbers may wrap.
 
 Heavy damage can mimic reuse under a weak checksum. If you know that numbers are never reused, say
-`window none`. That turns this check off, needs no times, and otherwise acts like no `window` line.
+`window none`. That turns this check off, so it never warns. It needs no times, and otherwise acts like
+no `window` line.
 
 ## What's proved and what's tested
 The proofs cover three steps: decoding (src/decoding.stet), applying deployments (src/wearers.stet) and
@@ -264,8 +275,9 @@ number can make one message look like another.
 - With a window, each of that anchor's copies was heard within the window of each of the offset's. If a
   message has copies within 3 bits of it, only those count here.
 - With no `window` line, no offset is placed on an animal's anchors of a kind if three or more of them
-  show reuse. Just those animals and kinds are listed for a warning. Whether a vote shows two different
-  messages is only tested.
+  show reuse. With one, no offset is withheld for that.
+- Just the animals and kinds with three or more such anchors are listed for a warning, with or without a
+  window, and none are under `window none`. Whether a vote shows two different messages is only tested.
 - Each position of each recovered message is placed or withheld, just once, and the reason for
   withholding it is true. So whatever can be placed is. But an anchor also counts as "never arrived" if
   all its copies were taken for strays, and as "couldn't be recovered" if it had no usable fix.

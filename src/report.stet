@@ -156,11 +156,15 @@ fn entries(
   for stretch in assigned?.stretches else [] { text.add(deployment_entry(stretch)) }
 
   sender = if assigned is none { "animal" } else { "collar" }
+  advice = if layout.window is none {
+    "(see window)"
+  } else {
+    "within the window (try a shorter one)"
+  }
+
   for series in built.reused.keys().sorted_by(series => (series.animal, series.kind)) {
     kind = layout.kinds[series.kind].name
-    text.add(
-      "warning: {sender} {series.animal} seems to reuse the numbers of {kind} (see window)\n"
-    )
+    text.add("warning: {sender} {series.animal} seems to reuse the numbers of {kind} {advice}\n")
   }
 
   text

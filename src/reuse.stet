@@ -1,14 +1,18 @@
-// Notices when a collar's anchor numbers have wrapped, though the layout has no `window` line.
+// Notices when a collar's anchor numbers have wrapped, with no window or within it.
 //
 // An offset whose own anchor was never heard would then take another round's, and nothing about
 // those two messages shows it. So the evidence is taken from all of the animal's anchors.
 import ./anchors { AnchorKey }
 import ./field { number_in }
-import ./layout { Kind, Layout, Link, heard_together }
+import ./hearing { around, is_by_time, time_order }
+import ./layout { Layout, Link, heard_together, within_window }
 import ./messages { Message }
 
 // All of one animal's anchors of one kind.
 pub data Series { animal: i128, kind: Size }
+
+// One use of a number. `message` is an index into the messages, and `key` is as `key_of` gives it.
+data Round { message: Size, key: AnchorKey?, heard: Moment? }
 
 // Heavy damage can mimic reuse in an anchor or two.
 const min_evidence = 3
@@ -19,7 +23,8 @@ pub fn find(layout: Layout, messages: [Message]) -> Set<Series> {
     result.has(series) == seems_reused(layout, messages, series.animal, series.kind)
   }
 
-  if layout.has_window_line { return Set() }
+  is_window_none = layout.has_window_line and layout.window is none
+  if is_window_none { return Set() }
   is_shared = shared_names(layout, messages)
   var evidence = Map<Series, Int>()
   for done, message in messages {
@@ -40,7 +45,8 @@ pub fn find(layout: Layout, messages: [Message]) -> Set<Series> {
   Set.of(evidence.keys().filter(series => evidence[series] >= min_evidence))
 }
 
-// For each message, whether some `from` line can't tell it from another recovered anchor.
+// For each message, whether some `from` line can't tell it from another recovered anchor that was
+// heard within any window of it.
 fn shared_names(layout: Layout, messages: [Message]) -> List<Bool> {
   claim result.size == messages.size
   claim every index, message in messages {
@@ -50,41 +56,93 @@ fn shared_names(layout: Layout, messages: [Message]) -> List<Bool> {
   var is_shared = List.filled(messages.size, false)
   for kind in layout.kinds {
     :offset(link, _) = kind.role else continue
-    by_link = shared_by(link, messages)
+    by_link = shared_by(link, layout.window, messages)
     is_shared = List.filled_by(messages.size, index => is_shared[index] or by_link[index])
   }
 
   is_shared
 }
 
-fn shared_by(link: Link, messages: [Message]) -> List<Bool> {
+fn shared_by(link: Link, window: Duration?, messages: [Message]) -> List<Bool> {
   claim result.size == messages.size
   claim every index, message in messages {
-    result[index] == (messages.count(other => are_named_alike(link, message, other)) >= 2)
+    result[index] == (messages.count(other => are_namesakes(link, window, message, other)) >= 2)
   }
 
-  keys = messages.map(message => key_of(link, message))
-  var counts = Map<AnchorKey, Int>()
-  for done, key in keys {
-    invariant every name: AnchorKey {
-      (counts.get(name) else 0) == keys[..done].count(other => other == name)
-    }
-
-    if key is some(name) { counts.increment(name) }
-  }
+  all = List.filled_by(messages.size, index => Round {
+    message: index,
+    key: key_of(link, messages[index]),
+    heard: messages[index].heard(),
+  })
 
   prove every i, one in messages {
     every j, other in messages {
-      are_named_alike(link, one, other) == (keys[i] is not none and keys[j] == keys[i])
+      are_namesakes(link, window, one, other) == collide(all[i], all[j], window)
     }
   }
 
   prove every i, one in messages {
-    messages.count(other => are_named_alike(link, one, other))
-      == keys.count(other => keys[i] is not none and other == keys[i])
+    messages.count(other => are_namesakes(link, window, one, other))
+      == all.count(other => collide(all[i], other, window))
   }
 
-  keys.map(key => key is some(name) and counts[name] >= 2)
+  collisions(all, window)
+}
+
+spec fn collide(one: Round, other: Round, window: Duration?) -> Bool {
+  one.key is not none and other.key == one.key and heard_together(one.heard, other.heard, window)
+}
+
+// For each round, whether another has its key and was heard within any window of it.
+fn collisions(all: [Round], window: Duration?) -> List<Bool> {
+  proved require every index, round in all { round.message == index }
+  claim result.size == all.size
+  claim every index, round in all {
+    result[index] == (all.count(other => collide(round, other, window)) >= 2)
+  }
+
+  by_key = by_key_and_time(all.filter(round => round.key is not none))
+  found = all.map(round => has_neighbor(by_key.get(round.key) else [], round, window))
+  prove every index, round in all {
+    found[index] == any other in all { other.message != index and collide(round, other, window) }
+  }
+
+  prove every index, round in all {
+    (all.count(other => collide(round, other, window)) >= 2)
+      == any other in all { other.message != index and collide(round, other, window) }
+  } by {
+    count_differs_at(
+      all,
+      index,
+      other => collide(round, other, window),
+      other => other.message != index and collide(round, other, window),
+    )
+  }
+
+  found
+}
+
+fn by_key_and_time(all: [Round]) -> Map<AnchorKey?, List<Round>> {
+  claim every round in all { (result.get(round.key) else []).has(round) }
+  claim every key, rounds in result {
+    is_by_time(rounds, round => round.heard)
+      and every round in rounds { round.key == key and all.has(round) }
+  }
+
+  var by_key = all.group_by(round => round.key)
+  for _, edit rounds in by_key { rounds.sort_by(round => time_order(round.heard)) }
+  by_key
+}
+
+// Whether another of the rounds was heard within any window of this one.
+fn has_neighbor(rounds: [Round], own: Round, window: Duration?) -> Bool {
+  proved require is_by_time(rounds, round => round.heard)
+  claim result == any other in rounds {
+    other.message != own.message and heard_together(own.heard, other.heard, window)
+  }
+
+  around(rounds, round => round.heard, own.heard, window)
+    .any(other => other.message != own.message and within_window(window, own.heard, other.heard))
 }
 
 // Returns none unless the message is a recovered anchor of the link's kind.

@@ -24,7 +24,7 @@ pub type Reason =
 pub data Tracks {
   points: List<Point> = [],
   withheld: List<Withheld> = [],
-  reused: Set<Series>,  // the anchors that no offset may take
+  reused: Set<Series>,  // those that get a warning. With no window, no offset may take them.
 }
 
 // The anchors that one kind of offset might mean.
@@ -112,7 +112,9 @@ fn resolve(
       }
 
       // The offset's own anchor may never have been heard, and this one be from another round.
-      if reused.has(Series { animal: key.animal, kind: link.anchor }) {
+      // Under a window, that only gets a warning.
+      if not layout.has_window_line
+          and reused.has(Series { animal: key.animal, kind: link.anchor }) {
         return :withheld(Withheld { message: index, slot, reason: :reused(key, found.message) })
       }
 
