@@ -293,6 +293,49 @@ test "recovered anchors only show reuse if they were heard within the window" wi
   })
 }
 
+fn with_anchor_crc_over(fields: Str) -> Text {
+  (anchor, some(offset)) = caribou_layout().cut_text("offset step") else panic("it has both")
+  "{anchor.replace("init 0xffff", "init 0xffff over {fields}")}offset step{offset}"
+}
+
+test "one round doesn't outvote another under a CRC that leaves out some fields" with scenarios {
+  lines = [
+    "47010000019F0A031CA4E0FA5E", "47010000019F0A031CA4E0FA5E", "47012D0001A831C325CCA0269A",
+    "8701007800A00A7D51",
+  ]
+  settings = each("", "min-copies 1")
+  with_tool(() => {
+    write_file("layout", "{settings}\n{with_anchor_crc_over("number..lon")}")
+    result = run_command("layout", input: lines.join("\n"))
+    expect result.exit_code == 0 and result.stdout == header
+    expect result.stderr.lines()[..2] == [
+      "lost fix collar=7 number=1 (3 copies): two different messages have this identity (see window)",
+      "withheld step collar=7 anchor=1 index=0: its anchor (fix collar=7 number=1) couldn't be recovered",
+    ]
+  })
+}
+
+// The odd copy of fix 1 has another longitude, and that of fix 2 has another time.
+test "but a copy that only differs outside the CRC is outvoted" with scenarios {
+  lines = [
+    "47010001E19F0A031CA4E09377", "47010001E19F0A031CA4E09377", "47010001E19F0A031CA4B59377",
+    "8701007800A00A7D51",
+    "47020018619F1D4B1C8EB26B1C", "47020018619F1D4B1C8EB26B1C", "47021698619F1D4B1C8EB2105B",
+    "87020078FDBFDBDAA3",
+  ]
+  with_tool(() => {
+    write_file("layout", with_anchor_crc_over("collar..minutes"))
+    result = run_command("layout", input: lines.join("\n"))
+    expect result.exit_code == 0 and result.stdout == """
+      {header}7,2026-01-01T01:00:00Z,68,-149,fix collar=7 number=1,,3,passed
+      7,2026-01-01T03:00:00Z,68.001,-148.999,step collar=7 anchor=1 index=0,fix collar=7 number=1,1,passed
+
+      """
+    expect result.stderr.lines()[0]
+      == "lost fix collar=7 number=2 (3 copies): two different messages have this identity (see window)"
+  })
+}
+
 fn unchecked_caribou_layout() -> Text { caribou_layout().replace("checksum", "#") }
 
 test "a damaged copy doesn't confirm itself by being in two downloads" with scenarios {
