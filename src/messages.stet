@@ -1,6 +1,6 @@
 // Gathers the copies of each message, and decides which messages were recovered.
 import ./bits { Bits, number_at }
-import ./checksum { holds, is_long_crc }
+import ./checksum { Checksum, holds, is_long_crc }
 import ./field { number_in }
 import ./hearing { Hearing }
 import ./layout { Kind, Layout, heard_together, within_window }

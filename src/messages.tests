@@ -205,10 +205,7 @@ test "a lone copy is only believed if two flipped bits seldom get past its check
   layout = notation.parse(unchecked.layout_text().replace("lon 26 signed", "lon 26\n{line} #"))
   rule = layout.kinds[0].checksum else panic("it has one")
   fields = unchecked.fix(1, 60, rng.below(9_000_000), rng.below(18_000_000))
-  var sent = bits.from_hex(fields) else panic("that's hex")
-  value = rule.compute(sent)
-  for shift in reverse 0..rule.stored.width { sent.push(((value >> shift) & 1) == 1) }
-
+  sent = with_checksum(rule, bits.from_hex(fields) else panic("that's hex"))
   hex = bits.to_hex(sent)
   expect outcomes(layout, [hex, hex]) == [hex]
   if outcomes(layout, [hex]) == [hex] {
@@ -220,4 +217,39 @@ test "the usual CRCs do vouch for a lone copy" {
   collar = Collar { check: each(Check.crc8, Check.crc16) }
   fix = collar.fix(1, 60, 100, 200)
   expect outcomes(collar.layout(), [fix]) == [fix]
+}
+
+fn with_checksum(rule: Checksum, take fields: Bits) -> Bits {
+  value = rule.compute(fields)
+  for shift in reverse 0..rule.stored.width { fields.push(((value >> shift) & 1) == 1) }
+  fields
+}
+
+test "one sound copy is a rival just if a byte of checksum vouches for over 3 of its differences" (
+  seed: u32,
+) {
+  var rng = random.new(seed)
+  spans = [("type", 0, 2), ("number", 8, 16), ("minutes", 16, 37), ("lat", 37, 62), ("lon", 62, 88)]
+  for _ in 0..10 {
+    first = rng.below(5)
+    (from, to) = (spans[first], spans[first + rng.below(5 - first)])
+    line = "{random_checksum_line(edit rng)} over {from.0}..{to.0}"
+    settings = ["", "min-copies 1", "min-copies 2", "min-copies 3"][rng.below(4)]
+    layout =
+      notation.parse(unchecked.layout_text(settings).replace("lon 26 signed", "lon 26\n{line} #"))
+    rule = layout.kinds[0].checksum else panic("it has one")
+
+    fix = unchecked.fix(1, rng.below(1 << 21), rng.below(9_000_000), rng.below(18_000_000))
+    other = flip(fix, rng.sample(List.filled_by(72, at => 16 + at), rng.below(9)))
+    rounds =
+      [fix, other].map(hex => with_checksum(rule, bits.from_hex(hex) else panic("that's hex")))
+    vouched = List
+      .filled_by(rounds[0].size, at => at)
+      .count(at => rounds[0][at] != rounds[1][at] and (from.1 <= at < to.2 or at >= 88))
+
+    (winner, loser) = (bits.to_hex(rounds[0]), bits.to_hex(rounds[1]))
+    expected: Text = if rule.stored.width >= 8 and vouched > 3 { "reused identity" } else { winner }
+    expect (line, outcomes(layout, List.filled(2 + rng.below(3), winner) + [loser]))
+      == (line, [expected])
+  }
 }
