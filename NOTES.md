@@ -33,7 +33,7 @@ The owner has decided these:
 - A checksum never overrules a majority. A message whose vote fails its checksum is lost, even if an
   outvoted copy would have passed.
 - If the vote overrules what looks like a message of its own, both are lost, however large the majority.
-  One badly damaged copy that passes an 8-bit checksum can do that.
+  One badly damaged copy that passes an 8-bit checksum can do that, even if that leaves out some fields.
 - Without a strong checksum (README.md), strays may pose as a message that never arrived: if they share
   their other damage, if their original has too few copies to claim them (see below), or if it was lost.
 - Copies that are all far from their vote's winner are still one message. So without a checksum, one
@@ -50,7 +50,7 @@ The owner has decided these:
 
 And these are the builder's choices:
 - An outvoted version is a message of its own if it's more than 3 bits from the winner, passes any
-  checksum, and arrived identically twice. Once is enough if a checksum of 8 bits or more covers it all.
+  checksum, and arrived identically twice. README.md says when once is enough.
 - So is the result of a vote among the copies that are over 3 bits from the winner, or among those of
   them within 6 bits of the farthest, if two copies are within 3 bits of it and the winner isn't.
 - A stray never votes in the message that it resembles. A copy that passes a strong checksum is never a

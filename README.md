@@ -229,10 +229,18 @@ show nothing, though an offset can take the wrong one if they are within two. An
 the warning on a window that's right.
 
 **With or without one, reuse that shows in fewer than three anchors goes unnoticed.** An offset whose own
-anchor was never heard, or was heard too badly, is then given another round's. Two rounds of one anchor are
-both lost if they differ in over 3 bits, and each was heard well enough to be recovered alone, with no more
-than 3 bits wrong in a copy. But they don't show reuse if the account gives another reason, such as a
-tied vote. So give a `window` if numbers may wrap.
+anchor was never heard, or was heard too badly, is then given another round's. So give a `window` if
+numbers may wrap.
+
+If two rounds of an anchor meet in one vote, both are lost if an outvoted copy is a message of its own.
+Whatever `min-copies` says, one copy is enough if it passes a checksum of 8 bits or more, and over 3 of
+the bits in which it differs from the winner are in that checksum or the fields that it covers. Otherwise
+it takes at least two copies that are over 3 bits from the winner (NOTES.md has the limits).
+Rounds that are lost don't show reuse if the account gives another reason, such as a tied vote.
+
+**One round can still outvote another, and take its offsets without a warning.** That can happen under a
+checksum of fewer than 8 bits or none, or if the two differ mostly outside the checksum and its fields. It
+can also happen if they differ in 3 bits or fewer, or if the loser's copies are damaged or taken for strays.
 
 Heavy damage can mimic reuse under a weak checksum. If you know that numbers are never reused, say
 `window none`. That turns this check off, so it never warns. It needs no times, and otherwise acts like
@@ -261,6 +269,8 @@ number can make one message look like another.
   stops if it fails.
 - A tie is never broken without a checksum, nor if a second way to fill the tied bits would pass. That
   holds for every method and width.
+- It's never recovered if one of its copies passes a checksum of 8 bits or more, and differs from the
+  winner in over 3 of the bits that are in that checksum or its fields.
 - It's only lost if its vote is tied or fails the checksum, if it has too few copies, or if some copy
   is more than 3 bits from the winner.
 
@@ -308,8 +318,9 @@ number can make one message look like another.
 - That the checksums are the standard ones (against published check values), and that a tie which has
   one answer does get broken (against trying every answer, up to 17 tied bits with the layout above).
 - Which copies are strays, that a long gap starts a new message, that a message counts as heard at its
-  middle copy, and the exact limits for losing a message whose copies look like different ones.
-  The claims would still hold if every copy were called a stray, or a vote missed a reused number.
+  middle copy, and the other limits for losing a message whose copies look like different ones.
+  The claims would still hold if every copy were called a stray, or a vote missed a reused number that
+  its checksum doesn't vouch for.
 - That the track is where the animal really went. The tests simulate seasons with windows, every kind of
   message, and damaged identifying bits under CRCs of 16, 8 and 4 bits, an 8-bit sum or xor, parity or
   no checksum. None of 350 seasons with light damage and many strays has a false position. Random damage

@@ -71,16 +71,13 @@ pub fn Kind.identity(self, message: [Bool]) -> Bits {
 
 pub fn Kind.passes_checksum(self, message: [Bool]) -> Bool { @checksum?.passes(message) else true }
 
-// Whether a checksum of a byte or more covers every field, so that heavy damage seldom passes it.
-pub fn Kind.has_wide_checksum(self) -> Bool {
-  checksum = @checksum else return false
-  checksum.stored.width >= 8 and checksum.covered.size + checksum.stored.width == @size
-}
-
-// Whether one copy that passes the checksum is good evidence that the message was sent. For that,
-// light damage has to fail it too.
+// Whether one copy that passes the checksum is good evidence that the message was sent. Heavy
+// damage seldom passes a byte or more that covers every field, and light damage has to fail it too.
 pub fn Kind.is_self_checking(self) -> Bool {
-  @has_wide_checksum() and @checksum is some(checksum) and checksum.catches_pairs()
+  checksum = @checksum else return false
+  checksum.stored.width >= 8
+    and checksum.covered.size + checksum.stored.width == @size
+    and checksum.catches_pairs()
 }
 
 // How many copies it takes to rule out that a message is one damaged copy of another.

@@ -237,19 +237,44 @@ fn decide(kind: Kind, copies: [Bits], min_copies: Int, is_drawn_out: Bool) -> Ou
 // Whether the vote overruled what looks like a sound message of its own, as it does when a collar's
 // counter comes round again. The winner would then be given the other message's offsets.
 fn has_rival(kind: Kind, copies: [Bits], winner: Bits) -> Bool {
+  claim if result {
+    any version in copies { bits.differences(winner, version) > 3 }
+  }
+
+  claim if kind.checksum is some(rule) and not result {
+    every version in copies { not is_own_message(rule, version, winner) }
+  }
+
   outsiders = copies.filter(version => bits.distance(winner, version) > light_damage)
-  var counts = Map<Bits, Int>()
-  for version in outsiders { counts.increment(version) }
-  needed = if kind.has_wide_checksum() { 1 } else { 2 }
-  if counts.any((version, count) => kind.passes_checksum(version) and count >= needed) {
+  if kind.checksum is some(rule) and outsiders.any(version => vouches_for(rule, version, winner)) {
     return true
   }
+
+  var counts = Map<Bits, Int>()
+  for version in outsiders { counts.increment(version) }
+  if counts.any((version, count) => count >= 2 and kind.passes_checksum(version)) { return true }
 
   // None of its copies has to be whole. If the winner is a mix of two messages, the outsiders have
   // copies of both, so those that are like the farthest one also get a vote to themselves.
   farthest = outsiders.max_by(version => bits.distance(winner, version)) else return false
   alike = outsiders.filter(version => bits.distance(farthest, version) <= 2 * light_damage)
   agree_on_another(kind, outsiders, winner) or agree_on_another(kind, alike, winner)
+}
+
+// Whether the checksum shows that one copy isn't just the winner with damage. It can't tell for the
+// bits that it leaves out.
+fn vouches_for(rule: Checksum, version: Bits, winner: Bits) -> Bool {
+  claim result == is_own_message(rule, version, winner)
+
+  if rule.stored.width < 8 or not rule.passes(version) { return false }
+  covered = Set.of(rule.covered)
+  var differences = 0
+  for position, bit in winner {
+    is_checked = covered.has(position) or rule.stored.start <= position < rule.stored.end()
+    differences += Int(is_checked and bit != version[position])
+  }
+
+  differences > light_damage
 }
 
 // Whether these copies' own vote gives a message that two of them are close to, and the winner
