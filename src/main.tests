@@ -818,3 +818,67 @@ test "nothing is displaced by a near time, another animal or a withheld position
     expect result.stderr.ends_with("positions: 4 placed, 1 withheld\n")
   })
 }
+
+test "rows that would show one time are duplicates, however their times were rounded"
+    with scenarios {
+  lines = ["47010020099F0A031CA4E04AC5", "8701040100A00A4555", "47020040119F0B931CA54478F5"]
+  with_tool(() => {
+    result = run_without_duplicates(caribou_layout().replace("scale 60", "scale 1/1024"), lines)
+    expect result.exit_code == 0 and result.stdout == """
+      {header}7,2026-01-01T00:00:01Z,68,-149,fix collar=7 number=1,,1,passed
+      7,2026-01-01T00:00:02.001Z,68.001,-148.999,fix collar=7 number=2,,1,passed
+
+      """
+    expect result.stderr.lines()[0]
+      == "withheld step collar=7 anchor=1 index=0: same time as fix collar=7 number=2"
+  })
+}
+
+// A step's time is in tenths of a millisecond.
+fn fine_step_layout() -> Text { caribou_layout().replace("12 scale 60", "12 scale 0.0001") }
+
+test "being earlier within the millisecond gives no advantage" with scenarios {
+  lines = [
+    "47010001E19F0A031CA4E0FD30", "87010009001001E6F6", "8701100A014014026B", "8701201312C12C6394",
+    "8701201312C12C6394",
+  ]
+  with_tool(() => {
+    result = run_without_duplicates(fine_step_layout(), lines)
+    expect result.exit_code == 0 and result.stdout == """
+      {header}7,2026-01-01T01:00:00Z,68,-149,fix collar=7 number=1,,1,passed
+      7,2026-01-01T01:00:00.001Z,68.03,-148.97,step collar=7 anchor=1 index=2,fix collar=7 number=1,2,passed
+
+      """
+    expect result.stderr.lines()[..2] == [
+      "withheld step collar=7 anchor=1 index=0: same time as fix collar=7 number=1",
+      "withheld step collar=7 anchor=1 index=1: same time as step collar=7 anchor=1 index=2",
+    ]
+  })
+}
+
+test "positions from two of an animal's deployments can be duplicates" with scenarios {
+  deployed = """
+    animal,collar,start,end
+    Ada,12,2026-01-01T00:00:00Z,2026-01-01T01:00:00.0005Z
+    Ada,7,2026-01-01T01:00:00.0005Z,
+    """
+  lines = [
+    "4C010001E19E6DC31CA4E0AF48", "47010001E19F0A031CA4E0FD30", "87010009001001E6F6",
+    "870117D0014014A517",
+  ]
+  with_tool(() => {
+    write_file("layout", fine_step_layout())
+    write_file("d.csv", deployed)
+    result = run_command("--no-duplicates --deployments d.csv layout", input: lines.join("\n"))
+    expect result.exit_code == 0 and result.stdout == """
+      {header}Ada,2026-01-01T01:00:00Z,67.9,-149,fix collar=12 number=1,,1,passed
+      Ada,2026-01-01T01:00:00.200Z,68.002,-148.998,step collar=7 anchor=1 index=1,fix collar=7 number=1,1,passed
+
+      """
+    expect result.stderr.lines()[1..4] == [
+      "withheld step collar=7 anchor=1 index=0: same time as fix collar=12 number=1",
+      "deployment Ada (collar 12): 1 placed, 2026-01-01T01:00:00Z to 2026-01-01T01:00:00Z",
+      "deployment Ada (collar 7): 1 placed, 2026-01-01T01:00:00.200Z to 2026-01-01T01:00:00.200Z",
+    ]
+  })
+}
