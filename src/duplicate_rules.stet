@@ -5,17 +5,20 @@ spec fn are_from(messages: [Message], points: [Point]) -> Bool {
   every point in points { point.message < messages.size }
 }
 
+// The millisecond that the point's row shows.
+spec fn shown_time(point: Point) -> Int { point.position.time.floor_div(1_000_000) }
+
 spec fn are_duplicates(one: Point, other: Point) -> Bool {
-  one.animal == other.animal and one.position.time == other.position.time
+  one.animal == other.animal and shown_time(one) == shown_time(other)
 }
 
-// The points are by animal and then by time, and no two have both the same.
+// The points are by animal and then by time, and no two rows show both the same.
 pub spec fn is_strictly_in_order(points: [Point]) -> Bool {
   every j in 0..points.size {
     every i in 0..j {
       points[i].animal < points[j].animal
         or (points[i].animal == points[j].animal
-          and points[i].position.time < points[j].position.time)
+          and shown_time(points[i]) < shown_time(points[j]))
     }
   }
 }
@@ -63,14 +66,14 @@ spec fn times_withheld(removed: [Duplicate], point: Point) -> Int {
   removed.count(duplicate => duplicate.point == point)
 }
 
-// Whether no two rows have the same name and time, even from different collars.
+// Whether no two rows show the same name and time, even from different collars.
 pub spec fn has_no_repeated_time(stretches: [Stretch]) -> Bool {
   every a, one in stretches {
     every b, other in stretches {
       every i, first in one.points {
         every j, second in other.points {
           if one.deployment.animal == other.deployment.animal
-              and first.position.time == second.position.time {
+              and shown_time(first) == shown_time(second) {
             a == b and i == j
           }
         }

@@ -312,27 +312,53 @@ fn best_of(rows: [Row]) -> Row {
   left.retain(row => row.copies == most)
   earliest = left.filter_map(row => row.minute).min()
   left.retain(row => row.minute == earliest)
+  for kind in ["fix", "step", "trail"] {
+    if left.any(row => row.name.starts_with(kind)) {
+      left.retain(row => row.name.starts_with(kind))
+    }
+  }
+
   sent = left.map(row => row.sent).min()
   left.retain(row => row.sent == sent)
   left.min_by(row => row.name[..]) else panic("one is left")
 }
 
+// The text with each minute of a crowded season taking `tick`. The times are cut to `precision`.
+fn retimed(text: Str, tick: Duration, precision: Duration = 1ms) -> Text {
+  start = time.parse("2026-01-01T00:00:00Z") else panic("that's a time")
+  var changed: Text = copy text
+  for minute in -1..7 {
+    micros = (tick * minute).micros()
+    cut = micros - micros.floor_mod(precision.micros())
+    second = time.format(start + 1s * cut.floor_div(1_000_000)).trim_suffix(".000Z")
+    fraction = cut.floor_mod(1_000_000).zero_pad(6).trim_suffix("000")
+    changed = changed.replace(
+      time.format(start + 1m * minute).replace(".000", ""),
+      "{second}.{fraction}Z".replace(".000Z", "Z"),
+    )
+  }
+
+  changed
+}
+
+// The season is weeded in minutes, and decoded with a tick that may be less than a millisecond.
 test "dropping duplicates gives the track that's weeded by hand, in any order of the input" (
   seed: u32,
   has_window: Bool,
   has_deployments: Bool,
 ) {
   var rng = random.new(seed)
-  layout = Collar {}.layout(if has_window { "window 2d" } else { "" })
+  settings = if has_window { "window 2d" } else { "" }
+  (tick, scale) = [(1m, "60"), (400us, "0.0004"), (100us, "1/10000")][rng.below(3)]
   (lines, arrivals) = crowded_season(edit rng, has_window)
   times = List.filled_by(6, minute => "2026-01-01T00:0{minute}:00Z")
   fitted = fittings(edit rng, times).sorted_by(row => (row.animal[..], row.start[..]))
-  worn: Deployments? = if has_deployments { deployments_of(fitted) } else { none }
-  plain = make(layout, as_lines(lines), worn)
+  in_minutes: Deployments? = if has_deployments { deployments_of(fitted) } else { none }
+  plain = make(Collar {}.layout(settings), as_lines(lines), in_minutes)
 
   rows = plain.track.lines()[1..].map(line => Row.of(line, arrivals))
   var kept = List<List<Text>>(), withheld = List<Text>()
-  for _, rivals in rows.group_by(row => row.cells[..2].join(",")) {
+  for _, rivals in rows.group_by(row => retimed(row.cells[..2].join(","), tick)) {
     winner = best_of(rivals)
     kept.push(winner.cells)
     var left = rivals.filter(row => row != winner)
@@ -349,19 +375,52 @@ test "dropping duplicates gives the track that's weeded by hand, in any order of
   positions =
     "positions: {kept.size} placed, {total(plain, "positions:")[1] + withheld.size} withheld"
 
+  account = before[..entries] + withheld + summaries + before.last_items(3)[..2] + [positions]
+
+  layout = notation.parse(Collar {}.layout_text(settings).replace("scale 60", "scale {scale}"))
+  refitted = fitted.map(row => Fitting {
+    ..row,
+    start: retimed(row.start, tick, 1us),
+    end: retimed(row.end, tick, 1us),
+  })
+
+  worn = in_minutes.map(_ => deployments_of(refitted))
   made = make(layout, as_lines(lines), worn, no_duplicates: true)
-  expect made.track.lines()[1..].join("\n") == kept.map(row => row.join(",")).join("\n")
-  expect made.account.lines().map(line => "{line}")
-    == before[..entries] + withheld + summaries + before.last_items(3)[..2] + [positions]
+  expect made.track.lines()[1..].join("\n")
+    == retimed(kept.map(row => row.join(",")).join("\n"), tick)
+  expect made.account.lines().join("\n") == retimed(account.join("\n"), tick)
 
   var shuffled = copy lines
   rng.shuffle(edit shuffled)
   expect make(layout, as_lines(shuffled), worn, no_duplicates: true) == made
 }
 
-test "duplicates go by their exact times too" {
-  layout = notation.parse(Collar {}.layout_text().replace("21 scale 60", "21 scale 0.000000001"))
-  lines = [(1, 1), (2, 2), (3, 2)].map(((number, nanos)) => Collar {}.fix(number, nanos, number, 0))
+test "duplicates go by the times that are printed, which are rounded down" {
+  text = Collar {}.layout_text().replace("21 scale 60", "21 scale 0.000000001")
+  (epoch, next) =
+    each(("2026-01-01", "2026-01-01T00:00:00.001Z"), ("1960-01-01", "1960-01-01T00:00:00.001Z"))
+  layout = notation.parse(text.replace("2026-01-01", epoch))
+  lines = [(1, 999_999), (2, 0), (3, 1_000_000)].map(
+    ((number, nanos)) => Collar {}.fix(number, nanos, number, 0)
+  )
   expect places(make(layout, as_lines(lines), no_duplicates: true))
-    == ["7,2026-01-01T00:00:00Z,0.00001,0", "7,2026-01-01T00:00:00Z,0.00002,0"]
+    == ["7,{epoch}T00:00:00Z,0.00001,0", "7,{next},0.00003,0"]
+}
+
+test "between two collars too, the earlier kind wins before the lower name" {
+  layout = notation.parse(Collar {}.layout_text().replace("scale 60", "scale 0.0001"))
+  (fitted, changed) = ("2026-01-01T00:00:00.001Z", "2026-01-01T00:00:00.0015Z")
+  rows = [
+    Fitting { animal: "Ada", collar: 2, start: fitted, end: changed },
+    Fitting { animal: "Ada", collar: 3, start: changed, end: "" },
+  ]
+  (first, second) = (Collar { id: 2 }, Collar { id: 3 })
+  lines = [
+    first.fix(1, 0, 0, 0),
+    first.trail(1, [(10, 1, 0), (11, 2, 0), (12, 3, 0)]),
+    second.fix(1, 0, 0, 0),
+    second.step(1, 0, 19, 4, 0),
+  ]
+  expect places(make(layout, as_lines(lines), deployments_of(rows), no_duplicates: true))
+    == ["Ada,{fitted},0.00004,0"]
 }
