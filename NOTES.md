@@ -1,9 +1,7 @@
 # Notes
 
 ## Open questions about the spec
-- **Are two positions duplicates if their times differ by less than a millisecond?** Here they aren't,
-  since the ticket says "exactly the same time". Their rows can then show the same time. It takes a time
-  field whose `scale` or `plus`, or an epoch, isn't a whole number of milliseconds.
+None.
 
 ## Rules that must always hold
 1. Each bit of a recovered message is the one that most of its copies have.
@@ -21,8 +19,8 @@
 11. Deployments never move, invent or lose a position. Each one that's placed without them is either
     listed once, at the same time and place, or withheld with a reason.
 12. The order of the rows in a valid deployments file never changes the output.
-13. With `--no-duplicates`, no animal has two rows at exactly the same time.
-14. Each animal and time that has rows without `--no-duplicates` keeps one of those rows with it.
+13. With `--no-duplicates`, no two rows show the same animal and time.
+14. Each animal and time that's shown without `--no-duplicates` keeps one of its rows with it.
 
 ## Other rules
 The owner has decided these:

@@ -161,8 +161,8 @@ time on another animal. Reuse is still judged over all of a collar's anchors, an
 
 ## Duplicates
 Many collars repeat a position in their next message, and by default it's then listed twice. With
-`--no-duplicates`, positions that would be listed under one animal at exactly the same time are
-duplicates, even if their places differ. Just one of them is kept, with its row unchanged:
+`--no-duplicates`, positions whose rows would show the same animal and time are duplicates, even if their
+places differ or they are from two deployments. Just one of them is kept, with its row unchanged:
 
 1. An anchor's position beats an offset's.
 2. Then the message with more `copies` wins.
@@ -181,8 +181,8 @@ A position that's withheld for another reason, such as being in no deployment, k
 displaces nothing. An anchor that loses its row still places its offsets. With `--deployments`, each
 deployment's line counts only the rows that are kept.
 
-Times are compared to the nanosecond, but printed to the millisecond. So if a layout's times are finer
-than that, two rows may still show the same time.
+Rows show times rounded down to the millisecond, and being earlier within one gives no advantage.
+Deployments still go by a position's exact time.
 
 ## How copies are settled
 1. Copies are grouped only if all their identifying bits agree.
@@ -302,11 +302,10 @@ number can make one message look like another.
 - The order of the deployments never changes the track or the account. This one covers the printed text.
 
 **Proved of `--no-duplicates`, with or without deployments:**
-- No animal has two positions listed at the same nanosecond, even from different collars, and the track
-  stays in order. Two rows can still show the same time if the layout's times aren't whole milliseconds.
-  With a scale such as `1/1024`, rounding can even keep two that are exactly equal (see REVIEWS.md).
-- Each animal and time keeps one of its positions, unchanged, and none of the others beats it by the
-  [four rules](#duplicates). That a tie in rule 3 goes by kind and name is only tested.
+- No animal has two positions listed in the same millisecond, even from different deployments, and the
+  track stays in order. That rows print just that millisecond is only tested.
+- Each animal and millisecond keeps one of its positions, unchanged, and none of the others beats it by
+  the [four rules](#duplicates). That a tie in rule 3 goes by name, within one kind, is only tested.
 - Each of the others is withheld just once, in favor of the one that was kept for its animal and time.
 
 **Only tested:**

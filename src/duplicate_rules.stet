@@ -6,7 +6,7 @@ spec fn are_from(messages: [Message], points: [Point]) -> Bool {
 }
 
 // The millisecond that the point's row shows.
-spec fn shown_time(point: Point) -> Int { point.position.time.floor_div(1_000_000) }
+spec fn shown_time(point: Point) -> Int { point.position.place().time.floor_div(1_000_000) }
 
 spec fn are_duplicates(one: Point, other: Point) -> Bool {
   one.animal == other.animal and shown_time(one) == shown_time(other)
@@ -17,8 +17,7 @@ pub spec fn is_strictly_in_order(points: [Point]) -> Bool {
   every j in 0..points.size {
     every i in 0..j {
       points[i].animal < points[j].animal
-        or (points[i].animal == points[j].animal
-          and shown_time(points[i]) < shown_time(points[j]))
+        or (points[i].animal == points[j].animal and shown_time(points[i]) < shown_time(points[j]))
     }
   }
 }
@@ -32,6 +31,36 @@ spec fn keeps_the_best(messages: [Message], all: [Point], kept: [Point]) -> Bool
   }
 }
 
+// The same with deployments, where an animal's duplicates may be in different stretches.
+spec fn keeps_the_best_by_name(messages: [Message], all: [Stretch], kept: [Stretch]) -> Bool {
+  have_same_deployments(kept, all)
+    and has_no_repeated_time(kept)
+    and (every at, stretch in kept {
+      is_by_shown_time(stretch.points)
+        and every point in stretch.points { all[at].points.has(point) }
+    })
+    and every stretch in all {
+      every point in stretch.points {
+        any other in kept {
+          other.deployment.animal == stretch.deployment.animal and any best in other.points {
+            shown_time(best) == shown_time(point) and not beats(messages, point, best)
+          }
+        }
+      }
+    }
+}
+
+spec fn have_same_deployments(stretches: [Stretch], others: [Stretch]) -> Bool {
+  stretches.size == others.size
+    and every at, stretch in stretches { stretch.deployment == others[at].deployment }
+}
+
+spec fn is_by_shown_time(points: [Point]) -> Bool {
+  every j in 0..points.size {
+    every i in 0..j { shown_time(points[i]) < shown_time(points[j]) }
+  }
+}
+
 // README.md's rules, in their order.
 spec fn beats(messages: [Message], one: Point, other: Point) -> Bool {
   (some(own), some(rival)) =
@@ -40,6 +69,7 @@ spec fn beats(messages: [Message], one: Point, other: Point) -> Bool {
   if own.copies.size != rival.copies.size { return own.copies.size > rival.copies.size }
   if came_first(own, rival) { return true }
   if came_first(rival, own) { return false }
+  if own.kind != rival.kind { return own.kind < rival.kind }
   if one.message != other.message { one.message < other.message } else { one.slot < other.slot }
 }
 
@@ -54,6 +84,14 @@ spec fn came_first(message: Message, rival: Message) -> Bool {
 
 spec fn names_one_of(duplicate: Duplicate, kept: [Point]) -> Bool {
   kept.has(duplicate.kept) and are_duplicates(duplicate.point, duplicate.kept)
+}
+
+spec fn names_one_by_name(duplicate: Duplicate, all: [Stretch], kept: [Stretch]) -> Bool {
+  shown_time(duplicate.point) == shown_time(duplicate.kept) and any one in all {
+    one.points.has(duplicate.point) and any other in kept {
+      other.points.has(duplicate.kept) and other.deployment.animal == one.deployment.animal
+    }
+  }
 }
 
 spec fn times_in(points: [Point], point: Point) -> Int { points.count(one => one == point) }

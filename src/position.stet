@@ -97,7 +97,10 @@ fn Position.shifted(self, shift: Shift) -> Position? {
   }
 }
 
-pub fn time_text(when: Time) -> Text { moment_text(Moment.from_ms(Int(when.floor_div(1_000_000)))) }
+// The millisecond that a time is printed as.
+pub fn shown_ms(when: Time) -> Int { Int(when.floor_div(1_000_000)) }
+
+pub fn time_text(when: Time) -> Text { moment_text(Moment.from_ms(shown_ms(when))) }
 
 pub fn moment_text(moment: Moment) -> Text { time.format(moment).replace(".000Z", "Z") }
 

@@ -32,7 +32,7 @@ fn of_sorted(
   deployments: Deployments?,
   no_duplicates: Bool,
 ) -> Report {
-  // With the option, no animal has two rows at one time.
+  // With the option, no two rows show the same animal and time.
   claim before track_text(_, _, points, worn) {
     if no_duplicates {
       match worn {
