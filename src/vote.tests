@@ -224,3 +224,49 @@ test "a run of tied bits has one answer if it's no longer than the CRC, and othe
   expect settle([sent, flipped(sent, run[1..])], sent.size, checksum) == :settled(sent, width)
   expect settle([sent, flipped(sent, run)], sent.size, checksum) == :tied(width + 1)
 }
+
+// Counts the answers up to two, by every total that the tied bits can give the sum.
+fn by_counting_totals(first: Bits, second: Bits, checksum: Checksum) -> Verdict {
+  tied = List.filled_by(first.size, position => position).filter(at => first[at] != second[at])
+  ones = all_ones(checksum.stored.width)
+  start = checksum.mismatch(first)
+  var ways = Map<u64, List<List<Int>>>()
+  ways[start] = [[]]
+  for position in tied {
+    effect = checksum.mismatch(flipped(first, [position])) -% start
+    for entry in ways.entry_list() {
+      edit reached = ways.get_or_insert((entry.key +% effect) & ones, [])
+      for flips in entry.value.first_items(2 - reached.size) { reached.push(flips + [position]) }
+    }
+  }
+
+  match ways.get(0) else [] {
+    [only] => :settled(flipped(first, only), tied.size)
+    else => if tied.is_empty() { :fails_checksum } else { :tied(tied.size) }
+  }
+}
+
+// A message that's nearly all zeros or all ones often has just one answer, even among many ties.
+test "a sum breaks a tie of any width if it has one answer" (seed: u32) {
+  var rng = random.new(seed)
+  for _ in 0..4 {
+    word = 1 + rng.below(4)
+    width = word + rng.below(9)
+    size = 8 + rng.below(120)
+    checksum = Checksum {
+      stored: Span { start: size, width },
+      covered: List.filled_by(size, position => position)[rng.below(3)..],
+      method: :sum(word),
+      init: rng.next() & all_ones(width),
+      xorout: rng.next() & all_ones(width),
+    }
+
+    share = [0.0, 0.02, 0.5, 0.98, 1.0][rng.below(5)]
+    sent = sealed(List.filled_by(size + width, _ => rng.chance(share)), checksum)
+    open = List.filled_by(size + rng.below(width + 1), position => position)[rng.below(4)..]
+    first = flipped(sent, rng.sample(open, Int(rng.chance(0.2))))
+    second = flipped(first, rng.sample(open, rng.below(open.size + 1)))
+    expect settle([first, second], sent.size, checksum)
+      == by_counting_totals(first, second, checksum)
+  }
+}
