@@ -34,6 +34,10 @@ pub fn only_filling(rule: Checksum, message: Bits, tied: [Int]) -> Filling? {
     }
   }
 
+  // If some effects cancel by exclusive or, they turn any answer into a second one. Among more
+  // effects than the checksum has bits, some always do.
+  if rule.method is not :sum(_) and tied.size > rule.stored.width { return none }
+
   mismatch = rule.mismatch(message)
   effects = effects_of(rule, message, mismatch, tied)
   chosen = try match rule.method {
@@ -80,6 +84,7 @@ data Combination { value: u64, members: u64 }
 
 // Gaussian elimination. Returns the indexes of the only effects that combine to `mismatch`.
 fn cancel_by_xor(mismatch: u64, effects: [u64]) -> List<Int>? {
+  proved require effects.size <= 64
   claim if result is some(chosen) {
     every picks: List<Bool> {
       if picks.size == effects.size and xor_total(effects, picks, effects.size) == mismatch {
@@ -87,10 +92,6 @@ fn cancel_by_xor(mismatch: u64, effects: [u64]) -> List<Int>? {
       }
     }
   }
-
-  // If some effects cancel each other, they turn any answer into a second one. Among more effects
-  // than a u64 has bits, some always do.
-  if effects.size > 64 { return none }
 
   var basis = List<Combination>()
   for index, effect in effects {
