@@ -1,7 +1,7 @@
 // The checksums that a layout can declare.
 import ./bits { Span, Width, all_ones, word_at }
 
-part checksum_rules, proofs/checksum
+part checksum_rules, proofs/checksum, proofs/weights
 
 pub type Method = crc(poly: u64, is_reflected: Bool) | xor(word: Width) | sum(word: Width)
 
@@ -11,7 +11,7 @@ pub data Checksum {
   method: Method,
   init: u64 = 0,
   xorout: u64 = 0,
-}
+} where every at in 1..covered.size { covered[at - 1] < covered[at] }
 
 pub fn Checksum.passes(self, message: [Bool]) -> Bool {
   claim result == holds(self, message)
@@ -34,6 +34,34 @@ pub fn Checksum.mismatch(self, message: [Bool]) -> u64 {
     :crc(_, _) | :xor(_) => computed ^ stored
     :sum(_) => (computed -% stored) & all_ones(@stored.width)
   }
+}
+
+// What setting a bit adds to a sum's mismatch, which only depends on the bit's column.
+pub fn Checksum.weight(self, word: Width, position: Size) -> u64 {
+  proved require @method == :sum(word)
+  claim every message: List<Bool> {
+    if message.get(position) == false { result == gain_in(self, message, position) }
+  }
+
+  var weight: u64 = 0
+  at = @covered.partition_point(other => other < position)
+  if @covered.get(at) == position { weight = u64(1) << (word - 1 - at % word) }
+  if @stored.start <= position < @stored.end() {
+    bit = u64(1) << (@stored.end() - 1 - position)
+    weight = if (@xorout & bit) == 0 { weight -% bit } else { weight +% bit }
+  }
+
+  proof is_only_place(@covered, position, at)
+  prove weight == covered_weight(self, word, position, at) +% stored_weight(self, position)
+  prove every message: List<Bool> {
+    if message.get(position) == false {
+      (weight & all_ones(@stored.width)) == gain_in(self, message, position)
+    }
+  } by {
+    if message.get(position) == false { sum_gains(self, word, message, position, at) }
+  }
+
+  weight & all_ones(@stored.width)
 }
 
 // Whether it's a CRC that catches any two flipped bits that are up to 64 apart, and so misses few

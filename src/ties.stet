@@ -58,22 +58,20 @@ pub fn only_filling(rule: Checksum, message: Bits, tied: [Int]) -> Filling? {
   ones
 }
 
-// What setting each tied bit does to the message's mismatch.
+// What setting each tied bit does to the message's mismatch. Under a sum, there may be thousands.
 fn effects_of(rule: Checksum, take message: Bits, mismatch: u64, tied: [Int]) -> List<u64> {
   proved require are_open(tied, message) and mismatch == mismatch_of(rule, message)
   claim are_effects(result, rule, old message, tied)
+
+  if rule.method is :sum(word) { return tied.map(position => rule.weight(word, position)) }
 
   var effects = List<u64>()
   for done, position in tied {
     invariant message == old message and are_effects(effects, rule, message, tied[..done])
 
     message[position] = true
-    after = rule.mismatch(message)
+    effects.push(rule.mismatch(message) ^ mismatch)
     message[position] = false
-    effects.push(match rule.method {
-      :crc(_, _) | :xor(_) => after ^ mismatch
-      :sum(_) => (after -% mismatch) & all_ones(rule.stored.width)
-    })
   }
 
   effects
