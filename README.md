@@ -315,7 +315,8 @@ number can make one message look like another.
   entries, deployments' lines, warnings and totals. That a layout's animal field is among its identifying
   bits is checked as it's read.
 - That the checksums are the standard ones (against published check values), and that a tie which has
-  one answer does get broken (against trying every answer, up to 17 tied bits with the layout above).
+  one answer does get broken (against trying every answer, up to 17 tied bits with the layout above,
+  and against counting the answers to wider ties under a sum).
 - Which copies are strays, that a long gap starts a new message, that a message counts as heard at its
   middle copy, and the other limits for losing a message whose copies look like different ones.
   The claims would still hold if every copy were called a stray, or a vote missed a reused number that
@@ -325,4 +326,4 @@ number can make one message look like another.
   no checksum. None of 350 seasons with light damage and many strays has a false position. Random damage
   does give some, and heavy damage gives a few even under a 16-bit CRC. REVIEWS.md has the counts.
 - Speed. A season of a million receptions takes seconds, with or without 53,760 deployments. So does one
-  with over half a million duplicates.
+  with over half a million duplicates, and so do ten thousand tied votes on messages of 341 bytes.

@@ -131,113 +131,74 @@ fn reduce(take combination: Combination, basis: [Combination]) -> Combination {
   combination
 }
 
-// The choices of effects that reach some total.
-type Ways = one(List<Int>) | several
+// What the effect at `index` adds to the mismatch.
+data Step { index: Size, change: Int }
 
 // Returns the indexes of the only effects that bring `mismatch` to 0, modulo 2 to the `width`.
 //
-// It works up from the lowest column, as long addition does. Once no effect that's left can change
-// a column, the totals with a one there are dropped. Each effect is a power of two or its negative,
-// so the totals that remain differ only by a carry, and there are few of them.
+// Each effect is a power of two or its negative. Going from the largest down, it's taken or left,
+// whichever keeps 0 within reach of the rest. If both do, they leave the same lower columns to
+// the rest, so there's no answer or there are two.
 fn cancel_by_adding(mismatch: u64, effects: [u64], width: Width) -> List<Int>? {
-  proved require (mismatch & all_ones(width)) == mismatch
-  proved require every effect in effects { (effect & all_ones(width)) == effect }
   claim if result is some(chosen) {
     every picks: List<Bool> {
       if cancels(mismatch, effects, width, picks) { is_choice(chosen, picks) }
     }
   }
 
-  // A bit with no effect could have either value.
-  if effects.has(0) { return none }
-
-  var totals = Map<u64, Ways>()
-  totals[mismatch] = :one([])
+  var steps =
+    List.filled_by(effects.size, index => Step { index, change: at_top(effects[index], width) })
+  spec listed = steps
+  steps.sort_by(step => -i128(step.change).abs())
+  var total = i128(at_top(mismatch, width)), chosen = List<Int>()
+  var least = steps.sum(step => i128(min(step.change, 0)))
+  var most = steps.sum(step => i128(max(step.change, 0)))
   prove every picks: List<Bool> {
-    sum_total(effects, picks_so_far(effects, picks, 0, 0), effects.size) == 0
+    if cancels(mismatch, effects, width, picks) { reaches_zero(total, steps, picks) }
   } by {
-    nothing_is_picked(effects, picks_so_far(effects, picks, 0, 0), effects.size)
+    steps_add_up(effects, width, listed, picks, effects.size)
+    permutation_sum(listed, steps, step => change_by(step, picks))
+    top_is_additive(mismatch, sum_total(effects, picks, effects.size), width)
   }
 
-  for column in 0..width {
-    invariant keeps_answers(totals, mismatch, effects, width, column, 0)
-
-    for index, effect in effects {
-      invariant keeps_answers(totals, mismatch, effects, width, column, index)
-
-      if effect.trailing_zeros() == column { add_effect(edit totals, effect, index, width) }
-      prove every picks: List<Bool> {
-        so_far = picks_so_far(effects, picks, column, index + 1)
-        if cancels(mismatch, effects, width, picks) {
-          is_kept(totals, total_with(mismatch, effects, width, so_far), so_far)
-        }
-      } by {
-        next_pick(mismatch, effects, width, picks, column, index)
+  for done, step in steps {
+    invariant least == steps[done..].sum(later => min(later.change, 0))
+    invariant most == steps[done..].sum(later => max(later.change, 0))
+    invariant every picks: List<Bool> {
+      if cancels(mismatch, effects, width, picks) {
+        reaches_zero(total, steps[done..], picks) and follows(chosen, steps[..done], picks)
       }
     }
 
-    totals.retain((total, _) => ((total >> column) & 1) == 0)
+    least -= min(step.change, 0)
+    most -= max(step.change, 0)
     prove every picks: List<Bool> {
-      so_far = picks_so_far(effects, picks, column + 1, 0)
-      if cancels(mismatch, effects, width, picks) {
-        is_kept(totals, total_with(mismatch, effects, width, so_far), so_far)
+      after = total + change_by(step, picks)
+      if reaches_zero(total, steps[done..], picks) {
+        reaches_zero(after, steps[done + 1..], picks) and can_reach(after, least, most)
       }
     } by {
-      prove picks_so_far(effects, picks, column + 1, 0)
-        == picks_so_far(effects, picks, column, effects.size)
-      if cancels(mismatch, effects, width, picks) {
-        column_is_clear(mismatch, effects, width, picks, column + 1)
-      }
+      next_step(total, steps, done, picks)
+    }
+
+    may_take = is_within_reach(total + step.change, least, most)
+    if may_take == is_within_reach(total, least, most) { return none }
+    if may_take {
+      total += step.change
+      chosen.push(step.index)
     }
   }
 
-  prove every effect in effects { effect.trailing_zeros() < width } by {
-    is_in_some_column(effect, width)
-  }
-
-  prove every picks: List<Bool> {
-    if picks.size == effects.size { picks_so_far(effects, picks, width, 0) == picks }
-  }
-
-  if totals.get(0) is some(:one(chosen)) { chosen } else { none }
+  prove every index in 0..effects.size { steps.has(listed[index]) }
+  if u64.wrap(total) == 0 { chosen } else { none }
 }
 
-// Adds the totals that the effect leads to.
-fn add_effect(edit totals: Map<u64, Ways>, effect: u64, index: Size, width: Width) {
-  claim every total: u64 {
-    every picks: List<Bool> {
-      if is_kept(old totals, total, picks) and index < picks.size {
-        is_kept(totals, total, picks)
-          and is_kept(totals, (total +% effect) & all_ones(width), picks.with_item_at(index, true))
-      }
-    }
-  }
+// Moves a sum's bits to the top of a signed word, so that it wraps just as the word does.
+fn at_top(value: u64, width: Width) -> Int { Int.wrap(value <<% (64 - width)) }
 
-  before = totals.entry_list()
-  for done, entry in before {
-    invariant every total: u64 {
-      every picks: List<Bool> {
-        if is_kept(old totals, total, picks) { is_kept(totals, total, picks) }
-      }
-    }
+// Whether adding something from `least` to `most` can make the total wrap to 0.
+fn is_within_reach(total: i128, least: i128, most: i128) -> Bool {
+  claim result == can_reach(total, least, most)
 
-    invariant every earlier in before[..done] {
-      every picks: List<Bool> {
-        if is_kept(old totals, earlier.key, picks) and index < picks.size {
-          is_kept(
-            totals,
-            (earlier.key +% effect) & all_ones(width),
-            picks.with_item_at(index, true),
-          )
-        }
-      }
-    }
-
-    reached = (entry.key +% effect) & all_ones(width)
-    totals[reached] = if entry.value is :one(chosen) and not totals.has(reached) {
-      :one(chosen + [index])
-    } else {
-      :several
-    }
-  }
+  i128(u64.wrap(-total - least)) <= most - least
 }

@@ -108,7 +108,8 @@ pub fn settle(copies: [Bits], size: Size, checksum: Checksum?) -> Verdict {
 }
 
 fn filled(votes: Tally, ones: ties.Filling) -> Bits {
-  List.filled_by(votes.size, position => votes[position] else ones.has(position))
+  set = Set.of(ones)
+  List.filled_by(votes.size, position => votes[position] else set.has(position))
 }
 
 // However the damage is spread, the message that was sent comes back if most copies have each bit

@@ -283,141 +283,73 @@ proof fn reducing_finds_the_picks(effects: [u64], basis: [Combination], picks: [
   }
 }
 
-// Addition. What an answer has picked so far always leads to one of the totals that are kept, and
-// if that total is marked as having one way, the answer is that way.
+// Addition. Every answer has made the choices so far, and brings the total to 0 by its others.
 
 spec fn cancels(mismatch: u64, effects: [u64], width: Width, picks: [Bool]) -> Bool {
-  picks.size == effects.size and total_with(mismatch, effects, width, picks) == 0
+  picks.size == effects.size
+    and ((mismatch +% sum_total(effects, picks, effects.size)) & all_ones(width)) == 0
 }
 
-spec fn total_with(mismatch: u64, effects: [u64], width: Width, picks: [Bool]) -> u64 {
-  (mismatch +% sum_total(effects, picks, effects.size)) & all_ones(width)
+spec fn change_by(step: Step, picks: [Bool]) -> Int {
+  if is_picked(picks, step.index) { step.change } else { 0 }
 }
 
-// The picks among the effects of lower columns, and those of this column that come before `next`.
-spec fn picks_so_far(effects: [u64], picks: [Bool], column: Int, next: Int) -> [Bool] {
-  range_list(0, effects.size).map(index => {
-    own = effects[index].trailing_zeros()
-    is_picked(picks, index) and (own < column or (own == column and index < next))
-  })
+spec fn are_congruent(a: Int, b: Int) -> Bool { (a - b).floor_mod(1 << 64) == 0 }
+
+spec fn reaches_zero(total: Int, steps: [Step], picks: [Bool]) -> Bool {
+  are_congruent(total + steps.sum(step => change_by(step, picks)), 0)
 }
 
-spec fn is_kept(totals: Map<u64, Ways>, total: u64, picks: [Bool]) -> Bool {
-  match totals.get(total) {
-    some(:one(chosen)) => is_choice(chosen, picks)
-    some(:several) => true
-    none => false
+spec fn follows(chosen: [Int], steps: [Step], picks: [Bool]) -> Bool {
+  (every index in chosen { is_picked(picks, index) }) and every step in steps {
+    if is_picked(picks, step.index) { chosen.has(step.index) }
   }
 }
 
-spec fn keeps_answers(
-  totals: Map<u64, Ways>,
-  mismatch: u64,
-  effects: [u64],
-  width: Width,
-  column: Int,
-  next: Int,
-) -> Bool {
-  every picks: List<Bool> {
-    so_far = picks_so_far(effects, picks, column, next)
-    if cancels(mismatch, effects, width, picks) {
-      is_kept(totals, total_with(mismatch, effects, width, so_far), so_far)
-    }
-  }
+proof fn top_is_additive(a: u64, b: u64, width: Width) {
+  spec shift = 64 - width
+
+  claim are_congruent(at_top(a +% b, width), at_top(a, width) + at_top(b, width))
+  claim if ((a +% b) & all_ones(width)) == 0 { at_top(a +% b, width) == 0 } by bits
+
+  prove ((a +% b) <<% shift) == (a <<% shift) +% (b <<% shift) by bits
 }
 
-proof fn nothing_is_picked(effects: [u64], picks: [Bool], count: Int) {
-  require every pick in picks { not pick }
-  claim sum_total(effects, picks, count) == 0
-}
-
-proof fn one_more_pick(effects: [u64], picks: [Bool], index: Int, count: Int) {
-  require picks.size == effects.size, 0 <= index < picks.size, not picks[index]
-  claim sum_total(effects, picks.with_item_at(index, true), count)
-    == sum_total(effects, picks, count) +% (if index < count { effects[index] } else { 0 })
-
-  if count > 0 { one_more_pick(effects, picks, index, count - 1) }
-}
-
-proof fn next_pick(
-  mismatch: u64,
-  effects: [u64],
-  width: Width,
-  picks: [Bool],
-  column: Int,
-  index: Int,
-) {
-  spec before = picks_so_far(effects, picks, column, index)
-  spec after = picks_so_far(effects, picks, column, index + 1)
-
-  require 0 <= index < effects.size
-
-  claim if is_picked(picks, index) and effects[index].trailing_zeros() == column {
-    after == before.with_item_at(index, true)
-      and total_with(mismatch, effects, width, after)
-        == ((total_with(mismatch, effects, width, before) +% effects[index]) & all_ones(width))
-  } else {
-    after == before
+proof fn steps_add_up(effects: [u64], width: Width, steps: [Step], picks: [Bool], count: Int) {
+  require 0 <= count <= steps.size, steps.size == effects.size
+  require every index, step in steps {
+    step.index == index and step.change == at_top(effects[index], width)
   }
 
-  if not is_picked(picks, index) or effects[index].trailing_zeros() != column { return }
-  prove after == before.with_item_at(index, true)
-  one_more_pick(effects, before, index, effects.size)
-  total = sum_total(effects, before, effects.size)
-  mask_drops_out(width, mismatch +% total, effects[index])
+  claim are_congruent(
+    at_top(sum_total(effects, picks, count), width),
+    steps[..count].sum(step => change_by(step, picks)),
+  )
+
+  if count == 0 { return }
+  steps_add_up(effects, width, steps, picks, count - 1)
+  top_is_additive(sum_total(effects, picks, count - 1), effects[count - 1], width)
 }
 
-// The effects that are left can't change this column, or any below it.
-proof fn low_columns_are_final(effects: [u64], picks: [Bool], columns: Width, count: Int) {
-  spec so_far = picks_so_far(effects, picks, columns, 0)
-
-  require count <= effects.size
-
-  claim (sum_total(effects, so_far, count) & all_ones(columns))
-    == (sum_total(effects, picks, count) & all_ones(columns))
-
-  if count <= 0 { return }
-  last = count - 1
-  low_columns_are_final(effects, picks, columns, last)
-  mask_drops_out(columns, sum_total(effects, so_far, last), effects[last])
-  mask_drops_out(columns, sum_total(effects, picks, last), effects[last])
-  high_effect_drops_out(columns, sum_total(effects, picks, last), effects[last])
+spec fn can_reach(total: Int, least: Int, most: Int) -> Bool {
+  (-total - least).floor_mod(1 << 64) <= most - least
 }
 
-proof fn high_effect_drops_out(columns: Width, total: u64, effect: u64) {
-  claim if effect.trailing_zeros() >= columns {
-    ((total +% effect) & all_ones(columns)) == (total & all_ones(columns))
-  } by bits
-}
+proof fn next_step(total: Int, steps: [Step], done: Int, picks: [Bool]) {
+  require 0 <= done < steps.size
 
-proof fn column_is_clear(
-  mismatch: u64,
-  effects: [u64],
-  width: Width,
-  picks: [Bool],
-  columns: Width,
-) {
-  spec so_far = picks_so_far(effects, picks, columns, 0)
+  spec rest = steps[done + 1..]
+  spec after = total + change_by(steps[done], picks)
+  spec least = rest.sum(step => min(step.change, 0))
+  spec most = rest.sum(step => max(step.change, 0))
 
-  require cancels(mismatch, effects, width, picks), columns <= width
+  claim if reaches_zero(total, steps[done..], picks) {
+    reaches_zero(after, rest, picks) and can_reach(after, least, most)
+  }
 
-  claim ((total_with(mismatch, effects, width, so_far) >> (columns - 1)) & 1) == 0
-
-  low_columns_are_final(effects, picks, columns, effects.size)
-  (part, whole) =
-    (sum_total(effects, so_far, effects.size), sum_total(effects, picks, effects.size))
-  same_low_bits(mismatch +% part, mismatch +% whole, columns, width)
-}
-
-proof fn same_low_bits(part: u64, whole: u64, columns: Width, width: Width) {
-  require columns <= width,
-    (whole & all_ones(width)) == 0,
-    (part & all_ones(columns)) == (whole & all_ones(columns))
-  claim (((part & all_ones(width)) >> (columns - 1)) & 1) == 0 by bits
-}
-
-proof fn is_in_some_column(effect: u64, width: Width) {
-  claim if effect != 0 and (effect & all_ones(width)) == effect {
-    effect.trailing_zeros() < width
-  } by bits
+  change = rest.sum(step => change_by(step, picks))
+  prove steps[done..].sum(step => change_by(step, picks)) == change_by(steps[done], picks) + change
+  sum_le(rest, step => min(step.change, 0), step => change_by(step, picks))
+  sum_le(rest, step => change_by(step, picks), step => max(step.change, 0))
+  prove least <= change <= most
 }
