@@ -499,6 +499,24 @@ test "rows go by name and then by time, and a name is quoted if it has to be" wi
   })
 }
 
+test "a no-break space beside a cell's quotes is ignored" with scenarios {
+  deployed = """
+    animal,collar,start,end
+    "Ada"\u{a0},7,2026-01-01T00:00:00Z,
+    \u{a0}"Bo, the calf" \u{a0},\u{a0}"12",2026-01-01T00:00:00Z,
+    """
+  lines = ["47010001E19F0A031CA4E0FD30", "4C010002D19E6DC31CA4E03EB0"]
+  with_tool(() => {
+    result = run_deployed(caribou_layout(), deployed, lines)
+    expect result.exit_code == 0 and result.stdout == """
+      {header}Ada,2026-01-01T01:00:00Z,68,-149,fix collar=7 number=1,,1,passed
+      "Bo, the calf",2026-01-01T01:30:00Z,67.9,-149,fix collar=12 number=1,,1,passed
+
+      """
+    expect result.stderr.ends_with("positions: 2 placed, 0 withheld\n")
+  })
+}
+
 // Each step has a second position.
 fn two_position_layout() -> Text {
   caribou_layout().replace(
