@@ -1,3 +1,5 @@
+import random
+
 const header = "animal,collar,start,end\n"
 const noon = "1970-01-01T12:00:00Z"
 const noon_time = 12 * 3600 * billion
@@ -22,6 +24,45 @@ test "a row is read alike however a spreadsheet saved it" {
   )
   text = each("", "\u{feff}") + lines.join(each("\n", "\r\n", "\r"))
   expect read(text) == [Deployment { animal: "Ada B", collar: 7, start: noon_time, end: none }]
+}
+
+const spaces = [" ", "\u{a0}", "\u{2009}", "\u{202f}", "\u{3000}"]
+
+fn run_of(edit rng: random.Rng, parts: [Str], most: Int) -> Text {
+  List.filled_by(rng.below(most + 1), _ => parts[rng.below(parts.size)]).join("")
+}
+
+test "any spaces at a cell's ends are ignored, and those within it are kept" (seed: u32) {
+  var rng = random.new(seed), written = List<Text>(), cells = List<Text>()
+  for _ in 0..5 {
+    cell = "a{run_of(edit rng, spaces[..] + [",", `"`, "\n"], 5)}b"
+    padded = run_of(edit rng, spaces, 2) + cell + run_of(edit rng, spaces, 2)
+    cells.push(cell)
+    written.push(
+      if cell.bytes.any(c => c is ',' | '"' | '\n') or rng.chance(0.5) {
+        "{run_of(edit rng, spaces, 2)}\"{padded.replace(`"`, `""`)}\"{run_of(edit rng, spaces, 2)}"
+      } else {
+        padded
+      }
+    )
+  }
+
+  expect split("{written.join(",")}\n".repeat(2)).map(row => row.cells) == [cells, cells]
+}
+
+fn split_or_mistake(text: Str) -> Text {
+  rows = split(text) catch e { return "{e.line}: {e.message}" }
+  rows.map(row => "{row.line}|{row.cells.join("|")}").join(";")
+}
+
+test "a file is split or refused alike, whichever space it has" (seed: u32) {
+  var rng = random.new(seed)
+  for _ in 0..20 {
+    text = run_of(edit rng, [" ", " ", "\t", `"`, `"a"`, ",", "\n", "a"], 8) + "\n"
+    space = spaces[rng.below(spaces.size)]
+    expect (text, split_or_mistake(text.replace(" ", space)).replace(space, " "))
+      == (text, split_or_mistake(text))
+  }
 }
 
 test "there are no comments" {
