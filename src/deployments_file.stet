@@ -49,18 +49,42 @@ fn text_of(bytes: [u8]) -> Text {
 
 // Trims the cells, and leaves out the rows that then hold nothing.
 fn split(text: Str) -> List<Row> {
-  strict = csv.repair(text, ',', csv.Leniency { trim_around_quotes: true })
+  strict = csv.repair(with_plain_padding(text), ',', csv.Leniency { trim_around_quotes: true })
   var reader = csv.reader(strict, ','), rows = List<Row>()
   while (reader.next() catch e {
     fail DeploymentsError { line: e.line, message: "{e.kind.message()}" }
   }) {
-    cells: List<Text> = reader.row.map(
-      cell => "{unicode.trim_where(cell, c => unicode.category(c) is :space_separator)}"
-    )
+    cells: List<Text> = reader.row.map(cell => "{unicode.trim_where(cell, is_space)}")
     if cells.any(cell => not cell.is_empty()) { rows.push(Row { line: reader.line, cells }) }
   }
 
   rows
+}
+
+fn is_space(c: Char) -> Bool { unicode.category(c) is :space_separator }
+
+// `csv.repair` only skips plain spaces and tabs around a cell's quotes, so this makes the other
+// spaces there plain.
+fn with_plain_padding(text: Str) -> Text {
+  var pieces = List<Text>()
+  for index, piece in text.split('"') {
+    is_quoted = index % 2 == 1
+    pieces.push(if is_quoted { piece } else { with_plain_ends(piece) })
+  }
+
+  pieces.join(`"`)
+}
+
+fn with_plain_ends(text: Str) -> Text {
+  chars = text.char_list()
+  first = chars.find_where(c => not is_space(c) and c != '\t') else chars.size
+  last = chars.find_last_where(c => not is_space(c) and c != '\t') else chars.size
+  var plain = ""
+  for at, c in chars {
+    plain.push_char(if is_space(c) and not (first <= at <= last) { ' ' } else { c })
+  }
+
+  plain
 }
 
 fn Row.error(self, message: Str) -> DeploymentsError { DeploymentsError { line: @line, message } }
