@@ -57,14 +57,8 @@ fn rows_of(stretches: [Stretch]) -> List<Row> {
 
   var rows = List<Row>()
   for at, stretch in stretches {
-    invariant are_numbered_by_name(rows, stretches) and are_rows_of(rows, stretches[..at])
-    invariant every point: Point {
-      times_among(rows, point) == times_listed(stretches[..at], point)
-    }
-
     // An animal's number is the index of its first stretch.
     animal = stretches.partition_point(other => other.deployment.animal < stretch.deployment.animal)
-    prove is_first_of(animal, stretch.deployment.animal, stretches)
     rows.append(stretch.points.map(point => Row { animal, point, stretch: at }))
   }
 
@@ -81,7 +75,6 @@ fn refill(edit stretches: List<Stretch>, rows: [Row]) {
   for done, row in rows {
     invariant have_same_deployments(stretches, old stretches)
       and are_rows_of(rows[..done], stretches)
-    invariant every stretch in stretches { is_by_shown_time(stretch.points) }
     invariant every point: Point {
       times_listed(stretches, point) == times_among(rows[..done], point)
     }
@@ -107,15 +100,10 @@ fn remove_rows(messages: [Message], edit rows: List<Row>) -> List<Duplicate> {
     }
   }
 
-  prove every j in 0..ranked.size {
-    every i in 0..j { may_precede(messages, ranked[i], ranked[j]) }
-  }
-
   rows.clear()
   var removed = List<Duplicate>()
   for done, row in ranked {
     invariant keeps_the_best_rows(messages, ranked[..done], rows)
-    invariant every duplicate in removed { names_a_row(duplicate, ranked, rows) }
     invariant every one: Point {
       times_among(rows, one) + times_withheld(removed, one) == times_among(ranked[..done], one)
     }

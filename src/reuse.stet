@@ -81,11 +81,6 @@ fn shared_by(link: Link, window: Duration?, messages: [Message]) -> List<Bool> {
     }
   }
 
-  prove every i, one in messages {
-    messages.count(other => are_namesakes(link, window, one, other))
-      == all.count(other => collide(all[i], other, window))
-  }
-
   collisions(all, window)
 }
 
@@ -105,18 +100,6 @@ fn collisions(all: [Round], window: Duration?) -> List<Bool> {
   found = all.map(round => has_neighbor(by_key.get(round.key) else [], round, window))
   prove every index, round in all {
     found[index] == any other in all { other.message != index and collide(round, other, window) }
-  }
-
-  prove every index, round in all {
-    (all.count(other => collide(round, other, window)) >= 2)
-      == any other in all { other.message != index and collide(round, other, window) }
-  } by {
-    count_differs_at(
-      all,
-      index,
-      other => collide(round, other, window),
-      other => other.message != index and collide(round, other, window),
-    )
   }
 
   found

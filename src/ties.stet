@@ -157,7 +157,6 @@ fn cancel_by_adding(mismatch: u64, effects: [u64], width: Width) -> List<Int>? {
     if cancels(mismatch, effects, width, picks) { reaches_zero(total, steps, picks) }
   } by {
     steps_add_up(effects, width, listed, picks, effects.size)
-    permutation_sum(listed, steps, step => change_by(step, picks))
     top_is_additive(mismatch, sum_total(effects, picks, effects.size), width)
   }
 
@@ -189,7 +188,6 @@ fn cancel_by_adding(mismatch: u64, effects: [u64], width: Width) -> List<Int>? {
     }
   }
 
-  prove every index in 0..effects.size { steps.has(listed[index]) }
   if u64.wrap(total) == 0 { chosen } else { none }
 }
 

@@ -10,10 +10,6 @@ spec fn look_alike(one: Row, other: Row) -> Bool {
   one.animal == other.animal and shown_time(one.point) == shown_time(other.point)
 }
 
-spec fn may_precede(messages: [Message], one: Row, other: Row) -> Bool {
-  is_before(one, other) or (look_alike(one, other) and not beats(messages, other.point, one.point))
-}
-
 spec fn are_strictly_in_order(rows: [Row]) -> Bool {
   every j in 0..rows.size {
     every i in 0..j { is_before(rows[i], rows[j]) }

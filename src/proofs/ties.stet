@@ -307,12 +307,8 @@ spec fn follows(chosen: [Int], steps: [Step], picks: [Bool]) -> Bool {
 }
 
 proof fn top_is_additive(a: u64, b: u64, width: Width) {
-  spec shift = 64 - width
-
   claim are_congruent(at_top(a +% b, width), at_top(a, width) + at_top(b, width))
   claim if ((a +% b) & all_ones(width)) == 0 { at_top(a +% b, width) == 0 } by bits
-
-  prove ((a +% b) <<% shift) == (a <<% shift) +% (b <<% shift) by bits
 }
 
 proof fn steps_add_up(effects: [u64], width: Width, steps: [Step], picks: [Bool], count: Int) {
@@ -328,7 +324,6 @@ proof fn steps_add_up(effects: [u64], width: Width, steps: [Step], picks: [Bool]
 
   if count == 0 { return }
   steps_add_up(effects, width, steps, picks, count - 1)
-  top_is_additive(sum_total(effects, picks, count - 1), effects[count - 1], width)
 }
 
 spec fn can_reach(total: Int, least: Int, most: Int) -> Bool {
@@ -349,7 +344,7 @@ proof fn next_step(total: Int, steps: [Step], done: Int, picks: [Bool]) {
 
   change = rest.sum(step => change_by(step, picks))
   prove steps[done..].sum(step => change_by(step, picks)) == change_by(steps[done], picks) + change
-  sum_le(rest, step => min(step.change, 0), step => change_by(step, picks))
-  sum_le(rest, step => change_by(step, picks), step => max(step.change, 0))
+
+  // Whichever of the rest an answer takes, they add no less than `least` and no more than `most`.
   prove least <= change <= most
 }

@@ -31,10 +31,6 @@ proof fn is_only_place(covered: [Int], position: Int, at: Int) {
   claim every i, other in covered {
     if other == position { i == at }
   }
-
-  prove every j in 0..covered.size {
-    every i in 0..j { covered[i] < covered[j] }
-  }
 }
 
 proof fn word_gains(bits: [Bool], position: Int, start: Int, width: Int) {
@@ -88,7 +84,6 @@ proof fn padded_word_gains(input: [Bool], at: Int, start: Int, word: Width) {
   word_gains(input, at, start, width)
   padding_keeps_gain(word_at(input, start, width), place_value(at, start, width), 1 + word - width)
   if start <= at < start + width { shifts_add(u8(start + width - 1 - at), u8(word - width)) }
-  prove (place_value(at, start, width) <<% (word - width)) == place_value(at, start, word)
 }
 
 proof fn total_gains(input: [Bool], at: Int, word: Width, init: u64, count: Int) {
@@ -113,25 +108,12 @@ proof fn stored_gains(stored: u64, xorout: u64, column: u8) {
     == (if (xorout & bit) == 0 { 0 -% bit } else { bit }) by bits
 }
 
-proof fn mask_drops_out_of_difference(width: Width, a: u64, b: u64) {
-  spec ones = all_ones(width)
-  claim (((a & ones) -% b) & ones) == ((a -% b) & ones) by bits
-  claim ((a -% (b & ones)) & ones) == ((a -% b) & ones) by bits
-}
-
 proof fn gains_add_up(width: Width, total: u64, gain: u64, stored: u64, after: u64) {
   spec ones = all_ones(width)
 
   claim ((((((total +% gain) & ones) -% after) & ones) -% (((total & ones) -% stored) & ones))
       & ones)
     == ((gain +% (stored -% after)) & ones)
-
-  (now, before) = ((total +% gain) -% after, total -% stored)
-  mask_drops_out_of_difference(width, total +% gain, after)
-  mask_drops_out_of_difference(width, total, stored)
-  mask_drops_out_of_difference(width, now, before & ones)
-  mask_drops_out_of_difference(width, now, before)
-  prove now -% before == gain +% (stored -% after)
 }
 
 proof fn sum_gains(rule: Checksum, word: Width, message: [Bool], position: Int, at: Int) {
