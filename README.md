@@ -228,9 +228,9 @@ No warning doesn't mean that the window is short enough. Rounds that are heard m
 show nothing, though an offset can take the wrong one if they are within two. And heavy damage can bring
 the warning on a window that's right.
 
-**With or without one, reuse that shows in fewer than three anchors goes unnoticed.** An offset whose own
-anchor was never heard, or was heard too badly, is then given another round's. So give a `window` if
-numbers may wrap.
+**Reuse that shows in fewer than three anchors goes unnoticed,** with or without a window. An offset whose
+own anchor was never heard, or was heard too badly, is then given another round's. So if numbers may wrap,
+give a `window` that's short enough.
 
 If two rounds of an anchor meet in one vote, both are lost if an outvoted copy is a message of its own.
 Whatever `min-copies` says, one copy is enough if it passes a checksum of 8 bits or more, and over 3 of
@@ -242,9 +242,9 @@ Rounds that are lost don't show reuse if the account gives another reason, such 
 checksum of fewer than 8 bits or none, or if the two differ mostly outside the checksum and its fields. It
 can also happen if they differ in 3 bits or fewer, or if the loser's copies are damaged or taken for strays.
 
-Heavy damage can mimic reuse under a weak checksum. If you know that numbers are never reused, say
-`window none`. That turns this check off, so it never warns. It needs no times, and otherwise acts like
-no `window` line.
+Heavy damage can mimic reuse, most of all under a checksum of 8 bits or fewer. If you know that numbers are
+never reused, say `window none`. That turns the check off, so it never warns. It needs no times, and
+otherwise acts like no `window` line.
 
 ## What's proved and what's tested
 The proofs cover three steps: decoding (src/decoding.stet), applying deployments (src/wearers.stet) and

@@ -1,4 +1,6 @@
 # Reviews
+Each review describes the commit that it names. The four bugs in the first two have since been fixed, and
+a window that's too long now gets a warning. README.md and NOTES.md say what holds today.
 
 ## 2027-01-06, at 78acf9a
 Two small bugs, and some gaps for the owner to decide. The layout is examples/caribou.layout, with any
