@@ -1,6 +1,6 @@
 // The command's files, streams and exit codes. Its other tests are in command/, by subject.
 import server/scenarios { CommandResult, start_command }
-import ./command/runs { decode, example, header, run }
+import ./command/runs { caribou_layout, decode, example, header, run }
 import ./samples { Collar, flip }
 
 with scenarios
@@ -102,4 +102,101 @@ test "the README's example" {
     run("layout heard", [("layout", example("caribou.layout")), ("heard", example("caribou.txt"))])
   expect result.exit_code == 0
   expect result.stdout == example("track.csv") and result.stderr == example("account.txt")
+}
+
+test "the account gives every kind of line in its order" {
+  deployed = "animal,collar,start,end\nBo,7,2026-01-01T02:00:00Z,\nAda,12,2026-01-01T00:00:00Z,\n"
+  lines = [
+    "4C01002D019969071B2B43EED9", "4C01002D019969071B2B43EED9", "4C01189701A8400725AE7BF98F",
+    "4C02005A0199E28B1B384672A2", "4C02005A0199E28B1B384672A2", "4C0218C401A84E4B2590567602",
+    "4C030087019A5C0F1B4549CA33", "4C030087019A5C0F1B4549CA33", "4C0318F101A85C8F2572314438",
+    "4C0901C2019E6F7B1ACE5985C5", "8C09007800A00A3B3C", "47010001E19F0A031CA4E0FD30",
+    "4F010001E19F0A031CA4E0FD30", "8701007800A00A7D51", "8701107800B00C1ABE",
+    "8701107800B00C1ABE", "FFFF", "no signal",
+  ]
+  expect decode(caribou_layout(), lines, deployments: deployed, no_duplicates: true)
+    == CommandResult {
+      exit_code: 1,
+      stdout: """
+        {header}Ada,2026-01-11T00:00:00Z,67.9011,-150.20455,fix collar=12 number=9,,1,passed
+        Bo,2026-01-01T03:00:00Z,68.0011,-148.9988,step collar=7 anchor=1 index=1,fix collar=7 number=1,2,passed
+
+        """,
+      stderr: """
+        lost fix collar=12 number=1 (3 copies): two different messages have this identity (see window)
+        lost fix collar=12 number=2 (3 copies): two different messages have this identity (see window)
+        lost fix collar=12 number=3 (3 copies): two different messages have this identity (see window)
+        withheld step collar=12 anchor=9 index=0: its anchor (fix collar=12 number=9) may be from another round of its number (see window)
+        withheld fix collar=7 number=1: collar 7 wasn't on an animal at 2026-01-01T01:00:00Z
+        withheld step collar=7 anchor=1 index=0: same time as step collar=7 anchor=1 index=1
+        stray 4F010001E19F0A031CA4E0FD30: probably a damaged copy of fix collar=7 number=1
+        unrecognized FFFF: no message has this length and type
+        unreadable "no signal": expected hex
+        deployment Ada (collar 12): 1 placed, 2026-01-11T00:00:00Z to 2026-01-11T00:00:00Z
+        deployment Bo (collar 7): 1 placed, 2026-01-01T03:00:00Z to 2026-01-01T03:00:00Z
+        warning: collar 12 seems to reuse the numbers of fix (see window)
+        receptions: 15 voted, 1 stray, 1 unrecognized, 1 unreadable
+        messages: 5 recovered, 3 lost
+        positions: 2 placed, 3 withheld
+
+        """,
+    }
+}
+
+test "signs, scales, flags and a reflected CRC are decoded as the layout says" {
+  layout = """
+    epoch 2026-01-01T00:00:00Z
+    anchor fix
+      field type 2 = 1
+      field collar 6
+      field number 8
+      field valid 1 missing 0
+      field hours 15 scale 3600
+      field lat 16 scale 180/65536 plus -90
+      field lon 16 sign-magnitude scale 0.01
+      checksum crc 16 poly 0x8005 reflect init 0xffff
+      animal collar
+      identify number
+      position hours lat lon
+    offset step
+      field type 2 = 2
+      field collar 6
+      field anchor 8
+      field minutes 8 signed scale 60
+      field north 8 signed scale 0.01 missing 0x80
+      field east 8 sign-magnitude scale 0.01
+      checksum crc 16 poly 0x8005 reflect init 0xffff
+      animal collar
+      identify anchor minutes
+      from fix number=anchor
+      position minutes north east
+    other battery
+      field type 2 = 3
+      field collar 6
+      field day 8
+      field volts 8
+      checksum crc 16 poly 0x8005 reflect init 0xffff
+      animal collar
+      identify day
+    """
+  lines = [
+    "47018006E000C64B8AA6", "47020012E000C64B49BA", "8701E203948B30",
+    "87013C80002E30", "87023C0101FA91", "C70124B6C1",
+  ]
+  expect decode(layout, lines) == CommandResult {
+    stdout: """
+      {header}7,2026-01-01T05:30:00Z,67.53,179.85,step collar=7 anchor=1 minutes=-30,fix collar=7 number=1,1,passed
+      7,2026-01-01T06:00:00Z,67.5,-179.95,fix collar=7 number=1,,1,passed
+
+      """,
+    stderr: """
+      withheld fix collar=7 number=2: the collar marked it as missing
+      withheld step collar=7 anchor=1 minutes=60: the collar marked it as missing
+      withheld step collar=7 anchor=2 minutes=60: its anchor (fix collar=7 number=2) couldn't be recovered
+      receptions: 6 voted, 0 stray, 0 unrecognized, 0 unreadable
+      messages: 6 recovered, 0 lost
+      positions: 2 placed, 3 withheld
+
+      """,
+  }
 }

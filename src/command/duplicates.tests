@@ -198,3 +198,26 @@ test "positions from two of an animal's deployments can be duplicates" {
     "deployment Ada (collar 7): 1 placed, 2026-01-01T01:00:00.200Z to 2026-01-01T01:00:00.200Z",
   ]
 }
+
+test "under `window none`, times choose among duplicates, but part no copies" {
+  lines = [
+    "2026-01-01T01:05:00Z 47010001E19F0A031CA4E0FD30",
+    "2026-09-01T00:00:00Z 47010001E19F0A031CA4E0FD30",
+    "2026-06-01T00:00:00.000000002Z 8701007800A00A7D51",
+    "2026-06-01T00:00:00.000000001Z 87011078014014AD76",
+  ]
+  expect decode(caribou_layout("window none"), lines, no_duplicates: true) == CommandResult {
+    stdout: """
+      {header}7,2026-01-01T01:00:00Z,68,-149,fix collar=7 number=1,,2,passed
+      7,2026-01-01T03:00:00Z,68.002,-148.998,step collar=7 anchor=1 index=1,fix collar=7 number=1,1,passed
+
+      """,
+    stderr: """
+      withheld step collar=7 anchor=1 index=0: same time as step collar=7 anchor=1 index=1
+      receptions: 4 voted, 0 stray, 0 unrecognized, 0 unreadable
+      messages: 3 recovered, 0 lost
+      positions: 2 placed, 1 withheld
+
+      """,
+  }
+}

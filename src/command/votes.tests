@@ -112,3 +112,45 @@ test "without a checksum, three copies are strays of twelve, and two of three" {
     """
   expect result.stderr.contains(" 5 stray")
 }
+
+test "a sum breaks a tie that has one answer, but doesn't confirm a lone copy" {
+  layout = caribou_layout().replace("crc  16 poly 0x1021 init 0xffff", "sum 8")
+  lines = [
+    "47010001E1DF0A031CA4E076", "47010001E19F0A031EA4E076", "470600DAC199B0671A4A0F0B",
+    "470600DAC1B990671A4A0F0B", "4718011941A693031DFB111F",
+  ]
+  expect decode(layout, lines) == CommandResult {
+    stdout: """
+      {header}7,2026-01-01T01:00:00Z,68,-149,fix collar=7 number=1,,2,broke tie
+
+      """,
+    stderr: """
+      lost fix collar=7 number=6 (2 copies): the vote is tied on 2 bits
+      lost fix collar=7 number=24 (1 copy): it takes 2 copies to confirm it (see min-copies)
+      receptions: 5 voted, 0 stray, 0 unrecognized, 0 unreadable
+      messages: 1 recovered, 2 lost
+      positions: 1 placed, 0 withheld
+
+      """,
+  }
+}
+
+test "without a checksum, an unlike copy loses a message only if it tips the vote" {
+  lines = [
+    "47010001E19F0A031CA4E0", "47010001E19F0A011CA4E0", "47011E84814FB180002329",
+    "470600DAC199B0671A4A0F", "470600DAC199B0671A4A0F", "4706249F01499C07FFFCF7",
+  ]
+  expect decode(unchecked_caribou_layout(), lines) == CommandResult {
+    stdout: """
+      {header}7,2026-01-05T20:40:00Z,67.12345,-150.54321,fix collar=7 number=6,,3,none
+
+      """,
+    stderr: """
+      lost fix collar=7 number=1 (3 copies): copies that look like another message decided the vote
+      receptions: 6 voted, 0 stray, 0 unrecognized, 0 unreadable
+      messages: 1 recovered, 1 lost
+      positions: 1 placed, 0 withheld
+
+      """,
+  }
+}

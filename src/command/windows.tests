@@ -150,3 +150,60 @@ test "recovered anchors only show reuse if they were heard within the window" {
     """
   expect result.stderr.starts_with("warning: animal 7 {window_warning}8 voted")
 }
+
+test "an anchor whose copies span the window places only the offsets that are near them all" {
+  lines = [
+    "2026-01-01T12:00:00Z 47010001E19F0A031CA4E0FD30",
+    "2026-01-03T12:00:00Z 47010001E19F0A031CA4E0FD30",
+    "2026-01-03T12:00:00Z 8701007800A00A7D51",
+    "2026-01-04T12:00:00Z 870110F000A00A21F0",
+    "8701216800A00AC413",
+  ]
+  expect decode(caribou_layout("window 2d"), lines) == CommandResult {
+    exit_code: 1,
+    stdout: """
+      {header}7,2026-01-01T01:00:00Z,68,-149,fix collar=7 number=1 heard 2026-01-03T12:00:00Z,,2,passed
+      7,2026-01-01T03:00:00Z,68.001,-148.999,step collar=7 anchor=1 index=0 heard 2026-01-03T12:00:00Z,fix collar=7 number=1 heard 2026-01-03T12:00:00Z,1,passed
+
+      """,
+    stderr: """
+      withheld step collar=7 anchor=1 index=1 heard 2026-01-04T12:00:00Z: its anchor (fix collar=7 number=1) was heard only partly within the window
+      unreadable "8701216800A00AC413": expected a time and then hex
+      receptions: 4 voted, 0 stray, 0 unrecognized, 1 unreadable
+      messages: 3 recovered, 0 lost
+      positions: 2 placed, 1 withheld
+
+      """,
+  }
+}
+
+test "an offset takes a round of its anchor only if no other is within the window" {
+  lines = [
+    "2026-01-01T12:00:00Z 47010001E19F0A031CA4E0FD30",
+    "2026-01-04T12:00:00Z 47010088E19FA6431C7DD00F87",
+    "2026-01-02T12:00:00Z 8701007800A00A7D51",
+    "2026-01-06T12:00:00Z 870110F000A00A21F0",
+    "2026-01-07T12:00:00Z 87012168FE202823F8",
+  ]
+  expect decode(caribou_layout("window 2d"), lines) == CommandResult {
+    stdout: """
+      {header}7,2026-01-01T01:00:00Z,68,-149,fix collar=7 number=1 heard 2026-01-01T12:00:00Z,,1,passed
+      7,2026-01-04T01:00:00Z,68.1,-149.1,fix collar=7 number=1 heard 2026-01-04T12:00:00Z,,1,passed
+      7,2026-01-04T05:00:00Z,68.101,-149.099,step collar=7 anchor=1 index=1 heard 2026-01-06T12:00:00Z,fix collar=7 number=1 heard 2026-01-04T12:00:00Z,1,passed
+
+      """,
+    stderr: """
+      withheld step collar=7 anchor=1 index=0 heard 2026-01-02T12:00:00Z: its anchor (fix collar=7 number=1) could be any of several messages
+      withheld step collar=7 anchor=1 index=2 heard 2026-01-07T12:00:00Z: its anchor (fix collar=7 number=1) never arrived within the window
+      receptions: 5 voted, 0 stray, 0 unrecognized, 0 unreadable
+      messages: 5 recovered, 0 lost
+      positions: 3 placed, 2 withheld
+
+      """,
+  }
+}
+
+test "`window none` and a length can't both be given" {
+  expect decode(caribou_layout("window none\nwindow 2d"), ["47010001E19F0A031CA4E0FD30"])
+    == CommandResult { exit_code: 2, stderr: "collar: layout:2: `window` is given twice\n" }
+}
