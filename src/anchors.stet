@@ -3,8 +3,8 @@ import ./hearing { Hearing, are_spread_out, heard_wholly_together }
 import ./layout { heard_together, within_window }
 import ./position { Position }
 
-// What an offset calls its anchor: the animal, and the values of the fields in its `from` line.
-pub data AnchorKey { animal: i128, values: List<i128> }
+// What an offset calls its anchor: the collar, and the values of the fields in its `from` line.
+pub data AnchorKey { collar: i128, values: List<i128> }
 
 // An anchor message that an offset might mean.
 pub data Candidate {

@@ -30,12 +30,12 @@ pub fn decode(layout: Layout, lines: [List<u8>]) -> Decoded {
   }
 
   // A track never shows a place that comes from a message that fails its checksum, or from a copy
-  // that names another animal. That goes for an offset's anchor too.
+  // that names another collar. That goes for an offset's anchor too.
   claim every point in result.tracks.points {
-    is_good_source(layout, result.sifted, point.message, point.animal)
+    is_good_source(layout, result.sifted, point.message, point.collar)
       and (point.anchor is none
         or (point.anchor is some(anchor)
-          and is_good_source(layout, result.sifted, anchor, point.animal)))
+          and is_good_source(layout, result.sifted, anchor, point.collar)))
   }
 
   // Whichever of their copies are really theirs, an offset and its anchor were heard within one
@@ -52,7 +52,7 @@ pub fn decode(layout: Layout, lines: [List<u8>]) -> Decoded {
       not seems_reused(
         layout,
         result.sifted.messages,
-        point.animal,
+        point.collar,
         result.sifted.messages[anchor].kind,
       )
     }
@@ -78,12 +78,12 @@ pub fn decode(layout: Layout, lines: [List<u8>]) -> Decoded {
   Decoded { tracks: tracks.build(layout, sifted.messages), sifted, repeated, unreadable }
 }
 
-spec fn is_good_source(layout: Layout, sifted: Sifted, index: Int, animal: Int) -> Bool {
+spec fn is_good_source(layout: Layout, sifted: Sifted, index: Int, collar: Int) -> Bool {
   message = sifted.messages.get(index) else return false
   kind = layout.kinds.get(message.kind) else return false
   :recovered(recovered) = message.outcome else return false
   (kind.checksum is none or (kind.checksum is some(rule) and holds(rule, recovered.bits)))
-    and every one in message.copies { number_in(kind.animal, one.bits) == animal }
+    and every one in message.copies { number_in(kind.animal, one.bits) == collar }
 }
 
 spec fn share_a_window(offset: Message, anchor: Message, window: Duration) -> Bool {

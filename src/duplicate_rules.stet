@@ -9,15 +9,15 @@ spec fn are_from(messages: [Message], points: [Point]) -> Bool {
 spec fn shown_time(point: Point) -> Int { point.position.place().time.floor_div(1_000_000) }
 
 spec fn are_duplicates(one: Point, other: Point) -> Bool {
-  one.animal == other.animal and shown_time(one) == shown_time(other)
+  one.collar == other.collar and shown_time(one) == shown_time(other)
 }
 
 // The points are by animal and then by time, and no two rows show both the same.
 pub spec fn is_strictly_in_order(points: [Point]) -> Bool {
   every j in 0..points.size {
     every i in 0..j {
-      points[i].animal < points[j].animal
-        or (points[i].animal == points[j].animal and shown_time(points[i]) < shown_time(points[j]))
+      points[i].collar < points[j].collar
+        or (points[i].collar == points[j].collar and shown_time(points[i]) < shown_time(points[j]))
     }
   }
 }

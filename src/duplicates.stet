@@ -25,7 +25,7 @@ pub fn remove(messages: [Message], edit points: List<Point>) -> List<Duplicate> 
     times_in(points, point) + times_withheld(result, point) == times_in(old points, point)
   }
 
-  var rows = points.map(point => Row { animal: point.animal, point })
+  var rows = points.map(point => Row { animal: point.collar, point })
   removed = remove_rows(messages, edit rows)
   points = rows.map(row => row.point)
   removed

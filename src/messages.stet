@@ -212,7 +212,8 @@ fn Outcome.is_close_to(self, one: Reception) -> Bool {
   self is :recovered(recovered) and bits.distance(recovered.bits, one.bits) <= light_damage
 }
 
-pub fn Message.animal(self) -> i128 { @name[0] }
+// What the layout's `animal` field holds. Only deployments say which animal wore the collar.
+pub fn Message.collar(self) -> i128 { @name[0] }
 
 pub fn Message.heard(self) -> Moment? { @hearing?.middle }
 

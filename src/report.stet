@@ -71,7 +71,7 @@ fn track_text(layout: Layout, all: [Message], points: [Point], assigned: Assigne
       for point in stretch.points { track.add(track_row(layout, all, animal, point)) }
     }
   } else {
-    for point in points { track.add(track_row(layout, all, "{point.animal}", point)) }
+    for point in points { track.add(track_row(layout, all, "{point.collar}", point)) }
   }
 
   track
@@ -162,9 +162,9 @@ fn entries(
     "within the window (try a shorter one)"
   }
 
-  for series in built.reused.keys().sorted_by(series => (series.animal, series.kind)) {
+  for series in built.reused.keys().sorted_by(series => (series.collar, series.kind)) {
     kind = layout.kinds[series.kind].name
-    text.add("warning: {sender} {series.animal} seems to reuse the numbers of {kind} {advice}\n")
+    text.add("warning: {sender} {series.collar} seems to reuse the numbers of {kind} {advice}\n")
   }
 
   text
@@ -202,7 +202,7 @@ fn reason_text(layout: Layout, message: Message, withheld: Withheld) -> Text {
 }
 
 fn unworn_text(unworn: Unworn) -> Text {
-  collar = unworn.point.animal
+  collar = unworn.point.collar
   match unworn.reason {
     :unknown_collar => "collar {collar} has no deployment"
     :off_animal => "collar {collar} wasn't on an animal at {time_text(unworn.point.position.time)}"
@@ -223,7 +223,7 @@ fn deployment_entry(stretch: Stretch) -> Text {
 fn anchor_label(layout: Layout, role: Role, key: AnchorKey) -> Text {
   :offset(link, _) = role else panic("only an offset has an anchor")
   kind = layout.kinds[link.anchor]
-  var text = "{kind.name} {kind.animal.name}={key.animal}"
+  var text = "{kind.name} {kind.animal.name}={key.collar}"
   for index, field in link.anchor_fields { text.add(" {field.name}={key.values[index]}") }
   text
 }

@@ -1,15 +1,15 @@
 // Notices when a collar's anchor numbers have wrapped, with no window or within it.
 //
 // An offset whose own anchor was never heard would then take another round's, and nothing about
-// those two messages shows it. So the evidence is taken from all of the animal's anchors.
+// those two messages shows it. So the evidence is taken from all of the collar's anchors.
 import ./anchors { AnchorKey }
 import ./field { number_in }
 import ./hearing { around, is_by_time, time_order }
 import ./layout { Layout, Link, heard_together, within_window }
 import ./messages { Message }
 
-// All of one animal's anchors of one kind.
-pub data Series { animal: i128, kind: Size }
+// All of one collar's anchors of one kind.
+pub data Series { collar: i128, kind: Size }
 
 // One use of a number. `message` is an index into the messages, and `key` is as `key_of` gives it.
 data Round { message: Size, key: AnchorKey?, heard: Moment? }
@@ -20,7 +20,7 @@ const min_evidence = 3
 // Returns each series whose numbers seem to be reused.
 pub fn find(layout: Layout, messages: [Message]) -> Set<Series> {
   claim every series: Series {
-    result.has(series) == seems_reused(layout, messages, series.animal, series.kind)
+    result.has(series) == seems_reused(layout, messages, series.collar, series.kind)
   }
 
   is_window_none = layout.has_window_line and layout.window is none
@@ -30,7 +30,7 @@ pub fn find(layout: Layout, messages: [Message]) -> Set<Series> {
   for done, message in messages {
     invariant every series: Series {
       (evidence.get(series) else 0) == messages[..done].count(
-        one => one.name.first() == series.animal
+        one => one.name.first() == series.collar
           and one.kind == series.kind
           and shows_reuse(layout, messages, one)
       )
@@ -38,7 +38,7 @@ pub fn find(layout: Layout, messages: [Message]) -> Set<Series> {
 
     is_anchor = layout.kinds[message.kind].role is :anchor(_)
     if is_anchor and (message.outcome is :lost(:reused_identity(_)) or is_shared[done]) {
-      evidence.increment(Series { animal: message.animal(), kind: message.kind })
+      evidence.increment(Series { collar: message.collar(), kind: message.kind })
     }
   }
 
@@ -133,17 +133,17 @@ fn key_of(link: Link, message: Message) -> AnchorKey? {
   if message.kind != link.anchor { return none }
   :recovered(recovered) = message.outcome else return none
   AnchorKey {
-    animal: message.animal(),
+    collar: message.collar(),
     values: link.anchor_fields.map(field => field.count(recovered.bits)),
   }
 }
 
-// Whether three of the animal's anchors of the kind show reuse, and the layout doesn't say `window
+// Whether three of the collar's anchors of the kind show reuse, and the layout doesn't say `window
 // none`.
-pub spec fn seems_reused(layout: Layout, messages: [Message], animal: Int, kind: Int) -> Bool {
+pub spec fn seems_reused(layout: Layout, messages: [Message], collar: Int, kind: Int) -> Bool {
   (not layout.has_window_line or layout.window is not none)
     and messages.count(
-      one => one.name.first() == animal and one.kind == kind and shows_reuse(layout, messages, one)
+      one => one.name.first() == collar and one.kind == kind and shows_reuse(layout, messages, one)
     ) >= 3
 }
 
@@ -165,7 +165,7 @@ spec fn are_namesakes(link: Link, window: Duration?, one: Message, other: Messag
     and heard_together(one.hearing?.middle, other.hearing?.middle, window)
 }
 
-// Whether both are recovered anchors of one animal, which the `from` line can't tell apart.
+// Whether both are recovered anchors of one collar, which the `from` line can't tell apart.
 spec fn are_named_alike(link: Link, one: Message, other: Message) -> Bool {
   (:recovered(first), :recovered(second)) = (one.outcome, other.outcome) else return false
   one.kind == link.anchor

@@ -20,20 +20,20 @@ pub spec fn is_track_of(built: Tracks, layout: Layout, messages: [Message]) -> B
 
 spec fn are_the_reused(reused: Set<Series>, layout: Layout, messages: [Message]) -> Bool {
   every series: Series {
-    reused.has(series) == seems_reused(layout, messages, series.animal, series.kind)
+    reused.has(series) == seems_reused(layout, messages, series.collar, series.kind)
   }
 }
 
 // Whether no offset may take the anchor. With a window, reuse only gets a warning.
 spec fn is_in_doubt(layout: Layout, messages: [Message], anchor: Message) -> Bool {
   not layout.has_window_line
-    and anchor.name.first() is some(animal)
-    and seems_reused(layout, messages, animal, anchor.kind)
+    and anchor.name.first() is some(collar)
+    and seems_reused(layout, messages, collar, anchor.kind)
 }
 
 pub spec fn is_in_order(first: Point, next: Point) -> Bool {
-  first.animal < next.animal
-    or (first.animal == next.animal and first.position.time <= next.position.time)
+  first.collar < next.collar
+    or (first.collar == next.collar and first.position.time <= next.position.time)
 }
 
 // Where an anchor says that the animal was, if it was recovered and has a usable fix.
@@ -59,7 +59,7 @@ spec fn has_numbers(anchor: Message, link: Link, numbers: [Int]) -> Bool {
   }
 }
 
-// Whether a recovered offset could mean this anchor, going by its animal, its `from` line and any
+// Whether a recovered offset could mean this anchor, going by its collar, its `from` line and any
 // window.
 spec fn could_mean(layout: Layout, offset: Message, anchor: Message) -> Bool {
   kind = layout.kinds.get(offset.kind) else return false
@@ -101,14 +101,14 @@ spec fn fields_of(layout: Layout, message: Message, slot: Int) -> PositionFields
   }
 }
 
-// The point is from a recovered message of its animal, and its place and time are that message's
+// The point is from a recovered message of its collar, and its place and time are that message's
 // own fields plus what they count from.
 spec fn is_rightly_placed(layout: Layout, messages: [Message], point: Point) -> Bool {
   message = messages.get(point.message) else return false
   :recovered(recovered) = message.outcome else return false
   fields = fields_of(layout, message, point.slot) else return false
   base = base_of(layout, messages, message, point.anchor) else return false
-  message.name.first() == point.animal
+  message.name.first() == point.collar
     and plus_fields(base, fields, recovered.bits) == point.position.place()
 }
 
@@ -133,7 +133,7 @@ spec fn is_rightly_withheld(layout: Layout, messages: [Message], withheld: Withh
 }
 
 spec fn is_key(key: AnchorKey, message: Message, fields: [Field], bits: [Bool]) -> Bool {
-  message.name.first() == key.animal and numbers_in(fields, bits) == key.values
+  message.name.first() == key.collar and numbers_in(fields, bits) == key.values
 }
 
 spec fn has_trouble(

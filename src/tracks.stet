@@ -1,4 +1,4 @@
-// Turns recovered messages into each animal's track.
+// Turns recovered messages into each collar's positions.
 import ./anchors { Anchor, AnchorKey, Candidate, Trouble }
 import ./field { Field, number_in }
 import ./hearing { around, heard_wholly_together, is_by_time, time_order }
@@ -11,7 +11,7 @@ part track_rules, proofs/tracks
 
 // `message` and `anchor` are indexes into the messages, and `slot` says which of the message's
 // positions it is. Only an offset has an anchor.
-pub data Point { animal: i128, position: Position, message: Size, slot: Size, anchor: Size? }
+pub data Point { collar: i128, position: Position, message: Size, slot: Size, anchor: Size? }
 
 // A position of a recovered message that isn't in the track.
 pub data Withheld { message: Size, slot: Size, reason: Reason }
@@ -62,7 +62,7 @@ pub fn build(layout: Layout, messages: [Message]) -> Tracks {
     }
   }
 
-  tracks.points.sort_by(point => (point.animal, point.position.time))
+  tracks.points.sort_by(point => (point.collar, point.position.time))
   tracks
 }
 
@@ -114,7 +114,7 @@ fn resolve(
       // The offset's own anchor may never have been heard, and this one be from another round.
       // Under a window, that only gets a warning.
       if not layout.has_window_line
-          and reused.has(Series { animal: key.animal, kind: link.anchor }) {
+          and reused.has(Series { collar: key.collar, kind: link.anchor }) {
         return :withheld(Withheld { message: index, slot, reason: :reused(key, found.message) })
       }
 
@@ -130,7 +130,7 @@ fn resolve(
     return :withheld(Withheld { message: index, slot, reason: :flaw(flaw, anchor) })
   }
 
-  :placed(Point { animal: message.animal(), position: place, message: index, slot, anchor })
+  :placed(Point { collar: message.collar(), position: place, message: index, slot, anchor })
 }
 
 fn find_anchor(
@@ -229,5 +229,5 @@ fn keys_of(anchor: Message, link: Link) -> List<AnchorKey> {
 fn key_in(message: Message, fields: [Field], bits: [Bool]) -> AnchorKey {
   claim is_key(result, message, fields, bits)
 
-  AnchorKey { animal: message.animal(), values: fields.map(field => field.count(bits)) }
+  AnchorKey { collar: message.collar(), values: fields.map(field => field.count(bits)) }
 }

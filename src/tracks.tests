@@ -11,7 +11,7 @@ fn tracks_of(layout: Layout, lines: [Text]) -> List<Text> {
   points = tracks.points.map(point => {
     latitude = position.degrees_text(point.position.latitude)
     longitude = position.degrees_text(point.position.longitude)
-    "{point.animal} {position.time_text(point.position.time)} {latitude} {longitude}"
+    "{point.collar} {position.time_text(point.position.time)} {latitude} {longitude}"
   })
 
   points + tracks.withheld.map(withheld => match withheld.reason {

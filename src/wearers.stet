@@ -1,5 +1,4 @@
-// Gives each position to the animal that wore its collar. Up to here, a point's `animal` is what
-// the layout's `animal` field holds, which is really the collar's number.
+// Gives each position to the animal that wore its collar.
 import ./deployments { Deployment, Deployments, is_during }
 import ./tracks { Point, is_in_order }
 
@@ -27,27 +26,27 @@ pub fn assign(deployments: Deployments, points: [Point]) -> Assigned {
     == points.filter(point => not deployments.by_animal.any(row => holds(row, point)))
   claim every unworn in result.unworn {
     (unworn.reason is :off_animal)
-      == any row in deployments.by_animal { row.collar == unworn.point.animal }
+      == any row in deployments.by_animal { row.collar == unworn.point.collar }
   }
 
   // No position is listed twice, and the track goes by name and then by time.
   claim are_in_order(result.stretches)
   claim every stretch in result.stretches { is_by_time(stretch.points) }
 
-  groups = points.group_by(point => deployments.find(point.animal, point.position.time))
+  groups = points.group_by(point => deployments.find(point.collar, point.position.time))
   prove every row in deployments.by_animal {
     (groups.get(row) else []) == points.filter(point => holds(row, point))
   } by {
     filter_same(
       points,
-      point => deployments.find(point.animal, point.position.time) == row,
+      point => deployments.find(point.collar, point.position.time) == row,
       point => holds(row, point),
     )
   }
 
   proof filter_same(
     points,
-    point => deployments.find(point.animal, point.position.time) == none,
+    point => deployments.find(point.collar, point.position.time) == none,
     point => not deployments.by_animal.any(row => holds(row, point)),
   )
   prove every row in deployments.by_animal {
@@ -63,13 +62,13 @@ pub fn assign(deployments: Deployments, points: [Point]) -> Assigned {
     }),
     unworn: (groups.get(none) else []).map(point => Unworn {
       point,
-      reason: if deployments.has_collar(point.animal) { :off_animal } else { :unknown_collar },
+      reason: if deployments.has_collar(point.collar) { :off_animal } else { :unknown_collar },
     }),
   }
 }
 
 spec fn holds(deployment: Deployment, point: Point) -> Bool {
-  deployment.collar == point.animal and is_during(deployment, point.position.time)
+  deployment.collar == point.collar and is_during(deployment, point.position.time)
 }
 
 pub spec fn are_in_order(stretches: [Stretch]) -> Bool {

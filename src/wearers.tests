@@ -7,7 +7,7 @@ fn worn(animal: Str, collar: Int, start: Int, end: Int?) -> Deployment {
 // Each point is a collar and a time. Returns each deployment's times, and then what was withheld.
 fn assigned(rows: [Deployment], seen: [(Int, Int)]) -> List<Text> {
   points = seen.map(((collar, time)) => Point {
-    animal: collar,
+    collar: collar,
     position: Position { time, latitude: 0, longitude: 0 },
     message: 0,
     slot: 0,

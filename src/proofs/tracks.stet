@@ -2,7 +2,7 @@
 part of tracks
 
 spec fn has_key(anchor: Message, link: Link, key: AnchorKey) -> Bool {
-  anchor.name.first() == key.animal and has_numbers(anchor, link, key.values)
+  anchor.name.first() == key.collar and has_numbers(anchor, link, key.values)
 }
 
 spec fn describes(candidate: Candidate, layout: Layout, messages: [Message], link: Link) -> Bool {
