@@ -105,4 +105,4 @@ fn Deployment.overlaps(self, other: Deployment) -> Bool {
     and not other.is_over_by(@start)
 }
 
-fn Deployment.is_over_by(self, when: Time) -> Bool { @end is some(end) and end <= when }
+pub fn Deployment.is_over_by(self, when: Time) -> Bool { @end is some(end) and end <= when }

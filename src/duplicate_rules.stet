@@ -8,51 +8,20 @@ spec fn are_from(messages: [Message], points: [Point]) -> Bool {
 // The millisecond that the point's row shows.
 spec fn shown_time(point: Point) -> Int { point.position.place().time.floor_div(1_000_000) }
 
-spec fn are_duplicates(one: Point, other: Point) -> Bool {
-  one.collar == other.collar and shown_time(one) == shown_time(other)
+// The history is the same but for its duplicates.
+spec fn is_thinned_from(messages: [Message], before: History, after: History) -> Bool {
+  after.animal == before.animal
+    and after.deployments == before.deployments
+    and keeps_the_best(messages, before.points, after.points)
 }
 
-// The points are by animal and then by time, and no two rows show both the same.
-pub spec fn is_strictly_in_order(points: [Point]) -> Bool {
-  every j in 0..points.size {
-    every i in 0..j {
-      points[i].collar < points[j].collar
-        or (points[i].collar == points[j].collar and shown_time(points[i]) < shown_time(points[j]))
-    }
-  }
-}
-
-// Each animal and time keeps just one of its points, and none of the others beats it.
+// Each time keeps just one of an animal's points, and none of the others beats it.
 spec fn keeps_the_best(messages: [Message], all: [Point], kept: [Point]) -> Bool {
-  is_strictly_in_order(kept) and (every point in kept { all.has(point) }) and every point in all {
+  is_by_shown_time(kept) and (every point in kept { all.has(point) }) and every point in all {
     any best in kept {
-      are_duplicates(point, best) and not beats(messages, point, best)
+      shown_time(best) == shown_time(point) and not beats(messages, point, best)
     }
   }
-}
-
-// The same with deployments, where an animal's duplicates may be in different stretches.
-spec fn keeps_the_best_by_name(messages: [Message], all: [Stretch], kept: [Stretch]) -> Bool {
-  have_same_deployments(kept, all)
-    and has_no_repeated_time(kept)
-    and (every at, stretch in kept {
-      is_by_shown_time(stretch.points)
-        and every point in stretch.points { all[at].points.has(point) }
-    })
-    and every stretch in all {
-      every point in stretch.points {
-        any other in kept {
-          other.deployment.animal == stretch.deployment.animal and any best in other.points {
-            shown_time(best) == shown_time(point) and not beats(messages, point, best)
-          }
-        }
-      }
-    }
-}
-
-spec fn have_same_deployments(stretches: [Stretch], others: [Stretch]) -> Bool {
-  stretches.size == others.size
-    and every at, stretch in stretches { stretch.deployment == others[at].deployment }
 }
 
 spec fn is_by_shown_time(points: [Point]) -> Bool {
@@ -82,36 +51,29 @@ spec fn came_first(message: Message, rival: Message) -> Bool {
   }
 }
 
-spec fn names_one_of(duplicate: Duplicate, kept: [Point]) -> Bool {
-  kept.has(duplicate.kept) and are_duplicates(duplicate.point, duplicate.kept)
-}
-
-spec fn names_one_by_name(duplicate: Duplicate, all: [Stretch], kept: [Stretch]) -> Bool {
-  shown_time(duplicate.point) == shown_time(duplicate.kept) and any one in all {
-    one.points.has(duplicate.point) and any other in kept {
-      other.points.has(duplicate.kept) and other.deployment.animal == one.deployment.animal
-    }
-  }
+spec fn names_one_of(duplicate: Duplicate, all: [Point], kept: [Point]) -> Bool {
+  all.has(duplicate.point)
+    and kept.has(duplicate.kept)
+    and shown_time(duplicate.point) == shown_time(duplicate.kept)
 }
 
 spec fn times_in(points: [Point], point: Point) -> Int { points.count(one => one == point) }
 
-spec fn times_listed(stretches: [Stretch], point: Point) -> Int {
-  stretches.sum(stretch => times_in(stretch.points, point))
+spec fn times_listed(all: [History], point: Point) -> Int {
+  all.sum(history => times_in(history.points, point))
 }
 
 spec fn times_withheld(removed: [Duplicate], point: Point) -> Int {
   removed.count(duplicate => duplicate.point == point)
 }
 
-// Whether no two rows show the same name and time, even from different collars.
-pub spec fn has_no_repeated_time(stretches: [Stretch]) -> Bool {
-  every a, one in stretches {
-    every b, other in stretches {
+// Whether no two rows show the same animal and time, even from different collars.
+pub spec fn has_no_repeated_time(all: [History]) -> Bool {
+  every a, one in all {
+    every b, other in all {
       every i, first in one.points {
         every j, second in other.points {
-          if one.deployment.animal == other.deployment.animal
-              and shown_time(first) == shown_time(second) {
+          if one.animal == other.animal and shown_time(first) == shown_time(second) {
             a == b and i == j
           }
         }

@@ -13,9 +13,9 @@ fn latitude_of(point: Point) -> Int { Int(point.position.latitude / 1_000_000) }
 // Returns the latitudes that are kept after the anchor's, and then each duplicate's.
 fn thinned(lines: [Text], settings: Str = "") -> List<Text> {
   decoded = decoding.decode(collar.layout(settings), as_lines([heard_on(1, anchor)] + lines))
-  var points = copy decoded.tracks.points
-  removed = remove(decoded.sifted.messages, edit points)
-  points[1..].map(point => "{latitude_of(point)}")
+  var all = histories.by_collar(decoded.tracks.points)
+  removed = remove(decoded.sifted.messages, edit all)
+  all.flat_map(history => history.points)[1..].map(point => "{latitude_of(point)}")
     + removed.map(one => "{latitude_of(one.point)} for {latitude_of(one.kept)}")
 }
 

@@ -4,14 +4,16 @@ import ./anchors { AnchorKey, Trouble }
 import ./bits
 import ./decoding { Decoded }
 import ./deployments { Deployment, Deployments }
-import ./duplicates { Duplicate, has_no_repeated_time, is_strictly_in_order }
+import ./duplicates { Duplicate, has_no_repeated_time }
+import ./finishing { FinishedTrack }
+import ./histories { Animal, History, are_in_order }
 import ./layout { Layout, Role }
 import ./messages { Loss, Message, Title }
 import ./position { degrees_text, moment_text, time_text }
 import ./receptions
 import ./strays { Sifted }
-import ./tracks { Point, Tracks, Withheld }
-import ./wearers { Assigned, Stretch, Unworn }
+import ./tracks { Point, Withheld }
+import ./wearers { Unworn }
 
 pub data Report { track: Text, account: Text, has_unreadable_lines: Bool }
 
@@ -32,49 +34,36 @@ fn of_sorted(
   deployments: Deployments?,
   no_duplicates: Bool,
 ) -> Report {
-  // With the option, no two rows show the same animal and time.
-  claim before track_text(_, _, points, worn) {
-    if no_duplicates {
-      match worn {
-        some(listed) => has_no_repeated_time(listed.stretches)
-        none => is_strictly_in_order(points)
-      }
-    }
+  // The rows go by animal and then by time. With the option, no two show both the same.
+  claim before track_text(_, _, listed) {
+    are_in_order(listed) and (not no_duplicates or has_no_repeated_time(listed))
   }
 
-  Decoded { sifted, tracks: decoded, repeated, unreadable } = decoding.decode(layout, lines)
-  var built = decoded
-  var assigned = deployments.map(known => wearers.assign(known, built.points))
-
-  // This comes last, since a position that's withheld for another reason keeps that reason.
-  removed: List<Duplicate> = if not no_duplicates {
-    []
-  } else if edit assigned is some(worn) {
-    duplicates.remove_from_each(sifted.messages, edit worn.stretches)
-  } else {
-    duplicates.remove(sifted.messages, edit built.points)
-  }
-
+  Decoded { sifted, tracks: built, repeated, unreadable } = decoding.decode(layout, lines)
+  finished = finishing.finish(sifted.messages, built, deployments, no_duplicates)
   Report {
-    track: track_text(layout, sifted.messages, built.points, assigned),
-    account: entries(layout, sifted, built, assigned, removed, unreadable)
-      + totals(sifted, built, assigned, removed.size, unreadable.size, repeated),
+    track: track_text(layout, sifted.messages, finished.histories),
+    account: entries(layout, sifted, finished, unreadable)
+      + totals(sifted, finished, unreadable.size, repeated),
     has_unreadable_lines: not unreadable.is_empty(),
   }
 }
 
-fn track_text(layout: Layout, all: [Message], points: [Point], assigned: Assigned?) -> Text {
+fn track_text(layout: Layout, all: [Message], listed: [History]) -> Text {
   var track = "animal,time,latitude,longitude,message,anchor,copies,checksum\n"
-  if assigned?.stretches is some(stretches) {
-    for stretch in stretches {
-      animal = name_cell(stretch.deployment.animal)
-      for point in stretch.points { track.add(track_row(layout, all, animal, point)) }
-    }
-  } else {
-    for point in points { track.add(track_row(layout, all, "{point.collar}", point)) }
+  for history in listed {
+    animal = animal_cell(history.animal)
+    for point in history.points { track.add(track_row(layout, all, animal, point)) }
   }
 
   track
+}
+
+fn animal_cell(animal: Animal) -> Text {
+  match animal {
+    :numbered(collar) => "{collar}"
+    :named(name) => name_cell(name)
+  }
 }
 
 fn name_cell(name: Str) -> Text {
@@ -108,14 +97,7 @@ fn label(layout: Layout, title: Title) -> Text {
   text
 }
 
-fn entries(
-  layout: Layout,
-  sifted: Sifted,
-  built: Tracks,
-  assigned: Assigned?,
-  removed: [Duplicate],
-  unreadable: [List<u8>],
-) -> Text {
+fn entries(layout: Layout, sifted: Sifted, track: FinishedTrack, unreadable: [List<u8>]) -> Text {
   var text = ""
   for message in sifted.messages {
     :lost(loss) = message.outcome else continue
@@ -123,17 +105,17 @@ fn entries(
     text.add("lost {label(layout, message.title())} ({copies}): {loss_text(loss)}\n")
   }
 
-  for withheld in built.withheld {
+  for withheld in track.withheld {
     message = sifted.messages[withheld.message]
     text.add(withheld_entry(layout, message, withheld.slot, reason_text(layout, message, withheld)))
   }
 
-  for unworn in assigned?.unworn else [] {
+  for unworn in track.unworn {
     message = sifted.messages[unworn.point.message]
     text.add(withheld_entry(layout, message, unworn.point.slot, unworn_text(unworn)))
   }
 
-  for duplicate in removed {
+  for duplicate in track.duplicates {
     Duplicate { point, kept } = duplicate
     reason = "same time as {position_label(layout, sifted.messages[kept.message], kept.slot)}"
     text.add(withheld_entry(layout, sifted.messages[point.message], point.slot, reason))
@@ -153,16 +135,18 @@ fn entries(
     text.add("unreadable \"{codec.escape_bytes(line)}\": expected {form}\n")
   }
 
-  for stretch in assigned?.stretches else [] { text.add(deployment_entry(stretch)) }
+  for history in track.histories {
+    for deployment in history.deployments { text.add(deployment_entry(history, deployment)) }
+  }
 
-  sender = if assigned is none { "animal" } else { "collar" }
+  sender = if track.has_deployments { "collar" } else { "animal" }
   advice = if layout.window is none {
     "(see window)"
   } else {
     "within the window (try a shorter one)"
   }
 
-  for series in built.reused.keys().sorted_by(series => (series.collar, series.kind)) {
+  for series in track.reused.keys().sorted_by(series => (series.collar, series.kind)) {
     kind = layout.kinds[series.kind].name
     text.add("warning: {sender} {series.collar} seems to reuse the numbers of {kind} {advice}\n")
   }
@@ -209,8 +193,8 @@ fn unworn_text(unworn: Unworn) -> Text {
   }
 }
 
-fn deployment_entry(stretch: Stretch) -> Text {
-  Stretch { deployment, points } = stretch
+fn deployment_entry(history: History, deployment: Deployment) -> Text {
+  points = history.points_during(deployment)
   span = if points.first() is some(first) and points.last() is some(last) {
     ", {time_text(first.position.time)} to {time_text(last.position.time)}"
   } else {
@@ -236,22 +220,15 @@ table trouble_text(trouble: Trouble, has_window: Bool) -> Str {
   :too_spread_out | _     => "was heard only partly within the window"
 }
 
-fn totals(
-  sifted: Sifted,
-  built: Tracks,
-  assigned: Assigned?,
-  removed: Size,
-  unreadable: Size,
-  repeated: Size,
-) -> Text {
+fn totals(sifted: Sifted, track: FinishedTrack, unreadable: Size, repeated: Size) -> Text {
   all = sifted.messages
   recovered = all.count(message => message.outcome is :recovered(_))
   voted = all.sum(message => message.copies.size)
   stray = sifted.strays.size
   unrecognized = sifted.unrecognized.size
   repeats = if repeated > 0 { ", {repeated} repeated" } else { "" }
-  placed = assigned?.stretches.sum(stretch => stretch.points.size) else built.points.size
-  withheld = built.withheld.size + (assigned?.unworn.size else 0) + removed
+  placed = track.histories.sum(history => history.points.size)
+  withheld = track.withheld.size + track.unworn.size + track.duplicates.size
   """
     receptions: {voted} voted, {stray} stray, {unrecognized} unrecognized, {unreadable} unreadable{repeats}
     messages: {recovered} recovered, {all.size - recovered} lost

@@ -14,9 +14,12 @@ fn assigned(rows: [Deployment], seen: [(Int, Int)]) -> List<Text> {
     anchor: none,
   })
 
-  Assigned { stretches, unworn } = assign(Deployments.of(rows), points)
-  stretches.map(one => "{one.deployment.animal} {one.points.map(point => point.position.time)}")
-    + unworn.map(one => "{one.reason.name} {one.point.position.time}")
+  Assigned { histories, unworn } = assign(Deployments.of(rows), points)
+  histories.flat_map(
+    history => history.deployments.map(
+      row => "{row.animal} {history.points_during(row).map(point => point.position.time)}"
+    )
+  ) + unworn.map(one => "{one.reason.name} {one.point.position.time}")
 }
 
 test "a deployment holds its start, but not its end" {
