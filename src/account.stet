@@ -7,7 +7,7 @@ import ./duplicates { Duplicate }
 import ./finishing { FinishedTrack }
 import ./histories { History }
 import ./labels { anchor_label, label, position_label }
-import ./layout { Layout }
+import ./layout { Layout, Window }
 import ./messages { Loss, Message }
 import ./position { time_text }
 import ./receptions { Reception }
@@ -72,17 +72,18 @@ fn reason_text(layout: Layout, message: Message, withheld: Withheld) -> Text {
   match withheld.reason {
     :flaw(:no_fix, _) => "the collar marked it as missing"
     :flaw(:impossible, _) => "its place or time is out of range"
-    :anchor(key, trouble) => "its anchor ({anchor_label(layout, role, key)}) {trouble_text(trouble, layout.window is not none)}"
+    :anchor(key, trouble) =>
+      "its anchor ({anchor_label(layout, role, key)}) {trouble_text(trouble, layout.window)}"
     :reused(key, _) => "its anchor ({anchor_label(layout, role, key)}) may be from another round of its number (see window)"
   }
 }
 
-table trouble_text(trouble: Trouble, has_window: Bool) -> Str {
-  :never_arrived  | false => "never arrived"
-  :never_arrived  | true  => "never arrived within the window"
-  :not_recovered  | _     => "couldn't be recovered"
-  :ambiguous      | _     => "could be any of several messages"
-  :too_spread_out | _     => "was heard only partly within the window"
+table trouble_text(trouble: Trouble, window: Window) -> Str {
+  :never_arrived  | :lasting(_) => "never arrived within the window"
+  :never_arrived  | _           => "never arrived"
+  :not_recovered  | _           => "couldn't be recovered"
+  :ambiguous      | _           => "could be any of several messages"
+  :too_spread_out | _           => "was heard only partly within the window"
 }
 
 fn unworn_entry(layout: Layout, all: [Message], unworn: Unworn) -> Text {
@@ -115,7 +116,7 @@ fn unrecognized_entry(reception: Reception) -> Text {
 }
 
 fn unreadable_entry(layout: Layout, line: [u8]) -> Text {
-  form = if layout.window is none { "hex" } else { "a time and then hex" }
+  form = if layout.window.needs_times() { "a time and then hex" } else { "hex" }
   "unreadable \"{codec.escape_bytes(line)}\": expected {form}\n"
 }
 
@@ -134,10 +135,10 @@ fn deployment_entry(history: History, deployment: Deployment) -> Text {
 fn warning(layout: Layout, series: Series, has_deployments: Bool) -> Text {
   sender = if has_deployments { "collar" } else { "animal" }
   kind = layout.kinds[series.kind].name
-  advice = if layout.window is none {
-    "(see window)"
-  } else {
+  advice = if layout.window is :lasting(_) {
     "within the window (try a shorter one)"
+  } else {
+    "(see window)"
   }
 
   "warning: {sender} {series.collar} seems to reuse the numbers of {kind} {advice}\n"

@@ -1,6 +1,6 @@
 // Finds the anchor that an offset counts from, or says why there is none to trust.
 import ./hearing { Hearing, are_spread_out, heard_wholly_together }
-import ./layout { heard_together, within_window }
+import ./layout { Window, heard_together, within_window }
 import ./position { Position }
 
 // What an offset calls its anchor: the collar, and the values of the fields in its `from` line.
@@ -22,17 +22,12 @@ pub spec fn could_be_meant(
   candidate: Candidate,
   key: AnchorKey,
   heard: Hearing?,
-  window: Duration?,
+  window: Window,
 ) -> Bool {
   candidate.key == key and heard_together(candidate.hearing?.middle, heard?.middle, window)
 }
 
-pub fn choose(
-  candidates: [Candidate],
-  key: AnchorKey,
-  heard: Hearing?,
-  window: Duration?,
-) -> Anchor {
+pub fn choose(candidates: [Candidate], key: AnchorKey, heard: Hearing?, window: Window) -> Anchor {
   // The anchor is the one that the offset names, and no other message could be meant.
   claim if succeeds {
     any chosen in candidates {

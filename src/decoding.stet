@@ -23,7 +23,7 @@ pub fn decode(layout: Layout, lines: [List<u8>]) -> Decoded {
     == lines.count(line => not is_blank(line))
 
   // No reception is dropped, made up or given two votes.
-  claim if receptions.parse(lines, layout.window is not none) returns input {
+  claim if receptions.parse(lines, layout.window.needs_times()) returns input {
     every one: Reception {
       result.sifted.counted(one) == how_many(input.receptions, one)
     }
@@ -41,14 +41,14 @@ pub fn decode(layout: Layout, lines: [List<u8>]) -> Decoded {
   // Whichever of their copies are really theirs, an offset and its anchor were heard within one
   // window. So a stray's time can't pair messages from two rounds of a number.
   claim every point in result.tracks.points {
-    if point.anchor is some(anchor) and layout.window is some(window) {
+    if point.anchor is some(anchor) and layout.window is :lasting(window) {
       share_a_window(result.sifted.messages[point.message], result.sifted.messages[anchor], window)
     }
   }
 
   // With no `window` line, no offset is placed on anchors that seem reused.
   claim every point in result.tracks.points {
-    if point.anchor is some(anchor) and not layout.has_window_line {
+    if point.anchor is some(anchor) and layout.window is :unstated {
       not seems_reused(
         layout,
         result.sifted.messages,
@@ -59,12 +59,12 @@ pub fn decode(layout: Layout, lines: [List<u8>]) -> Decoded {
   }
 
   // With one, a warning never costs the track a position.
-  claim if layout.has_window_line {
+  claim if layout.window is not :unstated {
     every withheld in result.tracks.withheld { withheld.reason is not :reused(_, _) }
   }
 
   receptions.Input { receptions: received, repeated, unreadable } =
-    receptions.parse(lines, layout.window is not none)
+    receptions.parse(lines, layout.window.needs_times())
   sifted = strays.set_aside(layout, messages.gather(layout, received))
   prove every message in sifted.messages {
     every one in message.copies {

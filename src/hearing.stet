@@ -1,5 +1,5 @@
 // When a message was heard.
-import ./layout { heard_together }
+import ./layout { Window, heard_together }
 
 pub data Hearing { first: Moment, middle: Moment, last: Moment } where first <= last
 
@@ -13,16 +13,16 @@ pub fn Hearing.of(times: [Moment]) -> Hearing? {
   Hearing { first: try times.min(), last: try times.max(), middle: times[times.size / 2] }
 }
 
-pub spec fn heard_wholly_together(one: Hearing?, other: Hearing?, window: Duration?) -> Bool {
+pub spec fn heard_wholly_together(one: Hearing?, other: Hearing?, window: Window) -> Bool {
   (some(a), some(b)) = (one, other) else return true
   heard_together(a.first, b.last, window) and heard_together(a.last, b.first, window)
 }
 
 // Whether some time of one hearing is more than a window from some time of the other.
-pub fn are_spread_out(one: Hearing?, other: Hearing?, window: Duration?) -> Bool {
+pub fn are_spread_out(one: Hearing?, other: Hearing?, window: Window) -> Bool {
   claim result == not heard_wholly_together(one, other, window)
 
-  (some(a), some(b), some(limit)) = (one, other, window) else return false
+  (some(a), some(b), :lasting(limit)) = (one, other, window) else return false
   a.last - b.first > limit or b.last - a.first > limit
 }
 
@@ -43,7 +43,7 @@ pub fn around<T: Equal>(
   items: [T],
   time_of: fn(T) -> Moment?,
   heard: Moment?,
-  window: Duration?,
+  window: Window,
 ) -> [T] {
   claim every item in result { items.has(item) }
   claim if is_by_time(items, time_of) {
@@ -52,7 +52,7 @@ pub fn around<T: Equal>(
     }
   }
 
-  (some(at), some(limit)) = (heard, window) else return items
+  (some(at), :lasting(limit)) = (heard, window) else return items
   rest = items[items.partition_point(item => at - time_order(time_of(item)) > limit)..]
   rest[..rest.partition_point(item => time_order(time_of(item)) - at <= limit)]
 }

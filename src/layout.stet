@@ -3,22 +3,25 @@ import ./bits { Bits }
 import ./checksum { Checksum }
 import ./field { Field }
 
-pub data Layout {
-  epoch: Moment,
-  window: Duration?,      // an anchor and its offsets are all heard within this long
-  has_window_line: Bool,  // `window none` is one too, and says that numbers are never reused
-  min_copies: Int?,
-  kinds: List<Kind>,
-}
+pub data Layout { epoch: Moment, window: Window, min_copies: Int?, kinds: List<Kind> }
 
-pub spec fn heard_together(first: Moment?, second: Moment?, window: Duration?) -> Bool {
-  limit = window else return true
+// What the `window` line says about a collar's numbers.
+pub type Window =
+  | unstated                   // There is no such line, so offsets are withheld if reuse shows.
+  | never_reused               // It's `window none`, so reuse isn't looked for.
+  | lasting(length: Duration)  // An anchor and its offsets are all heard within this long.
+
+// Only a length is measured against the times of receptions, and then each has to have one.
+pub fn Window.needs_times(self) -> Bool { self is :lasting(_) }
+
+pub spec fn heard_together(first: Moment?, second: Moment?, window: Window) -> Bool {
+  :lasting(limit) = window else return true
   first is some(a) and second is some(b) and max(a, b) - min(a, b) <= limit
 }
 
 // Whether two things were heard close enough together for a number to mean the same in both.
-pub fn within_window(window: Duration?, first: Moment?, second: Moment?) -> Bool {
-  limit = window else return true
+pub fn within_window(window: Window, first: Moment?, second: Moment?) -> Bool {
+  :lasting(limit) = window else return true
   (some(a), some(b)) = (first, second) else return false
   a - b <= limit and b - a <= limit
 }

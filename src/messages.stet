@@ -3,7 +3,7 @@ import ./bits { Bits, number_at }
 import ./checksum { Checksum, holds, is_long_crc }
 import ./field { number_in }
 import ./hearing { Hearing }
-import ./layout { Kind, Layout, heard_together, within_window }
+import ./layout { Kind, Layout, Window, heard_together, within_window }
 import ./receptions { Reception }
 import ./vote
 
@@ -140,7 +140,7 @@ pub fn vote_on(layout: Layout, kind: Size, take copies: List<Reception>) -> List
 }
 
 // A number that is heard again after a silence longer than the window belongs to a new message.
-fn split_at_gaps(take copies: List<Reception>, window: Duration?) -> List<List<Reception>> {
+fn split_at_gaps(take copies: List<Reception>, window: Window) -> List<List<Reception>> {
   claim every run in result {
     not run.is_empty() and every one in run { (old copies).has(one) }
   }

@@ -6,7 +6,7 @@ const checked = Collar {}
 const unchecked = Collar { check: none }
 
 fn gathered(layout: Layout, lines: [Text]) -> Gathered {
-  gather(layout, receptions.parse(as_lines(lines), layout.window is not none).receptions)
+  gather(layout, receptions.parse(as_lines(lines), layout.window.needs_times()).receptions)
 }
 
 fn outcomes(layout: Layout, lines: [Text]) -> List<Text> {

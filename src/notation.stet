@@ -3,7 +3,7 @@ import time
 import ./bits { Span }
 import ./checksum { Checksum, Method }
 import ./field { Field, Scale, Sign }
-import ./layout { Kind, Layout, Link, PositionFields, Role }
+import ./layout { Kind, Layout, Link, PositionFields, Role, Window }
 import ./statement { LayoutError, Statement, at_most_one }
 
 const headings: List<Text> = ["anchor", "offset", "other"]
@@ -56,7 +56,6 @@ pub fn parse(text: Str) -> Layout {
   Layout {
     epoch: parse_epoch(settings),
     window: parse_window(settings),
-    has_window_line: settings.any(line => line.keyword == "window"),
     min_copies: parse_min_copies(settings),
     kinds,
   }
@@ -78,11 +77,11 @@ fn parse_epoch(settings: [Statement]) -> Moment {
   fail line.expected("2026-01-01T00:00:00Z")
 }
 
-fn parse_window(settings: [Statement]) -> Duration? {
-  line = try at_most_one(settings, "window")
-  if line.words is ["none"] { return none }
-  if line.words is [word] and time.parse_duration(word) is some(window) and window > 0s {
-    return window
+fn parse_window(settings: [Statement]) -> Window {
+  line = at_most_one(settings, "window") else return :unstated
+  if line.words is ["none"] { return :never_reused }
+  if line.words is [word] and time.parse_duration(word) is some(length) and length > 0s {
+    return :lasting(length)
   }
 
   fail line.error("expected a length of time, as in `window 36h` or `window 5d`, or `window none`")

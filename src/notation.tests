@@ -34,13 +34,12 @@ test "fields are laid out in order" {
 }
 
 test "`window none` gives no window, but isn't the same as saying nothing" {
-  (line, window, has_line) = each<(Text, Duration?, Bool)>(
-    ("", none, false),
-    ("window none", none, true),
-    ("window 2h", 2h, true),
+  (line, window) = each<(Text, Window)>(
+    ("", :unstated),
+    ("window none", :never_reused),
+    ("window 2h", :lasting(2h)),
   )
-  layout = parse("{line}\n{fix}")
-  expect layout.window == window and layout.has_window_line == has_line
+  expect parse("{line}\n{fix}").window == window
 }
 
 test "a checksum covers the fields on both sides of it, unless `over` says otherwise" {

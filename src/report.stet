@@ -105,14 +105,14 @@ pub proof fn repeats_never_matter(
   deployments: Deployments?,
   no_duplicates: Bool,
 ) {
-  require receptions.hold_the_same(lines.sorted(), others.sorted(), layout.window is not none)
+  require receptions.hold_the_same(lines.sorted(), others.sorted(), layout.window.needs_times())
   claim if make(layout, lines, deployments, no_duplicates) returns first {
     if make(layout, others, deployments, no_duplicates) returns second {
       first.track == second.track
     }
   }
 
-  receptions.same_receptions(lines.sorted(), others.sorted(), layout.window is not none)
+  receptions.same_receptions(lines.sorted(), others.sorted(), layout.window.needs_times())
 }
 
 pub proof fn order_of_deployments_never_matters(

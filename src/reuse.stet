@@ -5,7 +5,7 @@
 import ./anchors { AnchorKey }
 import ./field { number_in }
 import ./hearing { around, is_by_time, time_order }
-import ./layout { Layout, Link, heard_together, within_window }
+import ./layout { Layout, Link, Window, heard_together, within_window }
 import ./messages { Message }
 
 // All of one collar's anchors of one kind.
@@ -23,8 +23,7 @@ pub fn find(layout: Layout, messages: [Message]) -> Set<Series> {
     result.has(series) == seems_reused(layout, messages, series.collar, series.kind)
   }
 
-  is_window_none = layout.has_window_line and layout.window is none
-  if is_window_none { return Set() }
+  if layout.window is :never_reused { return Set() }
   is_shared = shared_names(layout, messages)
   var evidence = Map<Series, Int>()
   for done, message in messages {
@@ -63,7 +62,7 @@ fn shared_names(layout: Layout, messages: [Message]) -> List<Bool> {
   is_shared
 }
 
-fn shared_by(link: Link, window: Duration?, messages: [Message]) -> List<Bool> {
+fn shared_by(link: Link, window: Window, messages: [Message]) -> List<Bool> {
   claim result.size == messages.size
   claim every index, message in messages {
     result[index] == (messages.count(other => are_namesakes(link, window, message, other)) >= 2)
@@ -84,12 +83,12 @@ fn shared_by(link: Link, window: Duration?, messages: [Message]) -> List<Bool> {
   collisions(all, window)
 }
 
-spec fn collide(one: Round, other: Round, window: Duration?) -> Bool {
+spec fn collide(one: Round, other: Round, window: Window) -> Bool {
   one.key is not none and other.key == one.key and heard_together(one.heard, other.heard, window)
 }
 
 // For each round, whether another has its key and was heard within any window of it.
-fn collisions(all: [Round], window: Duration?) -> List<Bool> {
+fn collisions(all: [Round], window: Window) -> List<Bool> {
   proved require every index, round in all { round.message == index }
   claim result.size == all.size
   claim every index, round in all {
@@ -118,7 +117,7 @@ fn by_key_and_time(all: [Round]) -> Map<AnchorKey?, List<Round>> {
 }
 
 // Whether another of the rounds was heard within any window of this one.
-fn has_neighbor(rounds: [Round], own: Round, window: Duration?) -> Bool {
+fn has_neighbor(rounds: [Round], own: Round, window: Window) -> Bool {
   proved require is_by_time(rounds, round => round.heard)
   claim result == any other in rounds {
     other.message != own.message and heard_together(own.heard, other.heard, window)
@@ -141,7 +140,7 @@ fn key_of(link: Link, message: Message) -> AnchorKey? {
 // Whether three of the collar's anchors of the kind show reuse, and the layout doesn't say `window
 // none`.
 pub spec fn seems_reused(layout: Layout, messages: [Message], collar: Int, kind: Int) -> Bool {
-  (not layout.has_window_line or layout.window is not none)
+  layout.window is not :never_reused
     and messages.count(
       one => one.name.first() == collar and one.kind == kind and shows_reuse(layout, messages, one)
     ) >= 3
@@ -160,7 +159,7 @@ spec fn has_namesake(layout: Layout, messages: [Message], anchor: Message) -> Bo
   }
 }
 
-spec fn are_namesakes(link: Link, window: Duration?, one: Message, other: Message) -> Bool {
+spec fn are_namesakes(link: Link, window: Window, one: Message, other: Message) -> Bool {
   are_named_alike(link, one, other)
     and heard_together(one.hearing?.middle, other.hearing?.middle, window)
 }

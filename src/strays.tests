@@ -13,7 +13,7 @@ const number_bit = 15
 
 // Each message's bits, and then the number of the fix that each stray is a copy of.
 fn sift(layout: Layout, lines: [Text]) -> List<Text> {
-  received = receptions.parse(as_lines(lines), layout.window is not none).receptions
+  received = receptions.parse(as_lines(lines), layout.window.needs_times()).receptions
   sifted = set_aside(layout, messages.gather(layout, received))
   found: List<Text> = sifted.messages.map(message => match message.outcome {
     :recovered(recovered) => bits.to_hex(recovered.bits)

@@ -26,7 +26,7 @@ spec fn are_the_reused(reused: Set<Series>, layout: Layout, messages: [Message])
 
 // Whether no offset may take the anchor. With a window, reuse only gets a warning.
 spec fn is_in_doubt(layout: Layout, messages: [Message], anchor: Message) -> Bool {
-  not layout.has_window_line
+  layout.window is :unstated
     and anchor.name.first() is some(collar)
     and seems_reused(layout, messages, collar, anchor.kind)
 }

@@ -113,7 +113,7 @@ fn resolve(
 
       // The offset's own anchor may never have been heard, and this one be from another round.
       // Under a window, that only gets a warning.
-      if not layout.has_window_line
+      if layout.window is :unstated
           and reused.has(Series { collar: key.collar, kind: link.anchor }) {
         return :withheld(Withheld { message: index, slot, reason: :reused(key, found.message) })
       }

@@ -6,7 +6,7 @@ const collar = Collar {}
 
 // The points, and then the reasons for what was withheld.
 fn tracks_of(layout: Layout, lines: [Text]) -> List<Text> {
-  received = receptions.parse(as_lines(lines), layout.window is not none).receptions
+  received = receptions.parse(as_lines(lines), layout.window.needs_times()).receptions
   tracks = build(layout, messages.gather(layout, received).messages)
   points = tracks.points.map(point => {
     latitude = position.degrees_text(point.position.latitude)

@@ -32,7 +32,7 @@ pub proof fn still_apart(layout: Layout, earlier: [Message], later: [Message]) {
   claim are_all_apart(layout, earlier + later)
 }
 
-spec fn are_parted(runs: [List<Reception>], window: Duration?) -> Bool {
+spec fn are_parted(runs: [List<Reception>], window: Window) -> Bool {
   every j in 0..runs.size {
     every i in 0..j {
       every one in runs[i] {
