@@ -91,8 +91,8 @@ spec fn share_a_window(offset: Message, anchor: Message, window: Duration) -> Bo
     every other in anchor.copies {
       if is_witness(one, offset.copies, offset.outcome)
           and is_witness(other, anchor.copies, anchor.outcome)
-          and one.heard is some(a)
-          and other.heard is some(b) {
+          and one.heard() is some(a)
+          and other.heard() is some(b) {
         max(a, b) - min(a, b) <= window
       }
     }

@@ -45,8 +45,8 @@ spec fn beats(messages: [Message], one: Point, other: Point) -> Bool {
 // Whether one of its copies has a time that's earlier than any of the rival's.
 spec fn came_first(message: Message, rival: Message) -> Bool {
   any one in message.copies {
-    one.stamp is some(early) and every other in rival.copies {
-      if other.stamp is some(late) { early < late }
+    one.time is some(early) and every other in rival.copies {
+      if other.time is some(late) { early < late }
     }
   }
 }

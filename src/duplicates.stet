@@ -76,7 +76,7 @@ fn time_of(point: Point) -> Int {
 // which message came first, it goes by kind, and then by the messages' own order, which is by name.
 fn rank(messages: [Message], point: Point) -> (Bool, Int, (Bool, Timestamp), Size, Size, Size) {
   message = messages[point.message]
-  first = message.copies.filter_map(one => one.stamp).min()
+  first = message.copies.filter_map(one => one.time).min()
   arrival = (first is none, first else Timestamp.from_nanos(0))
   (point.anchor is not none, -message.copies.size, arrival, message.kind, point.message, point.slot)
 }

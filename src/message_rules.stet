@@ -89,10 +89,17 @@ spec fn is_near(outcome: Outcome, one: Reception) -> Bool {
   outcome is :recovered(recovered) and bits.differences(recovered.bits, one.bits) <= 3
 }
 
-// Whether the hearing takes in the time of every witness, and is made of no other times.
-spec fn is_hearing_of(hearing: Hearing?, copies: [Reception], outcome: Outcome) -> Bool {
+// Whether the hearing takes in the time of every witness, and is made of no other times. There
+// is none without a window.
+spec fn is_hearing_of(
+  hearing: Hearing?,
+  copies: [Reception],
+  outcome: Outcome,
+  window: Window,
+) -> Bool {
+  if window is not :lasting(_) { return hearing is none }
   (every one in copies {
-    if is_witness(one, copies, outcome) and one.heard is some(time) {
+    if is_witness(one, copies, outcome) and one.heard() is some(time) {
       hearing is some(heard) and heard.first <= time <= heard.last
     }
   })
@@ -106,7 +113,7 @@ spec fn is_hearing_of(hearing: Hearing?, copies: [Reception], outcome: Outcome) 
 }
 
 spec fn is_witnessed(time: Moment, copies: [Reception], outcome: Outcome) -> Bool {
-  any one in copies { one.heard == time and is_witness(one, copies, outcome) }
+  any one in copies { one.heard() == time and is_witness(one, copies, outcome) }
 }
 
 // The message is made of copies with one identity, which is its name, and its outcome is their
@@ -116,7 +123,7 @@ pub spec fn is_voted(layout: Layout, message: Message) -> Bool {
   first = message.copies.first() else return false
   are_copies(kind, message.copies)
     and message.name == kind.naming.map(field => number_in(field, first.bits))
-    and is_hearing_of(message.hearing, message.copies, message.outcome)
+    and is_hearing_of(message.hearing, message.copies, message.outcome, layout.window)
     and is_outcome_of(
       message.outcome,
       kind,
@@ -140,7 +147,7 @@ pub spec fn are_apart(layout: Layout, first: Message, second: Message) -> Bool {
   first.kind != second.kind or every one in first.copies {
     every other in second.copies {
       not have_one_identity(kind, one, other)
-        or not heard_together(one.heard, other.heard, layout.window)
+        or not heard_together(one.heard(), other.heard(), layout.window)
     }
   }
 }

@@ -16,9 +16,9 @@ pub const light_damage = 3
 pub data Message {
   kind: Size,               // its index in the layout
   name: List<i128>,         // what the kind's naming fields hold
-  copies: List<Reception>,  // in the order in which they were heard
+  copies: List<Reception>,  // with a window, in the order in which they were heard
   outcome: Outcome,
-  hearing: Hearing?,  // none if times aren't kept
+  hearing: Hearing?,  // none unless there's a window
 }
 
 // What a message is called in the output.
@@ -151,27 +151,33 @@ fn split_at_gaps(take copies: List<Reception>, window: Window) -> List<List<Rece
 
   claim are_parted(result, window)
 
-  copies.sort_by(reception => (reception.heard is not none, reception.heard else Moment.epoch()))
+  if copies.is_empty() { return [] }
+  if not window.needs_times() { return [copies] }
+
+  copies.sort_by(
+    reception => (reception.heard() is not none, reception.heard() else Moment.epoch())
+  )
   var runs = List<List<Reception>>(), previous: Moment? = none
   spec in_order = copies
   for done, reception in take copies {
     // The runs so far are more than a window apart.
     invariant are_parted(runs, window)
-    invariant runs.is_empty() == (done == 0) and (done == 0 or previous == in_order[done - 1].heard)
+    invariant runs.is_empty() == (done == 0)
+      and (done == 0 or previous == in_order[done - 1].heard())
     invariant every run in runs {
-      every one in run { is_no_later(one.heard, previous) }
+      every one in run { is_no_later(one.heard(), previous) }
     }
 
     invariant every i in 0..runs.size - 1 {
-      every one in runs[i] { not heard_together(one.heard, previous, window) }
+      every one in runs[i] { not heard_together(one.heard(), previous, window) }
     }
 
     invariant every which: Reception? {
       runs.sum(run => how_many(run, which)) == how_many(in_order[..done], which)
     }
 
-    if runs.is_empty() or not within_window(window, previous, reception.heard) { runs.push([]) }
-    previous = reception.heard
+    if runs.is_empty() or not within_window(window, previous, reception.heard()) { runs.push([]) }
+    previous = reception.heard()
     runs[runs.size - 1].push(reception)
   }
 
@@ -188,19 +194,27 @@ fn Message.of(layout: Layout, index: Size, take copies: List<Reception>) -> Mess
 
   // The vote is given the same bits that the claim reads.
   prove unpadded == without_padding(kind, copies)
-  is_drawn_out = not within_window(layout.window, copies[0].heard, copies[copies.size - 1].heard)
+  is_drawn_out =
+    not within_window(layout.window, copies[0].heard(), copies[copies.size - 1].heard())
   outcome = decide(kind, unpadded, layout.min_copies else kind.copies_to_confirm(), is_drawn_out)
-  Message { kind: index, name, hearing: hearing_of(copies, outcome), copies, outcome }
+  Message {
+    kind: index,
+    name,
+    hearing: hearing_of(copies, outcome, layout.window),
+    copies,
+    outcome,
+  }
 }
 
 // A stray that wasn't recognized may be from another round of the number. So if some copies are
 // close to what was recovered, the times of the others don't count.
-fn hearing_of(copies: [Reception], outcome: Outcome) -> Hearing? {
-  claim is_hearing_of(result, copies, outcome)
+fn hearing_of(copies: [Reception], outcome: Outcome, window: Window) -> Hearing? {
+  claim is_hearing_of(result, copies, outcome, window)
 
+  if not window.needs_times() { return none }
   has_close = copies.any(one => outcome.is_close_to(one))
   Hearing.of(copies.filter_map(one => if not has_close or outcome.is_close_to(one) {
-    one.heard
+    one.heard()
   } else {
     none
   }))

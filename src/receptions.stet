@@ -4,12 +4,11 @@ import ./bits { Bits }
 
 part proofs/receptions
 
-// One copy of a message as it was received, with any padding.
-pub data Reception {
-  bits: Bits,
-  heard: Moment?,     // every reception has this if the layout has a window, and otherwise none has
-  stamp: Timestamp?,  // the time on its line, with or without a window. Decoding ignores it.
-}
+// One copy of a message as it was received, with any padding, and the time on its line.
+pub data Reception { bits: Bits, time: Timestamp? }
+
+// Its time to the microsecond, which is what a window is measured against.
+pub fn Reception.heard(self) -> Moment? { @time?.moment() }
 
 pub data Input {
   receptions: List<Reception>,
@@ -45,7 +44,7 @@ pub fn parse(lines: [List<u8>], needs_times: Bool) -> Input {
 
   Lines { timed, untimed, unreadable } = read_lines(lines, needs_times)
   total = timed.size + untimed.size
-  receptions = merge(timed, untimed, needs_times)
+  receptions = merge(timed, untimed)
   Input { repeated: total - receptions.size, receptions, unreadable }
 }
 
@@ -81,17 +80,13 @@ fn once_each(take timed: List<TimedLine>) -> List<TimedLine> {
   timed
 }
 
-fn merge(take timed: List<TimedLine>, untimed: [Digits], has_window: Bool) -> List<Reception> {
-  once_each(timed).map(((stamp, digits)) => Reception.of(digits, stamp, has_window))
-    + untimed.map(digits => Reception.of(digits, none, has_window))
+fn merge(take timed: List<TimedLine>, untimed: [Digits]) -> List<Reception> {
+  once_each(timed).map(((time, digits)) => Reception.of(digits, time))
+    + untimed.map(digits => Reception.of(digits, none))
 }
 
-fn Reception.of(digits: [u8], stamp: Timestamp?, has_window: Bool) -> Reception {
-  Reception {
-    bits: bits.from_hex(digits) else panic("`parse_reception` only gives hex"),
-    heard: if has_window { stamp?.moment() } else { none },
-    stamp,
-  }
+fn Reception.of(digits: [u8], time: Timestamp?) -> Reception {
+  Reception { bits: bits.from_hex(digits) else panic("`parse_reception` only gives hex"), time }
 }
 
 // Whether both have the same untimed lines, and the same timed ones, however often each is there.
@@ -128,15 +123,16 @@ test "a line holds hex, with or without spaces" {
 
 test "a line may begin with a time, and has to if times are needed" {
   lines = ["1970-01-01T02:00:00+01:00 A1", "A1", "1970-01-01T00:00:00Z"].map(s => copy s.bytes)
-  expect parse(lines, false).receptions.map(reception => reception.heard) == [none, none]
-  expect parse(lines, true).receptions.map(reception => reception.heard) == [Moment.epoch() + 1h]
+  expect parse(lines, false).receptions.map(reception => reception.heard())
+    == [Moment.epoch() + 1h, none]
+  expect parse(lines, true).receptions.map(reception => reception.heard()) == [Moment.epoch() + 1h]
   expect parse(lines, true).unreadable.size == 2
 }
 
 test "a reception keeps the exact time on its line, even if times aren't needed" {
   lines = ["1970-01-01T01:00:00.000000007+01:00 A1", "A1"].map(s => copy s.bytes)
-  expect parse(lines, false).receptions.map(one => one.stamp) == [Timestamp.from_nanos(7), none]
-  expect parse(lines, true).receptions.map(one => one.stamp) == [Timestamp.from_nanos(7)]
+  expect parse(lines, false).receptions.map(one => one.time) == [Timestamp.from_nanos(7), none]
+  expect parse(lines, true).receptions.map(one => one.time) == [Timestamp.from_nanos(7)]
 }
 
 test "a line is only a repeat if it has a time, and just that time and those digits" {

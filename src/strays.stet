@@ -4,6 +4,7 @@
 // message that never arrived. It's recognized by how closely it resembles a message that was
 // recovered without it. It's never given a vote in that message, so a mistake here can cost a copy
 // its vote, but can't add a wrong one.
+import time { Timestamp }
 import ./bits { Bits, distance }
 import ./hearing { around, time_order }
 import ./layout { Layout, within_window }
@@ -230,8 +231,8 @@ fn resembled(layout: Layout, originals: Originals, reception: Reception) -> Orig
     for position in 0..kind.identifying.size {
       key.1[position] = not key.1[position]
       rounds = originals.get(key) else []
-      for original in around(rounds, one => one.title.heard, reception.heard, layout.window) {
-        if within_window(layout.window, original.title.heard, reception.heard)
+      for original in around(rounds, one => one.title.heard, reception.heard(), layout.window) {
+        if within_window(layout.window, original.title.heard, reception.heard())
             and distance(original.bits, reception.bits) <= light_damage {
           near.push(original)
         }
@@ -261,7 +262,7 @@ fn echoes(layout: Layout, originals: Originals, message: Message, winner: Bits) 
   if layout.kinds[message.kind].is_self_checking() and not was_tied { return false }
 
   padding = message.copies[0].bits[winner.size..]
-  voted = Reception { bits: winner + padding, heard: message.heard(), stamp: none }
+  voted = Reception { bits: winner + padding, time: message.heard().map(at => Timestamp.of(at)) }
   is_echo_by(layout, originals, message, voted)
     or (was_tied and is_echo_by(layout, originals, message, message.copies[0]))
 }

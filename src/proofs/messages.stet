@@ -36,7 +36,7 @@ spec fn are_parted(runs: [List<Reception>], window: Window) -> Bool {
   every j in 0..runs.size {
     every i in 0..j {
       every one in runs[i] {
-        every other in runs[j] { not heard_together(one.heard, other.heard, window) }
+        every other in runs[j] { not heard_together(one.heard(), other.heard(), window) }
       }
     }
   }
