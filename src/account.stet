@@ -6,9 +6,10 @@ import ./deployments { Deployment }
 import ./duplicates { Duplicate }
 import ./finishing { FinishedTrack }
 import ./histories { History }
+import ./judging { Loss }
 import ./labels { anchor_label, label, position_label }
 import ./layout { Layout, Window }
-import ./messages { Loss, Message }
+import ./messages { Message }
 import ./position { time_text }
 import ./receptions { Reception }
 import ./reuse { Series }

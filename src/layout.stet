@@ -76,7 +76,7 @@ pub fn Kind.passes_checksum(self, message: [Bool]) -> Bool { @checksum?.passes(m
 
 // Whether one copy that passes the checksum is good evidence that the message was sent. Heavy
 // damage seldom passes a byte or more that covers every field, and light damage has to fail it too.
-pub fn Kind.is_self_checking(self) -> Bool {
+pub fn Kind.has_strong_checksum(self) -> Bool {
   checksum = @checksum else return false
   checksum.stored.width >= 8
     and checksum.covered.size + checksum.stored.width == @size
@@ -85,7 +85,7 @@ pub fn Kind.is_self_checking(self) -> Bool {
 
 // How many copies it takes to rule out that a message is one damaged copy of another.
 pub fn Kind.copies_to_confirm(self) -> Int {
-  if @is_self_checking() { 1 } else { 2 }
+  if @has_strong_checksum() { 1 } else { 2 }
 }
 
 // Whether some reception would match both kinds.

@@ -1,17 +1,13 @@
-// Gathers the copies of each message, and decides which messages were recovered.
+// Gathers the copies of each message, and has their vote judged.
 import ./bits { Bits, number_at }
-import ./checksum { Checksum, holds, is_long_crc }
+import ./checksum { is_long_crc }
 import ./field { number_in }
 import ./hearing { Hearing }
+import ./judging { Outcome, is_outcome_of, light_damage }
 import ./layout { Kind, Layout, Window, heard_together, within_window }
 import ./receptions { Reception }
-import ./vote
 
 part message_rules, proofs/messages
-
-// Two strings of bits that differ in no more places than this are taken for one message and a
-// damaged copy of it, when there is reason to ask.
-pub const light_damage = 3
 
 pub data Message {
   kind: Size,               // its index in the layout
@@ -23,18 +19,6 @@ pub data Message {
 
 // What a message is called in the output.
 pub data Title { kind: Size, name: List<i128>, heard: Moment? }
-
-pub type Outcome = recovered(Recovered) | lost(Loss)
-
-pub data Recovered { bits: Bits, broken_ties: Size }
-
-pub type Loss =
-  | tied(ties: Size)
-  | fails_checksum
-  | too_few_copies(needed: Int)
-  | too_unlike(ties: Size)
-  | reused_identity(winner: Bits)
-  | tipped(winner: Bits)
 
 pub data Gathered {
   messages: List<Message> = [],
@@ -196,7 +180,8 @@ fn Message.of(layout: Layout, index: Size, take copies: List<Reception>) -> Mess
   prove unpadded == without_padding(kind, copies)
   is_drawn_out =
     not within_window(layout.window, copies[0].heard(), copies[copies.size - 1].heard())
-  outcome = decide(kind, unpadded, layout.min_copies else kind.copies_to_confirm(), is_drawn_out)
+  outcome =
+    judging.decide(kind, unpadded, layout.min_copies else kind.copies_to_confirm(), is_drawn_out)
   Message {
     kind: index,
     name,
@@ -212,18 +197,18 @@ fn hearing_of(copies: [Reception], outcome: Outcome, window: Window) -> Hearing?
   claim is_hearing_of(result, copies, outcome, window)
 
   if not window.needs_times() { return none }
-  has_close = copies.any(one => outcome.is_close_to(one))
-  Hearing.of(copies.filter_map(one => if not has_close or outcome.is_close_to(one) {
+  has_close = copies.any(one => is_close(outcome, one))
+  Hearing.of(copies.filter_map(one => if not has_close or is_close(outcome, one) {
     one.heard()
   } else {
     none
   }))
 }
 
-fn Outcome.is_close_to(self, one: Reception) -> Bool {
-  claim result == is_near(self, one)
+fn is_close(outcome: Outcome, one: Reception) -> Bool {
+  claim result == is_near(outcome, one)
 
-  self is :recovered(recovered) and bits.distance(recovered.bits, one.bits) <= light_damage
+  outcome is :recovered(recovered) and bits.distance(recovered.bits, one.bits) <= light_damage
 }
 
 // What the layout's `animal` field holds. Only deployments say which animal wore the collar.
@@ -232,106 +217,3 @@ pub fn Message.collar(self) -> i128 { @name[0] }
 pub fn Message.heard(self) -> Moment? { @hearing?.middle }
 
 pub fn Message.title(self) -> Title { Title { kind: @kind, name: @name, heard: @heard() } }
-
-fn decide(kind: Kind, copies: [Bits], min_copies: Int, is_drawn_out: Bool) -> Outcome {
-  claim is_outcome_of(result, kind, copies, min_copies)
-
-  match vote.settle(copies, kind.size, kind.checksum) {
-    :tied(ties) => :lost(:tied(ties))
-    :fails_checksum => :lost(:fails_checksum)
-    :settled(_, _) if copies.size < min_copies => :lost(:too_few_copies(min_copies))
-    :settled(bits, _) if has_rival(kind, copies, bits) => :lost(:reused_identity(bits))
-    :settled(bits, _) if is_drawn_out and has_outsiders(copies, bits) =>
-      :lost(:reused_identity(bits))
-    :settled(bits, _) if was_tipped(kind, copies, bits) => :lost(:tipped(bits))
-    :settled(bits, ties) if is_coincidence(kind, copies, bits, ties) => :lost(:too_unlike(ties))
-    :settled(bits, broken_ties) => :recovered(Recovered { bits, broken_ties })
-  }
-}
-
-// Whether the vote overruled what looks like a sound message of its own, as it does when a collar's
-// counter comes round again. The winner would then be given the other message's offsets.
-fn has_rival(kind: Kind, copies: [Bits], winner: Bits) -> Bool {
-  claim if result {
-    any version in copies { bits.differences(winner, version) > 3 }
-  }
-
-  claim if kind.checksum is some(rule) and not result {
-    every version in copies { not is_own_message(rule, version, winner) }
-  }
-
-  outsiders = copies.filter(version => bits.distance(winner, version) > light_damage)
-  if kind.checksum is some(rule) and outsiders.any(version => vouches_for(rule, version, winner)) {
-    return true
-  }
-
-  var counts = Map<Bits, Int>()
-  for version in outsiders { counts.increment(version) }
-  if counts.any((version, count) => count >= 2 and kind.passes_checksum(version)) { return true }
-
-  // None of its copies has to be whole. If the winner is a mix of two messages, the outsiders have
-  // copies of both, so those that are like the farthest one also get a vote to themselves.
-  farthest = outsiders.max_by(version => bits.distance(winner, version)) else return false
-  alike = outsiders.filter(version => bits.distance(farthest, version) <= 2 * light_damage)
-  agree_on_another(kind, outsiders, winner) or agree_on_another(kind, alike, winner)
-}
-
-// Whether the checksum shows that one copy isn't just the winner with damage. It can't tell for the
-// bits that it leaves out.
-fn vouches_for(rule: Checksum, version: Bits, winner: Bits) -> Bool {
-  claim result == is_own_message(rule, version, winner)
-
-  if rule.stored.width < 8 or not rule.passes(version) { return false }
-  covered = Set.of(rule.covered)
-  var differences = 0
-  for position, bit in winner {
-    is_checked = covered.has(position) or rule.stored.start <= position < rule.stored.end()
-    differences += Int(is_checked and bit != version[position])
-  }
-
-  differences > light_damage
-}
-
-// Whether these copies' own vote gives a message that two of them are close to, and the winner
-// isn't.
-fn agree_on_another(kind: Kind, copies: [Bits], winner: Bits) -> Bool {
-  if copies.size < 2 { return false }
-  :settled(rival, _) = vote.settle(copies, kind.size, kind.checksum) else return false
-  bits.distance(winner, rival) > light_damage
-    and copies.count(version => bits.distance(rival, version) <= light_damage) >= 2
-}
-
-// A message's own copies are all heard within a window. If they took longer, a stray may have
-// joined two rounds of a number, and the loser's copies and that stray are then both far from the
-// winner.
-fn has_outsiders(copies: [Bits], winner: Bits) -> Bool {
-  copies.count(version => bits.distance(winner, version) > light_damage) >= 2
-}
-
-// Whether some bit was decided by a minority of copies that look nothing like the winner. Two
-// strays that weren't recognized can side with one damaged copy, and a weak checksum often misses
-// that.
-fn was_tipped(kind: Kind, copies: [Bits], winner: Bits) -> Bool {
-  if kind.is_self_checking() { return false }
-  limit = max(2 * light_damage, winner.size / 8)
-  foreign = copies.count(version => bits.distance(winner, version) > limit)
-  if foreign == 0 or 2 * foreign > copies.size { return false }
-
-  alike = copies.filter(version => bits.distance(winner, version) <= limit)
-  for position, bit in winner {
-    if 2 * alike.count(version => version[position] == bit) <= alike.size { return true }
-  }
-
-  false
-}
-
-// Whether a broken tie is likely to be a mix of different messages. Each tied bit uses up one bit
-// of the checksum, so with 16 of them a 16-bit CRC finds an answer in any two receptions. When the
-// ties are many and leave less than a byte of it, the answer also has to be close to something that
-// arrived.
-fn is_coincidence(kind: Kind, copies: [Bits], answer: Bits, ties: Size) -> Bool {
-  checksum = kind.checksum else return false
-  ties > 2 * light_damage
-    and checksum.stored.width - ties < 8
-    and copies.all(version => bits.distance(answer, version) > light_damage)
-}

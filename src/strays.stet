@@ -7,10 +7,11 @@
 import time { Timestamp }
 import ./bits { Bits, distance }
 import ./hearing { around, time_order }
+import ./judging { light_damage }
 import ./layout { Layout, within_window }
 import ./messages {
   Gathered, Message, Title, are_all_apart, are_apart, is_made_from, how_many, how_many_voted,
-  is_voted, light_damage,
+  is_voted,
 }
 import ./receptions { Reception }
 
@@ -165,7 +166,7 @@ fn stray_sources(layout: Layout, originals: Originals, message: Message) -> List
 
     // No original is nearer than one bit, which spares most copies the search.
     if not is_echo and winner is not none and is_at_home(own, 1, winner, versions) { return none }
-    if kind.is_self_checking() and kind.passes_checksum(own) { return none }
+    if kind.has_strong_checksum() and kind.passes_checksum(own) { return none }
     original = try resembled(layout, originals, reception)
     gap = distance(original.bits, reception.bits)
     if is_echo or not is_at_home(own, gap, winner, versions) { original } else { none }
@@ -182,7 +183,7 @@ fn stray_sources(layout: Layout, originals: Originals, message: Message) -> List
     is_whole = resembling[original.title] == message.copies.size
     if is_whole and stands_against(layout, message, original) { return none }
 
-    is_vouched_for = layout.kinds[original.title.kind].is_self_checking()
+    is_vouched_for = layout.kinds[original.title.kind].has_strong_checksum()
     if is_vouched_for or resembling[original.title] <= original.copies {
       original.title
     } else {
@@ -195,7 +196,9 @@ fn stray_sources(layout: Layout, originals: Originals, message: Message) -> List
 // animal at rest really does send messages that differ only in their numbers.
 fn stands_against(layout: Layout, message: Message, original: Original) -> Bool {
   copies = message.copies.size
-  copies >= 3 and original.copies < 4 * copies and not layout.kinds[message.kind].is_self_checking()
+  copies >= 3
+    and original.copies < 4 * copies
+    and not layout.kinds[message.kind].has_strong_checksum()
 }
 
 // A disputed winner counts too, since the copies that dispute it may turn out to be strays.
@@ -259,7 +262,7 @@ fn is_at_home(own: [Bool], gap: Int, winner: Bits?, versions: Set<Bits>) -> Bool
 // How their ties were broken is left out, since a checksum picks whichever answer hides the flip.
 fn echoes(layout: Layout, originals: Originals, message: Message, winner: Bits) -> Bool {
   was_tied = message.outcome is :recovered(recovered) and recovered.broken_ties > 0
-  if layout.kinds[message.kind].is_self_checking() and not was_tied { return false }
+  if layout.kinds[message.kind].has_strong_checksum() and not was_tied { return false }
 
   padding = message.copies[0].bits[winner.size..]
   voted = Reception { bits: winner + padding, time: message.heard().map(at => Timestamp.of(at)) }
