@@ -74,11 +74,13 @@ pub fn Kind.identity(self, message: [Bool]) -> Bits {
 
 pub fn Kind.passes_checksum(self, message: [Bool]) -> Bool { @checksum?.passes(message) else true }
 
+const min_strong_width = 8
+
 // Whether one copy that passes the checksum is good evidence that the message was sent. Heavy
 // damage seldom passes a byte or more that covers every field, and light damage has to fail it too.
 pub fn Kind.has_strong_checksum(self) -> Bool {
   checksum = @checksum else return false
-  checksum.stored.width >= 8
+  checksum.stored.width >= min_strong_width
     and checksum.covered.size + checksum.stored.width == @size
     and checksum.catches_pairs()
 }

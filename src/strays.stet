@@ -172,7 +172,7 @@ fn stray_sources(layout: Layout, originals: Originals, message: Message) -> List
     if is_echo or not is_at_home(own, gap, winner, versions) { original } else { none }
   })
 
-  // If they outnumber what they resemble, it may be the stray, unless its checksum vouches for it.
+  // If they outnumber what they resemble, it may be the stray, unless its checksum is strong.
   var resembling = Map<Title, Int>()
   for source in sources {
     if source is some(original) { resembling.increment(original.title) }
@@ -183,12 +183,8 @@ fn stray_sources(layout: Layout, originals: Originals, message: Message) -> List
     is_whole = resembling[original.title] == message.copies.size
     if is_whole and stands_against(layout, message, original) { return none }
 
-    is_vouched_for = layout.kinds[original.title.kind].has_strong_checksum()
-    if is_vouched_for or resembling[original.title] <= original.copies {
-      original.title
-    } else {
-      none
-    }
+    is_strong = layout.kinds[original.title.kind].has_strong_checksum()
+    if is_strong or resembling[original.title] <= original.copies { original.title } else { none }
   })
 }
 
