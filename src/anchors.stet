@@ -1,10 +1,27 @@
 // Finds the anchor that an offset counts from, or says why there is none to trust.
+import ./field { Field, number_in }
 import ./hearing { Hearing, are_spread_out, heard_wholly_together }
 import ./layout { Window, heard_together, within_window }
+import ./messages { Message }
 import ./position { Position }
 
 // What an offset calls its anchor: the collar, and the values of the fields in its `from` line.
 pub data AnchorKey { collar: i128, values: List<i128> }
+
+pub spec fn numbers_in(fields: [Field], bits: [Bool]) -> [Int] {
+  fields.map(field => number_in(field, bits))
+}
+
+pub spec fn is_key(key: AnchorKey, message: Message, fields: [Field], bits: [Bool]) -> Bool {
+  message.name.first() == key.collar and numbers_in(fields, bits) == key.values
+}
+
+// Reads the key from the bits of an offset or an anchor, given its side of the `from` line.
+pub fn key_in(message: Message, fields: [Field], bits: [Bool]) -> AnchorKey {
+  claim is_key(result, message, fields, bits)
+
+  AnchorKey { collar: message.collar(), values: fields.map(field => field.count(bits)) }
+}
 
 // An anchor message that an offset might mean.
 pub data Candidate {

@@ -1,4 +1,4 @@
-// When a message was heard.
+// When a message was heard, and how to find what was heard near that time.
 import ./layout { Window, heard_together }
 
 pub data Hearing { first: Moment, middle: Moment, last: Moment } where first <= last
@@ -26,8 +26,7 @@ pub fn are_spread_out(one: Hearing?, other: Hearing?, window: Window) -> Bool {
   a.last - b.first > limit or b.last - a.first > limit
 }
 
-// The key to sort by for `around`.
-pub fn time_order(heard: Moment?) -> Moment { heard else Moment.epoch() }
+fn time_order(heard: Moment?) -> Moment { heard else Moment.epoch() }
 
 pub spec fn is_by_time<T>(items: [T], time_of: fn(T) -> Moment?) -> Bool {
   every j in 0..items.size {
@@ -35,6 +34,32 @@ pub spec fn is_by_time<T>(items: [T], time_of: fn(T) -> Moment?) -> Bool {
       time_order(time_of(items[i])) <= time_order(time_of(items[j]))
     }
   }
+}
+
+// Files the items under their keys, each in the time order that `around` needs.
+pub fn by_key_and_time<T: Equal + Copy, K: Key + Copy + Owned>(
+  take items: List<T>,
+  key_of: fn(T) -> K,
+  time_of: fn(T) -> Moment?,
+) -> Map<K, List<T>> {
+  claim every item in old items { (result.get(key_of(item)) else []).has(item) }
+  claim every key, rounds in result {
+    is_by_time(rounds, time_of)
+      and every item in rounds { key_of(item) == key and (old items).has(item) }
+  }
+
+  var by_key = Map<K, List<T>>()
+  for done, item in take items {
+    invariant every one in (old items)[..done] { (by_key.get(key_of(one)) else []).has(one) }
+    invariant every key, rounds in by_key {
+      every one in rounds { key_of(one) == key and (old items).has(one) }
+    }
+
+    by_key.get_or_insert(key_of(item), []).push(item)
+  }
+
+  for _, edit rounds in by_key { rounds.sort_by(item => time_order(time_of(item))) }
+  by_key
 }
 
 // Narrows sorted items to those that may have been heard within the window, by binary search. A

@@ -2,16 +2,17 @@
 //
 // An offset whose own anchor was never heard would then take another round's, and nothing about
 // those two messages shows it. So the evidence is taken from all of the collar's anchors.
-import ./anchors { AnchorKey }
+import ./anchors { AnchorKey, key_in }
 import ./field { number_in }
-import ./hearing { around, is_by_time, time_order }
+import ./hearing { around, by_key_and_time, is_by_time }
 import ./layout { Layout, Link, Window, heard_together, within_window }
 import ./messages { Message }
 
 // All of one collar's anchors of one kind.
 pub data Series { collar: i128, kind: Size }
 
-// One use of a number. `message` is an index into the messages, and `key` is as `key_of` gives it.
+// One use of a number. `message` is an index into the messages, and only a recovered anchor of
+// the link's kind has a `key`.
 data Round { message: Size, key: AnchorKey?, heard: Moment? }
 
 // Heavy damage can mimic reuse in an anchor or two.
@@ -70,7 +71,7 @@ fn shared_by(link: Link, window: Window, messages: [Message]) -> List<Bool> {
 
   all = List.filled_by(messages.size, index => Round {
     message: index,
-    key: key_of(link, messages[index]),
+    key: recovered_key(link, messages[index]),
     heard: messages[index].heard(),
   })
 
@@ -95,25 +96,17 @@ fn collisions(all: [Round], window: Window) -> List<Bool> {
     result[index] == (all.count(other => collide(round, other, window)) >= 2)
   }
 
-  by_key = by_key_and_time(all.filter(round => round.key is not none))
+  by_key = by_key_and_time(
+    all.filter(round => round.key is not none),
+    round => round.key,
+    round => round.heard,
+  )
   found = all.map(round => has_neighbor(by_key.get(round.key) else [], round, window))
   prove every index, round in all {
     found[index] == any other in all { other.message != index and collide(round, other, window) }
   }
 
   found
-}
-
-fn by_key_and_time(all: [Round]) -> Map<AnchorKey?, List<Round>> {
-  claim every round in all { (result.get(round.key) else []).has(round) }
-  claim every key, rounds in result {
-    is_by_time(rounds, round => round.heard)
-      and every round in rounds { round.key == key and all.has(round) }
-  }
-
-  var by_key = all.group_by(round => round.key)
-  for _, edit rounds in by_key { rounds.sort_by(round => time_order(round.heard)) }
-  by_key
 }
 
 // Whether another of the rounds was heard within any window of this one.
@@ -128,13 +121,10 @@ fn has_neighbor(rounds: [Round], own: Round, window: Window) -> Bool {
 }
 
 // Returns none unless the message is a recovered anchor of the link's kind.
-fn key_of(link: Link, message: Message) -> AnchorKey? {
+fn recovered_key(link: Link, message: Message) -> AnchorKey? {
   if message.kind != link.anchor { return none }
   :recovered(recovered) = message.outcome else return none
-  AnchorKey {
-    collar: message.collar(),
-    values: link.anchor_fields.map(field => field.count(recovered.bits)),
-  }
+  key_in(message, link.anchor_fields, recovered.bits)
 }
 
 // Whether three of the collar's anchors of the kind show reuse, and the layout doesn't say `window

@@ -6,7 +6,7 @@
 // its vote, but can't add a wrong one.
 import time { Timestamp }
 import ./bits { Bits, distance }
-import ./hearing { around, time_order }
+import ./hearing { around, by_key_and_time }
 import ./judging { light_damage }
 import ./layout { Layout, within_window }
 import ./messages {
@@ -32,11 +32,13 @@ pub spec fn Sifted.counted(self, which: Reception?) -> Int {
 }
 
 // A confirmed message, of which a reception may be a damaged copy.
-data Original { title: Title, bits: Bits, copies: Size }
+data Original { identity: Identity, title: Title, bits: Bits, copies: Size }
 
-// The originals, by their kind and identifying bits, and then in the order in which they were
-// heard.
-type Originals = Map<(Size, Bits), List<Original>>
+// A kind, and its identifying bits.
+type Identity = (Size, Bits)
+
+// Those with one identity are in the order in which they were heard.
+type Originals = Map<Identity, List<Original>>
 
 // Noisy seasons need just a few passes. The limit keeps a contrived chain of strays from taking
 // time that grows as the square of its length.
@@ -208,16 +210,18 @@ fn confirmed_winner(layout: Layout, message: Message) -> Bits? {
 }
 
 fn find_originals(layout: Layout, all: [Message]) -> Originals {
-  var originals = Originals()
-  for message in all {
-    winner = confirmed_winner(layout, message) else continue
-    identity = layout.kinds[message.kind].identity(winner)
-    original = Original { title: message.title(), bits: winner, copies: message.copies.size }
-    originals.get_or_insert((message.kind, identity), []).push(original)
-  }
+  confirmed = all.filter_map(message => Original.of(layout, message))
+  by_key_and_time(confirmed, original => original.identity, original => original.title.heard)
+}
 
-  for _, edit rounds in originals { rounds.sort_by(original => time_order(original.title.heard)) }
-  originals
+fn Original.of(layout: Layout, message: Message) -> Original? {
+  winner = try confirmed_winner(layout, message)
+  Original {
+    identity: (message.kind, layout.kinds[message.kind].identity(winner)),
+    title: message.title(),
+    bits: winner,
+    copies: message.copies.size,
+  }
 }
 
 // Returns the nearest original that differs from the reception in one identifying bit, and only by
@@ -226,7 +230,7 @@ fn resembled(layout: Layout, originals: Originals, reception: Reception) -> Orig
   var near = List<Original>()
   for index, kind in layout.kinds {
     if not kind.fits(reception.bits.size) { continue }
-    var key: (Size, Bits) = (index, kind.identity(reception.bits))
+    var key: Identity = (index, kind.identity(reception.bits))
     for position in 0..kind.identifying.size {
       key.1[position] = not key.1[position]
       rounds = originals.get(key) else []

@@ -44,10 +44,6 @@ spec fn anchor_place(layout: Layout, anchor: Message) -> Place? {
   plus_fields(start_of(layout.epoch), fields, recovered.bits)
 }
 
-spec fn numbers_in(fields: [Field], bits: [Bool]) -> [Int] {
-  fields.map(field => number_in(field, bits))
-}
-
 // Whether the message is an anchor with these numbers. A lost one has the numbers of all its
 // copies.
 spec fn has_numbers(anchor: Message, link: Link, numbers: [Int]) -> Bool {
@@ -130,10 +126,6 @@ spec fn is_rightly_withheld(layout: Layout, messages: [Message], withheld: Withh
       and anchor_place(layout, messages[anchor]) is not none
       and is_in_doubt(layout, messages, messages[anchor])
   }
-}
-
-spec fn is_key(key: AnchorKey, message: Message, fields: [Field], bits: [Bool]) -> Bool {
-  message.name.first() == key.collar and numbers_in(fields, bits) == key.values
 }
 
 spec fn has_trouble(

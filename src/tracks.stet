@@ -1,7 +1,6 @@
 // Turns recovered messages into each collar's positions.
-import ./anchors { Anchor, AnchorKey, Candidate, Trouble }
-import ./field { Field, number_in }
-import ./hearing { around, heard_wholly_together, is_by_time, time_order }
+import ./anchors { Anchor, AnchorKey, Candidate, Trouble, is_key, key_in, numbers_in }
+import ./hearing { around, by_key_and_time, heard_wholly_together, is_by_time }
 import ./layout { Layout, Link, PositionFields, heard_together }
 import ./messages { Message }
 import ./position { Flaw, Place, Position, has_fix, locate, plus_fields, start_of }
@@ -160,22 +159,7 @@ fn find_anchor(
 fn index_anchors(layout: Layout, messages: [Message], link: Link) -> ByKey {
   claim is_index(result, layout, messages, link)
 
-  by_key_and_time(candidates(layout, messages, link))
-}
-
-fn by_key_and_time(all: [Candidate]) -> ByKey {
-  claim every candidate in all { (result.get(candidate.key) else []).has(candidate) }
-  claim every key, rounds in result {
-    is_by_time(rounds, candidate => candidate.hearing?.middle)
-      and every candidate in rounds { candidate.key == key and all.has(candidate) }
-  }
-
-  var by_key = all.group_by(candidate => candidate.key)
-  for _, edit rounds in by_key {
-    rounds.sort_by(candidate => time_order(candidate.hearing?.middle))
-  }
-
-  by_key
+  by_key_and_time(candidates(layout, messages, link), one => one.key, one => one.hearing?.middle)
 }
 
 fn candidates(layout: Layout, messages: [Message], link: Link) -> List<Candidate> {
@@ -224,10 +208,4 @@ fn keys_of(anchor: Message, link: Link) -> List<AnchorKey> {
     :lost(_) =>
       Set.of(anchor.copies.map(version => key_in(anchor, link.anchor_fields, version.bits))).keys()
   }
-}
-
-fn key_in(message: Message, fields: [Field], bits: [Bool]) -> AnchorKey {
-  claim is_key(result, message, fields, bits)
-
-  AnchorKey { collar: message.collar(), values: fields.map(field => field.count(bits)) }
 }
