@@ -2,6 +2,7 @@ import random
 import ./notation
 import ./receptions
 import ./samples { Check, Collar, as_lines, flip, heard_on }
+import ./bits
 
 const checked = Collar {}
 const unchecked = Collar { check: none }
