@@ -1,4 +1,15 @@
-import ./bits { from_hex }
+import ./bits { Bits, from_hex }
+
+// Gives the message its checksum. If that comes last, the message may end before it.
+pub fn sealed(take message: Bits, checksum: Checksum) -> Bits {
+  message.grow_to(checksum.stored.end(), false)
+  value = checksum.compute(message)
+  for position in checksum.stored.positions() {
+    message[position] = ((value >> (checksum.stored.end() - 1 - position)) & 1) == 1
+  }
+
+  message
+}
 
 // Catalogs of CRCs give each one's value for the text 123456789.
 fn check_value(width: Width, method: Method, init: u64 = 0, xorout: u64 = 0) -> u64 {

@@ -1,4 +1,4 @@
-fn worn(animal: Str, collar: Int, start: Int, end: Int?) -> Deployment {
+pub fn worn(animal: Str, collar: Int, start: Int, end: Int?) -> Deployment {
   Deployment { animal, collar, start, end: end.map(when => Time(when)) }
 }
 

@@ -1,4 +1,5 @@
 import random
+import ./checksum { sealed }
 import ./messages { gathered, outcomes }
 import ./notation
 import ./samples { Check, Collar, flip, heard_on }
@@ -20,12 +21,6 @@ fn random_checksum_line(edit rng: random.Rng) -> Text {
   word = if rng.chance(0.5) { width } else { 1 + rng.below(width) }
   lines = ["crc {width} poly {poly}", "xor {width} word {word}", "sum {width} word {word}"]
   "checksum {lines[rng.below(3)]}"
-}
-
-fn with_checksum(rule: Checksum, take fields: Bits) -> Bits {
-  value = rule.compute(fields)
-  for shift in reverse 0..rule.stored.width { fields.push(((value >> shift) & 1) == 1) }
-  fields
 }
 
 // What share of the ways to flip two of the message's bits its checksum lets through.
@@ -73,7 +68,7 @@ test "a lone copy is only believed if two flipped bits seldom get past its check
   layout = notation.parse(unchecked.layout_text().replace("lon 26 signed", "lon 26\n{line} #"))
   rule = layout.kinds[0].checksum else panic("it has one")
   fields = unchecked.fix(1, 60, rng.below(9_000_000), rng.below(18_000_000))
-  sent = with_checksum(rule, bits.from_hex(fields) else panic("that's hex"))
+  sent = sealed(bits.from_hex(fields) else panic("that's hex"), rule)
   hex = bits.to_hex(sent)
   expect outcomes(layout, [hex, hex]) == [hex]
   if outcomes(layout, [hex]) == [hex] {
@@ -111,8 +106,7 @@ test "one sound copy is a rival just if a byte of checksum covers over 3 of its 
 
     fix = unchecked.fix(1, rng.below(1 << 21), rng.below(9_000_000), rng.below(18_000_000))
     other = flip(fix, rng.sample(List.filled_by(72, at => 16 + at), rng.below(9)))
-    rounds =
-      [fix, other].map(hex => with_checksum(rule, bits.from_hex(hex) else panic("that's hex")))
+    rounds = [fix, other].map(hex => sealed(bits.from_hex(hex) else panic("that's hex"), rule))
     covered = List
       .filled_by(rounds[0].size, at => at)
       .count(at => rounds[0][at] != rounds[1][at] and (from.1 <= at < to.2 or at >= 88))

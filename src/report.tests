@@ -1,123 +1,10 @@
-// Whole seasons, checked against where the simulated animals really went.
+// Repeated lines, deployments and duplicates, over whole seasons.
 import random
 import time
 import ./deployments_file
 import ./notation
 import ./samples { Collar, as_lines, crc16_if, flip }
-
-// A message that a collar sent. `place` is how its row in the track begins.
-data Sent { hex: Text, place: Text, anchor: Int?, identifying_bits: Int }
-
-type Coordinate = Decimal(5)
-
-fn place(id: Int, minutes: Int, lat: Int, lon: Int) -> Text {
-  start = time.parse("2026-01-01T00:00:00Z") else panic("that's a time")
-  degrees = [lat, lon].map(units => Coordinate.units(units).text().without_trailing_zeros())
-  "{id},{time.format(start + 1m * minutes).replace(".000", "")},{degrees.join(",")}"
-}
-
-// The messages are in track order. Their numbers are shuffled, so that only the times give that.
-fn season(edit rng: random.Rng, has_checksum: Bool) -> List<Sent> {
-  var sent = List<Sent>()
-  for id in [2, 3, 10] {
-    collar = Collar { id, check: crc16_if(has_checksum) }
-    var numbers: List<Int> = [0, 1, 2, 3]
-    rng.shuffle(edit numbers)
-    for turn, number in numbers {
-      minutes = 1000 * turn + rng.below(500)
-      lat = rng.below(16_000_000) - 8_000_000
-      lon = rng.below(34_000_000) - 17_000_000
-      anchor = sent.size
-      hex = collar.fix(number, minutes, lat, lon)
-      sent.push(Sent {
-        hex,
-        place: place(id, minutes, lat, lon),
-        anchor: none,
-        identifying_bits: 16,
-      })
-
-      for index in 0..2 {
-        later = 100 * index + 1 + rng.below(90)
-        north = rng.below(4000) - 2000
-        east = rng.below(4000) - 2000
-        sent.push(Sent {
-          hex: collar.step(number, 1 - index, later, north, east),
-          place: place(id, minutes + later, lat + north, lon + east),
-          anchor,
-          identifying_bits: 20,
-        })
-      }
-    }
-  }
-
-  sent
-}
-
-fn places(made: Report) -> List<Text> {
-  made.track.lines()[1..].map(row => row.split(',').list()[..4].join(","))
-}
-
-// The numbers in the line of totals that begins with `name`.
-fn total(made: Report, name: Str) -> List<Int> {
-  line = made.account.lines().first_where(line => line.starts_with(name)) else panic("it's printed")
-  line.words().filter_map(word => word.to_int())
-}
-
-test "the track is every true position whose message and anchor can be recovered" (
-  seed: u32,
-  has_checksum: Bool,
-) {
-  var rng = random.new(seed)
-  sent = season(edit rng, has_checksum)
-  var lines = List<Text>(), recovered = List<Bool>()
-  for message in sent {
-    // Each copy has a different bit wrong, so one copy is of no use, and two are tied.
-    positions =
-      List.filled_by(message.hex.size * 4, at => at).filter(at => at >= message.identifying_bits)
-    copies = rng.below(5)
-    for position in rng.sample(positions, copies) { lines.push(flip(message.hex, [position])) }
-    recovered.push(copies >= 3 or (copies == 2 and has_checksum))
-  }
-
-  var expected = List<Text>(), withheld = 0
-  for index, message in sent {
-    if not recovered[index] { continue }
-    if recovered[message.anchor else index] { expected.push(message.place) } else { withheld += 1 }
-  }
-
-  rng.shuffle(edit lines)
-  made = make(Collar { check: crc16_if(has_checksum) }.layout(), as_lines(lines))
-  expect places(made) == expected
-  expect made.account.lines().count(line => line.starts_with("withheld step")) == withheld
-}
-
-// Here the bits that identify a copy are flipped too. No checksum rules out every false position,
-// so these are fixed seasons, in which there is none.
-test "damage to identities gives no false position, and every reception is accounted for" {
-  seed = each(0..100)
-  var rng = random.new(seed)
-  sent = season(edit rng, true)
-  var lines: List<Text> = ["not hex", "FF"]
-  for message in sent {
-    for _ in 0..rng.below(4) {
-      flips: List<Int> = if rng.chance(0.5) { [] } else { [rng.below(32)] }
-      lines.push(flip(message.hex, flips))
-    }
-  }
-
-  layout = Collar {}.layout()
-  made = make(layout, as_lines(lines))
-  expect places(made).all(found => sent.any(message => message.place == found))
-  expect total(made, "receptions:").sum() == lines.size
-  expect total(made, "positions:").sum() == total(made, "messages:")[0]
-
-  entries = made.account.lines()
-  expect entries.count(line => line.starts_with("lost ")) == total(made, "messages:")[1]
-  expect entries.count(line => line.starts_with("stray ")) == total(made, "receptions:")[1]
-
-  rng.shuffle(edit lines)
-  expect make(layout, as_lines(lines)) == made
-}
+import ./simulation { places, season, total }
 
 // A line for a reception that was heard some minutes into a day, in any of the ways to write it.
 fn spelled(edit rng: random.Rng, minute: Int, hex: Str) -> Text {
@@ -134,7 +21,9 @@ test "repeats of timed lines only change their own count, however they are writt
   has_window: Bool,
 ) {
   var rng = random.new(seed), first = List<Text>(), again = List<Text>()
-  for hex in season(edit rng, has_checksum).map(message => message.hex) + ["FF", "EE"] {
+  for hex in season(edit rng, Collar { check: crc16_if(has_checksum) }, mix: :plain)
+        .map(message => message.hex)
+      + ["FF", "EE"] {
     for minute in 0..rng.below(4) {
       damaged = flip(hex, List.filled_by(rng.below(3), _ => rng.below(4 * hex.size)))
       first.push(spelled(edit rng, minute, damaged))
@@ -149,8 +38,8 @@ test "repeats of timed lines only change their own count, however they are writt
   twice = make(layout, as_lines(first + again))
   expect twice.track == once.track
   expect without_count_of_repeats(twice) == without_count_of_repeats(once)
-  expect total(once, "receptions:").sum() == first.size
-  expect total(twice, "receptions:").sum() == first.size + again.size
+  expect total(once.account, "receptions:").sum() == first.size
+  expect total(twice.account, "receptions:").sum() == first.size + again.size
 }
 
 fn without_count_of_repeats(made: Report) -> List<Text> {
@@ -196,7 +85,7 @@ fn deployments_of(rows: [Fitting]) -> Deployments {
 test "deployments only share out the track's rows, in whatever order they are given" (seed: u32) {
   var rng = random.new(seed)
   layout = Collar {}.layout()
-  sent = season(edit rng, true)
+  sent = season(edit rng, Collar {}, mix: :plain)
   lines = as_lines(rng.sample(sent, 30).map(message => message.hex))
   plain = make(layout, lines)
   cells = plain.track.lines()[1..].map(row => row.split(',').map(cell => "{cell}"))
@@ -222,8 +111,7 @@ test "deployments only share out the track's rows, in whatever order they are gi
 
   before = plain.account.lines().map(line => "{line}")
   entries = before.size - 3
-  positions =
-    "positions: {listed.size} placed, {total(plain, "positions:")[1] + withheld.size} withheld"
+  positions = "positions: {listed.size} placed, {total(plain.account, "positions:")[1] + withheld.size} withheld"
   expect made.account.lines().map(line => "{line}")
     == before[..entries] + withheld + summaries + before[entries..entries + 2] + [positions]
 
@@ -239,7 +127,7 @@ test "a position goes by its exact time, and not by the one that's printed" {
     Fitting { animal: "Bo", collar: 7, start: change, end: "" },
   ]
   lines = as_lines([Collar {}.fix(1, 1, 100_000, 0), Collar {}.fix(2, 2, 200_000, 0)])
-  expect places(make(layout, lines, deployments_of(rows)))
+  expect places(make(layout, lines, deployments_of(rows)).track)
     == ["Ada,2026-01-01T00:00:00Z,1,0", "Bo,2026-01-01T00:00:00Z,2,0"]
 }
 
@@ -372,8 +260,7 @@ test "dropping duplicates gives the track that's weeded by hand, in any order of
   summaries = fitted.filter(_ => has_deployments).map(fitting => fitting.summary(kept))
   before = plain.account.lines().map(line => "{line}")
   entries = before.size - 3 - summaries.size
-  positions =
-    "positions: {kept.size} placed, {total(plain, "positions:")[1] + withheld.size} withheld"
+  positions = "positions: {kept.size} placed, {total(plain.account, "positions:")[1] + withheld.size} withheld"
 
   account = before[..entries] + withheld + summaries + before.last_items(3)[..2] + [positions]
 
@@ -403,7 +290,7 @@ test "duplicates go by the times that are printed, which are rounded down" {
   lines = [(1, 999_999), (2, 0), (3, 1_000_000)].map(
     ((number, nanos)) => Collar {}.fix(number, nanos, number, 0)
   )
-  expect places(make(layout, as_lines(lines), no_duplicates: true))
+  expect places(make(layout, as_lines(lines), no_duplicates: true).track)
     == ["7,{epoch}T00:00:00Z,0.00001,0", "7,{next},0.00003,0"]
 }
 
@@ -421,6 +308,6 @@ test "between two collars too, the earlier kind wins before the lower name" {
     second.fix(1, 0, 0, 0),
     second.step(1, 0, 19, 4, 0),
   ]
-  expect places(make(layout, as_lines(lines), deployments_of(rows), no_duplicates: true))
+  expect places(make(layout, as_lines(lines), deployments_of(rows), no_duplicates: true).track)
     == ["Ada,{fitted},0.00004,0"]
 }

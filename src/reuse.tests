@@ -2,9 +2,7 @@ import random
 import ./notation
 import ./report
 import ./samples { Collar, as_lines, flip, heard_on }
-
-// A row's animal, time and place.
-fn sighting(row: Str) -> Text { row.split(',').list()[..4].join(",") }
+import ./simulation { sighting }
 
 fn sightings(layout: Layout, lines: [Text]) -> List<Text> {
   report.make(layout, as_lines(lines)).track.lines()[1..].map(row => sighting(row))

@@ -1,108 +1,65 @@
-// Seasons with every kind of message, in which the whole track and the whole account are foretold.
+// Whole seasons, checked against where the simulated animals really went.
 import random
-import time
 import ./report
 import ./samples { Check, Collar, as_lines, crc16_if, flip }
-
-const window_minutes = 2 * 24 * 60
-
-// Where the animal was, in hundred-thousandths of a degree.
-data Visit { minutes: Int, lat: Int, lon: Int }
-
-data Sent {
-  animal: Int,
-  name: Text,
-  hex: Text,
-  identifying_bits: Int,
-  visits: List<Visit?>,  // none where the collar got no fix
-  anchor: Int?,          // for an offset, its anchor's index in the season
-  first_heard: Int,      // in minutes. Every copy is heard within a window of this.
+import ./simulation {
+  Sent, place, places, season, sighting, time_text, total, true_places, window_minutes,
 }
 
-// Each animal uses its four numbers once in every round, in a shuffled order. A number comes round
-// again as soon as README.md allows.
-fn season(edit rng: random.Rng, model: Collar, rounds: Int) -> List<Sent> {
-  var sent = List<Sent>()
-  for id in [2, 3, 10] {
-    var numbers: List<Int> = [0, 1, 2, 3]
-    rng.shuffle(edit numbers)
-    for round in 0..rounds {
-      for turn, number in numbers {
-        minutes = round * (2 * window_minutes + 1) + 1000 * turn
-        add_turn(edit sent, edit rng, Collar { ..model, id }, number, minutes)
-      }
+test "the track is every true position whose message and anchor can be recovered" (
+  seed: u32,
+  has_checksum: Bool,
+) {
+  var rng = random.new(seed)
+  sent = season(edit rng, Collar { check: crc16_if(has_checksum) }, mix: :plain)
+  var lines = List<Text>(), recovered = List<Bool>()
+  for message in sent {
+    // Each copy has a different bit wrong, so one copy is of no use, and two are tied.
+    positions =
+      List.filled_by(message.hex.size * 4, at => at).filter(at => at >= message.identifying_bits)
+    copies = rng.below(5)
+    for position in rng.sample(positions, copies) { lines.push(flip(message.hex, [position])) }
+    recovered.push(copies >= 3 or (copies == 2 and has_checksum))
+  }
+
+  var expected = List<Sent>(), withheld = 0
+  for index, message in sent {
+    if not recovered[index] { continue }
+    if recovered[message.anchor else index] { expected.push(message) } else { withheld += 1 }
+  }
+
+  rng.shuffle(edit lines)
+  made = report.make(Collar { check: crc16_if(has_checksum) }.layout(), as_lines(lines))
+  expect places(made.track) == true_places(expected)
+  expect made.account.lines().count(line => line.starts_with("withheld step")) == withheld
+}
+
+// Here the bits that identify a copy are flipped too. No checksum rules out every false position,
+// so these are fixed seasons, in which there is none.
+test "damage to identities gives no false position, and every reception is accounted for" {
+  seed = each(0..100)
+  var rng = random.new(seed)
+  sent = season(edit rng, Collar {}, mix: :plain)
+  var lines: List<Text> = ["not hex", "FF"]
+  for message in sent {
+    for _ in 0..rng.below(4) {
+      flips: List<Int> = if rng.chance(0.5) { [] } else { [rng.below(32)] }
+      lines.push(flip(message.hex, flips))
     }
   }
 
-  sent
-}
+  layout = Collar {}.layout()
+  made = report.make(layout, as_lines(lines))
+  expect Set.of(true_places(sent)).has_all(Set.of(places(made.track)))
+  expect total(made.account, "receptions:").sum() == lines.size
+  expect total(made.account, "positions:").sum() == total(made.account, "messages:")[0]
 
-// Six bits that all change when one bit of an identity does. The short messages carry them, since
-// look-alikes are taken for strays on purpose (NOTES.md), and strays.tests covers that.
-fn mark(identity: [Int]) -> Int {
-  63 * (identity.sum(part => part.to_radix(2, 8).count("1")) % 2)
-}
+  entries = made.account.lines()
+  expect entries.count(line => line.starts_with("lost ")) == total(made.account, "messages:")[1]
+  expect entries.count(line => line.starts_with("stray ")) == total(made.account, "receptions:")[1]
 
-// Adds an anchor, its two steps, its trail and a battery report.
-fn add_turn(edit sent: List<Sent>, edit rng: random.Rng, collar: Collar, number: Int, start: Int) {
-  minutes = start + rng.below(500)
-  lat = if rng.chance(0.1) { 0x1000000 } else { rng.below(16_000_000) - 8_000_000 }
-  lon = rng.below(34_000_000) - 17_000_000
-  anchor = sent.size
-  fix = Sent {
-    animal: collar.id,
-    name: "fix collar={collar.id} number={number}",
-    hex: collar.fix(number, minutes, lat, lon),
-    identifying_bits: 16,
-    visits: [if lat == 0x1000000 { none } else { Visit { minutes, lat, lon } }],
-    anchor: none,
-    first_heard: start,
-  }
-
-  sent.push(fix)
-  for index in 0..2 {
-    later = 100 * (1 - index) + 1 + rng.below(90)
-    north = rng.below(4000) - 2000
-    east = 64 * (rng.below(64) - 32) + mark([collar.id, number, index])
-    sent.push(Sent {
-      ..fix,
-      name: "step collar={collar.id} fix={number} index={index}",
-      hex: collar.step(number, index, later, north, east),
-      identifying_bits: 20,
-      visits: [Visit { minutes: minutes + later, lat: lat + north, lon: lon + east }],
-      anchor,
-    })
-  }
-
-  var legs = List<(Int, Int, Int)>(), visits = List<Visit?>()
-  for leg in 0..3 {
-    later = 100 * leg + 91 + rng.below(9)
-    north = if rng.chance(0.2) { 0x80 } else { rng.below(255) - 127 }
-    east = rng.below(256) - 128
-    legs.push((later, north, east))
-    visit = Visit { minutes: minutes + later, lat: lat + 10 * north, lon: lon + 10 * east }
-    visits.push(if north == 0x80 { none } else { visit })
-  }
-
-  trail_name = "trail collar={collar.id} from={number}"
-  sent.push(Sent { ..fix, name: trail_name, hex: collar.trail(number, legs), visits, anchor })
-  battery_name = "battery collar={collar.id} day={number}"
-  battery = collar.battery(number, mark([collar.id, number]))
-  sent.push(Sent { ..fix, name: battery_name, hex: battery, visits: [] })
-}
-
-fn time_text(minutes: Int) -> Text {
-  start = time.parse("2026-01-01T00:00:00Z") else panic("that's a time")
-  time.format(start + 1m * minutes).replace(".000", "")
-}
-
-type Coordinate = Decimal(5)
-
-// How a row of the track begins.
-fn place(animal: Int, visit: Visit) -> Text {
-  degrees =
-    [visit.lat, visit.lon].map(units => Coordinate.units(units).text().without_trailing_zeros())
-  "{animal},{time_text(visit.minutes)},{degrees.join(",")}"
+  rng.shuffle(edit lines)
+  expect report.make(layout, as_lines(lines)) == made
 }
 
 // What should become of a message. It has no copies if it was never heard.
@@ -258,21 +215,16 @@ fn sound_fate(collar: Collar, label: Text, copies: Int) -> Fate {
   Fate { label, copies, loss: none, checksum: if collar.check is none { "none" } else { "passed" } }
 }
 
-// The numbers in the line of totals that begins with `name`.
-fn Forecast.total(self, name: Str) -> List<Int> {
-  line = @account.first_where(line => line.starts_with(name)) else panic("it's printed")
-  line.words().filter_map(word => word.to_int())
-}
-
 // Whether the totals count every line, and agree with the rows and entries that were printed.
 fn Forecast.adds_up(self, lines: Int) -> Bool {
   entries = ["lost ", "withheld ", "stray ", "unrecognized "].map(
     word => @account.count(line => line.starts_with(word))
   )
-  (received, positions) = (@total("receptions:"), @total("positions:"))
+  account = @account.join("\n")
+  (received, positions) = (total(account, "receptions:"), total(account, "positions:"))
   received.sum() == lines
     and positions[0] == @rows.size
-    and entries == [@total("messages:")[1], positions[1], received[1], received[2]]
+    and entries == [total(account, "messages:")[1], positions[1], received[1], received[2]]
 }
 
 test "strays that are outnumbered change nothing in the track, with any checksum or none" (
@@ -299,9 +251,6 @@ test "strays that are outnumbered change nothing in the track, with any checksum
   expect found.rows == forecast(sent, fates, false).rows
   expect found.adds_up(lines.size)
 }
-
-// A row's animal, time and place, and the name of its message.
-fn sighting(row: Str) -> Text { row.split(',').list()[..5].join(",").cut_text(" heard").0 }
 
 // Here strays can outnumber a message's own copies, which are damaged too, and can join two rounds
 // of a number. Nothing rules out every false position then, so these are fixed seasons.

@@ -1,7 +1,6 @@
 import random
 import ./notation
-import ./receptions
-import ./samples { Check, Collar, as_lines, flip, heard_on }
+import ./samples { Check, Collar, flip, heard_on }
 import ./bits
 
 const checked = Collar {}
@@ -14,8 +13,7 @@ const number_bit = 15
 
 // Each message's bits, and then the number of the fix that each stray is a copy of.
 fn sift(layout: Layout, lines: [Text]) -> List<Text> {
-  received = receptions.parse(as_lines(lines), layout.window.needs_times()).receptions
-  sifted = set_aside(layout, messages.gather(layout, received))
+  sifted = set_aside(layout, messages.gathered(layout, lines))
   found: List<Text> = sifted.messages.map(message => match message.outcome {
     :recovered(recovered) => bits.to_hex(recovered.bits)
     :lost(_) => "lost"

@@ -1,13 +1,11 @@
 import ./notation
-import ./receptions
-import ./samples { Collar, as_lines, flip, heard_on }
+import ./samples { Collar, flip, heard_on }
 
 const collar = Collar {}
 
 // The points, and then the reasons for what was withheld.
 fn tracks_of(layout: Layout, lines: [Text]) -> List<Text> {
-  received = receptions.parse(as_lines(lines), layout.window.needs_times()).receptions
-  tracks = build(layout, messages.gather(layout, received).messages)
+  tracks = build(layout, messages.gathered(layout, lines).messages)
   points = tracks.points.map(point => {
     latitude = position.degrees_text(point.position.latitude)
     longitude = position.degrees_text(point.position.longitude)

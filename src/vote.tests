@@ -1,6 +1,6 @@
 import random
 import ./bits { Span, all_ones }
-import ./checksum { Method }
+import ./checksum { Method, sealed }
 
 fn binary(digits: Str) -> Bits { digits.bytes.map(digit => digit == '1') }
 
@@ -83,9 +83,7 @@ test "the verdict is the one that trying every answer gives" (seed: u32) {
       xorout: rng.next() & all_ones(width),
     }
 
-    var sent = List.filled_by(9, _ => rng.chance(0.5))
-    value = checksum.compute(sent)
-    for shift in reverse 0..width { sent.push(((value >> shift) & 1) == 1) }
+    sent = sealed(List.filled_by(9, _ => rng.chance(0.5)), checksum)
 
     var copies = List<Bits>()
     for _ in 0..=rng.below(4) { copies.push(sent.map(bit => bit != rng.chance(0.12))) }
@@ -110,15 +108,6 @@ fn random_checksum(edit rng: random.Rng) -> Checksum {
     init: rng.next() & all_ones(width),
     xorout: rng.next() & all_ones(width),
   }
-}
-
-fn sealed(take message: Bits, checksum: Checksum) -> Bits {
-  value = checksum.compute(message)
-  for position in checksum.stored.positions() {
-    message[position] = ((value >> (checksum.stored.end() - 1 - position)) & 1) == 1
-  }
-
-  message
 }
 
 fn flipped(take message: Bits, positions: [Int]) -> Bits {

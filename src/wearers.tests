@@ -1,8 +1,5 @@
-import ./position { Position, Time }
-
-fn worn(animal: Str, collar: Int, start: Int, end: Int?) -> Deployment {
-  Deployment { animal, collar, start, end: end.map(when => Time(when)) }
-}
+import ./deployments { worn }
+import ./position { Position }
 
 // Each point is a collar and a time. Returns each deployment's times, and then what was withheld.
 fn assigned(rows: [Deployment], seen: [(Int, Int)]) -> List<Text> {
