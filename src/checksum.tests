@@ -29,7 +29,7 @@ test "CRCs have their published check values" {
   expect check_value(64, :crc(0x42f0e1eba9ea3693, false)) == 0x6c40df5f0b497347  // CRC-64/ECMA-182
 }
 
-test "sums, exclusive ors and parity" {
+test "sums, exclusive ors and parity have the values that are worked out by hand" {
   expect check_value(8, :sum(8)) == 0xdd
   expect check_value(16, :sum(8)) == 0x01dd
   expect check_value(16, :sum(16)) == 0x09d4          // The last word is 0x3900.

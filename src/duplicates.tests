@@ -29,7 +29,7 @@ test "more copies beat an earlier one, and every loser names the winner" {
   expect thinned(lines) == ["3", "2 for 3", "1 for 3"]
 }
 
-test "the first copy decides, and not the middle or the last, with or without a window" {
+test "the first copy decides among duplicates, and not a later one, with or without a window" {
   lines = [1, 8, 9].map(day => heard_on(day, step(1, 1)))
     + [2, 3, 4].map(day => heard_on(day, step(0, 2)))
   expect thinned(lines, each("", "window none", "window 10d")) == ["1", "2 for 1"]
@@ -59,7 +59,7 @@ test "a message with a timed copy beats one with none" {
   expect thinned(lines) == ["2", "1 for 2"]
 }
 
-test "if no time tells them apart, the earlier kind wins, and then the lower name" {
+test "if no time tells duplicates apart, the earlier kind wins, and then the lower name" {
   untimed: List<Text> = [
     collar.trail(1, [(60, 30, 0), (61, 40, 0), (62, 50, 0)]),
     step(10, 1),

@@ -11,7 +11,7 @@ fn value_of(hex: Str, width: Width, sign: Sign, scale: Str = "1") -> Billionths?
   field.value(from_hex(hex) else panic("that's hex"))
 }
 
-test "each kind of sign" {
+test "a field is read by its kind of sign" {
   expect value_of("FE", 8, :unsigned) == 254 * billion
   expect value_of("FE", 8, :twos_complement) == -2 * billion
   expect value_of("80", 8, :twos_complement) == -128 * billion
@@ -36,7 +36,7 @@ test "the widest field takes the largest and the finest scales" {
     == largest * billion - 2
 }
 
-test "what isn't a scale" {
+test "a scale that's malformed, zero or too large is refused" {
   expect Scale.parse(each("", ".", "-", "0", "1/0", "1/", "1e5", "1.2.3", "1000000001")) is none
 }
 

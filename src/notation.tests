@@ -63,7 +63,7 @@ test "kinds have to differ in a constant or in length" {
   expect error_in("{fix}{status.replace("= 1", "= 3")}field rest 24") == "no error"
 }
 
-test "a mistake is reported with its line" {
+test "a mistake in a layout is reported with its line" {
   (from, to, error) = each(
     ("anchor fix", "anchor", "1: expected `anchor NAME`"),
     ("anchor fix", "", "2: expected a line such as `anchor NAME`"),
@@ -96,7 +96,7 @@ test "an animal's field can't have a scale or a bias, which the track wouldn't s
     == "7: `collar` says whose track this is, so it can't have a `scale` or a `plus`"
 }
 
-test "so is a line that doesn't belong" {
+test "a line that doesn't belong in a layout is reported with its number" {
   (line, error) = each(
     ("feild a 1", "10: `feild` isn't a keyword"),
     ("epoch 2026-01-01T00:00:00Z", "10: `epoch` goes above the messages"),

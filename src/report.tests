@@ -294,7 +294,7 @@ test "duplicates go by the times that are printed, which are rounded down" {
     == ["7,{epoch}T00:00:00Z,0.00001,0", "7,{next},0.00003,0"]
 }
 
-test "between two collars too, the earlier kind wins before the lower name" {
+test "among duplicates from two collars, the earlier kind wins before the lower name" {
   layout = notation.parse(Collar {}.layout_text().replace("scale 60", "scale 0.0001"))
   (fitted, changed) = ("2026-01-01T00:00:00.001Z", "2026-01-01T00:00:00.0015Z")
   rows = [

@@ -31,7 +31,7 @@ test "a copy with a flipped type, animal or number isn't reported as a lost mess
   expect sift(collar.layout(), [fix, fix, stray]) == [fix, "stray of 2"]
 }
 
-test "a copy with more damage than that isn't explained away" {
+test "a copy that's 4 bits or two identifying bits from a message isn't its stray" {
   fix = checked.fix(2, 60, 6_112_345, 200)
   stray = each(flip(fix, [number_bit, 40, 50, 60]), flip(fix, [number_bit, collar_bit]))
   expect sift(checked.layout(), [fix, stray]) == [fix, "lost"]
@@ -101,7 +101,7 @@ test "another stray doesn't make up the numbers of copies that pose as an anchor
     == [b, a, "stray of 1", "stray of 2", "stray of 2"]
 }
 
-test "nor do two strays pose as one because a weak checksum breaks their tie" {
+test "two strays don't pose as an anchor because a weak checksum breaks their tie" {
   collar = Collar { check: Check.parity }
   fix = collar.fix(2, 60, 6_112_345, 200)
   second = flip(fix, [number_bit, 50])
@@ -109,14 +109,14 @@ test "nor do two strays pose as one because a weak checksum breaks their tie" {
     == [fix, "stray of 2", "stray of 2"]
 }
 
-test "that holds when the broken tie is far from the original" {
+test "two strays don't pose as an anchor when their broken tie is far from the original" {
   collar = Collar { check: Check.crc4 }
   fix = collar.fix(2, 60, 6_112_345, 200)
   pair = [flip(fix, [number_bit, 40, 41]), flip(fix, [number_bit, 42, each(43..58)])]
   expect sift(collar.layout(), [fix, fix, fix] + pair) == [fix, "stray of 2", "stray of 2"]
 }
 
-test "and when the tied bits and the number's spell the polynomial of an 8-bit CRC" {
+test "two strays don't pose as an anchor when their flips spell an 8-bit CRC's polynomial" {
   collar = Collar { check: Check.crc8 }
   fix = collar.fix(2, 60, 6_112_345, 200)
   pair = [flip(fix, [number_bit, 21, 22]), flip(fix, [number_bit, 23, 50])]
@@ -240,7 +240,7 @@ test "three or more copies only go as a whole to four times as many, or to a str
     == copies * Int(is_taken or check == Check.crc16)
 }
 
-test "a message that is kept for that still loses its single strays" {
+test "a message with too many copies to be taken as a whole still loses its single strays" {
   first = unchecked.step(2, 0, 60, 0, 0)
   second = unchecked.step(3, 0, 60, 0, 0)
   other = unchecked.step(3, 1, 1234, 567, -890)
@@ -248,7 +248,7 @@ test "a message that is kept for that still loses its single strays" {
   expect sift(unchecked.layout(), lines) == [first, second, other, "stray of 3"]
 }
 
-test "and it's kept even if one of its copies is too damaged to resemble the other message" {
+test "a well attested message is kept even if a copy is too damaged to resemble the original" {
   first = unchecked.step(2, 0, 60, 0, 0)
   second = unchecked.step(3, 0, 60, 0, 0)
   lines = List.filled(11, first) + List.filled(3, second) + [flip(second, [30, 40, 50])]

@@ -181,7 +181,7 @@ test "a stray's time doesn't bring an anchor within the window of the next round
     == ["7 2026-01-01T01:00:00Z 61 0.002", "7 2026-01-01T01:01:00Z 61.00001 0.002", "never_arrived"]
 }
 
-test "nor an offset within the window of the next round's anchor" {
+test "a stray's time doesn't bring an offset within the window of the next round's anchor" {
   lines = [
     heard_on(3, collar.step(1, 0, 1, 1, 0)),
     heard_on(5, flip(collar.step(0, 0, 1, 3, 0), [15])),

@@ -115,7 +115,9 @@ fn flipped(take message: Bits, positions: [Int]) -> Bits {
   message
 }
 
-test "so it is with long messages, and checksums of up to 64 bits" (seed: u32) {
+test "trying every answer gives the verdict for long messages, and checksums of up to 64 bits" (
+  seed: u32,
+) {
   var rng = random.new(seed)
   for _ in 0..4 {
     checksum = random_checksum(edit rng)
@@ -169,7 +171,7 @@ fn answers_under_readme_crc(first: Bits, second: Bits) -> List<Int> {
   List.filled_by(registers.size, answer => answer).filter(answer => registers[answer] == 0)
 }
 
-test "so it is with the README's layout, up to more tied bits than its CRC has" {
+test "trying every answer gives the verdict for the README's layout, up to 17 tied bits" {
   var rng = random.new(1), verdicts = Set<Int>()
   everywhere = List.filled_by(104, position => position)
   for ties in 1..=17 {
