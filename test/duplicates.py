@@ -4,11 +4,9 @@
 Each step repeats the position of the one before it. One collar's clock is stuck, so that all its
 positions are at one time.
 """
-import binascii
-import datetime
-import os
 import random
-import subprocess
+
+from harness import decode, packed, timestamp, write
 
 LAYOUT = """
 anchor fix
@@ -38,13 +36,8 @@ rng = random.Random(1)
 lines, ranks = [], {}
 
 
-def timestamp(minutes):
-    return (datetime.datetime(1970, 1, 1) + datetime.timedelta(minutes=minutes)).isoformat() + "Z"
-
-
 def send(name, fields, times):
-    body = b"".join(value.to_bytes(size, "big") for size, value in fields)
-    message = body + binascii.crc_hqx(body, 0).to_bytes(2, "big")
+    message = packed(fields)
     heard = rng.sample(range(1000), rng.randint(1, 3))
     lines.extend(f"{timestamp(minutes)} {message.hex()}" for minutes in heard)
     rank = (name.startswith("step"), -len(heard), min(heard), len(lines), name)
@@ -56,33 +49,23 @@ for collar in range(8):
     pace = 0 if collar == 7 else 10
     for number in range(11_000):
         start = 5 * pace * number
-        identity = [(1, collar), (2, number)]
-        send(f"fix collar={collar} number={number}", identity + [(3, start), (1, 0)], [start])
+        identity = [(8, collar), (16, number)]
+        send(f"fix collar={collar} number={number}", identity + [(24, start), (8, 0)], [start])
         for index in range(5):
             before, latest = pace * index, pace * (index + 1)
-            fields = identity + [(1, index), (1, before), (1, latest), (2, 0)]
+            fields = identity + [(8, index), (8, before), (8, latest), (16, 0)]
             name = f"step collar={collar} fix={number} index={index}"
             send(name, fields, [start + before, start + latest])
 
 assert len(lines) > 1_000_000
 rng.shuffle(lines)
-with open("layout", "w") as file:
-    file.write(LAYOUT)
-with open("worn.csv", "w") as file:
-    file.write("animal,collar,start,end\n")
-    file.writelines(f"{collar},{collar},{timestamp(0)},\n" for collar in range(8))
+deployments = [f"{collar},{collar},{timestamp(0)},\n" for collar in range(8)]
+write("worn.csv", "animal,collar,start,end\n" + "".join(deployments))
 
 expected = [(str(key[0]), timestamp(key[1]), min(ranks[key])[-1]) for key in sorted(ranks)]
 withheld = sum(len(rivals) - 1 for rivals in ranks.values())
 for options in [], ["--deployments", "worn.csv"]:
-    run = subprocess.run(
-        [os.environ["PROGRAM"], "--no-duplicates", *options, "layout"],
-        input="\n".join(lines),
-        capture_output=True,
-        text=True,
-    )
-    assert run.returncode == 0, run.stderr[-1000:]
-    rows = (row.split(",") for row in run.stdout.splitlines()[1:])
-    assert [(row[0], row[1], row[4]) for row in rows] == expected
-    assert run.stderr.count(": same time as ") == withheld
-    assert run.stderr.endswith(f"positions: {len(expected)} placed, {withheld} withheld\n")
+    run = decode(LAYOUT, lines, ["--no-duplicates", *options])
+    assert [(row[0], row[1], row[4]) for row in run.rows] == expected
+    assert run.account.count(": same time as ") == withheld
+    assert run.account.endswith(f"positions: {len(expected)} placed, {withheld} withheld\n")

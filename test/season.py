@@ -5,11 +5,12 @@ The anchor numbers wrap five times, some anchors are never heard, no copy of any
 and each message has a stray copy as well. A second download repeats a quarter of the lines.
 Then it's run again with tens of thousands of deployments.
 """
-import binascii
 import datetime
-import os
+import functools
 import random
-import subprocess
+
+import harness
+from harness import decode, packed, write
 
 LAYOUT = """
 epoch 2026-01-01T00:00:00Z
@@ -39,22 +40,14 @@ offset step
   from fix number=fix
   position minutes north east
 """
-EPOCH = datetime.datetime(2026, 1, 1)
+timestamp = functools.partial(harness.timestamp, epoch=datetime.datetime(2026, 1, 1))
 rng = random.Random(1)
 lines, expected, withheld = [], [], 0
 
 
-def timestamp(minutes):
-    return (EPOCH + datetime.timedelta(minutes=minutes)).isoformat() + "Z"
-
-
 def send(minutes, fields):
-    message = size = 0
-    for width, value in fields:
-        message = message << width | value % (1 << width)
-        size += width
-    message = message << 16 | binascii.crc_hqx(message.to_bytes(size // 8, "big"), 0xFFFF)
-    size += 16
+    whole = packed(fields, init=0xFFFF)
+    message, size = int.from_bytes(whole, "big"), 8 * len(whole)
     # The stray claims to be from a collar that isn't in the study.
     for position in rng.sample(range(20, size), 3) + [2]:
         damaged = message ^ 1 << (size - 1 - position)
@@ -80,31 +73,21 @@ for collar in range(32):
                 withheld += 1
 
 rng.shuffle(lines)
-with open("layout", "w") as file:
-    file.write(LAYOUT)
 repeats = lines[::4]
-with open("again", "w") as file:
-    file.write("\n".join(repeats).lower())
+write("again", "\n".join(repeats).lower())
 
 
-def decode(*options):
-    run = subprocess.run(
-        [os.environ["PROGRAM"], *options, "layout", "-", "again"],
-        input="\n".join(lines),
-        capture_output=True,
-        text=True,
-    )
-    assert run.returncode == 0, run.stderr[-1000:]
-    rows = [row.split(",") for row in run.stdout.splitlines()[1:]]
-    return run, [(r[0], r[1], round(float(r[2]) * 1e5), round(float(r[3]) * 1e5)) for r in rows]
+def positions(run):
+    return [(r[0], r[1], round(float(r[2]) * 1e5), round(float(r[3]) * 1e5)) for r in run.rows]
 
 
-run, found = decode()
+run = decode(LAYOUT, lines, more_files=["again"])
+found = positions(run)
 assert len(lines) > 1_000_000
 assert found == [(str(collar), *rest) for collar, *rest in expected]
-assert run.stderr.count("never arrived within the window") == withheld
-assert run.stderr.count("probably a damaged copy") == len(lines) // 4
-assert f"0 unreadable, {len(repeats)} repeated\n" in run.stderr
+assert run.account.count("never arrived within the window") == withheld
+assert run.account.count("probably a damaged copy") == len(lines) // 4
+assert f"0 unreadable, {len(repeats)} repeated\n" in run.account
 
 # Every five hours, each collar is put on the next animal for four.
 deployments, wearers = [], {}
@@ -114,11 +97,11 @@ for collar in range(32):
         deployments.append(f"{animal},{collar},{timestamp(start)},{timestamp(start + 240)}\n")
         wearers.update({(collar, timestamp(start + 60 * hour)): animal for hour in range(4)})
 rng.shuffle(deployments)
-with open("worn.csv", "w") as file:
-    file.write("animal,collar,start,end\n" + "".join(deployments))
+write("worn.csv", "animal,collar,start,end\n" + "".join(deployments))
 
-run, found = decode("--deployments", "worn.csv")
+run = decode(LAYOUT, lines, ["--deployments", "worn.csv"], more_files=["again"])
+found = positions(run)
 assert found == sorted((wearers[row[:2]], *row[1:]) for row in expected if row[:2] in wearers)
-assert run.stderr.count("wasn't on an animal") == len(expected) - len(found)
-assert run.stderr.count("\ndeployment ") == len(deployments)
-assert run.stderr.endswith(f"{len(found)} placed, {withheld + len(expected) - len(found)} withheld\n")
+assert run.account.count("wasn't on an animal") == len(expected) - len(found)
+assert run.account.count("\ndeployment ") == len(deployments)
+assert run.account.endswith(f"{len(found)} placed, {withheld + len(expected) - len(found)} withheld\n")

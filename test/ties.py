@@ -4,10 +4,9 @@
 It tries every method of checksum, on every way in which two copies come to tie.
 """
 import binascii
-import os
 import random
-import resource
-import subprocess
+
+from harness import decode
 
 LAYOUT = """
 anchor long
@@ -80,28 +79,19 @@ def noise_on_zeros(checksum, number):
     return [whole, with_payload(whole, rng.getrandbits(BITS))]
 
 
-def decode(votes):
-    """Returns the account, and the seconds of CPU time that it took."""
-    text = "\n".join(copy.hex() for copies in votes for copy in copies)
-    before = resource.getrusage(resource.RUSAGE_CHILDREN)
-    run = subprocess.run(
-        [os.environ["PROGRAM"], "layout"], input=text, capture_output=True, text=True, timeout=60
-    )
-    after = resource.getrusage(resource.RUSAGE_CHILDREN)
-    assert run.returncode == 0, run.stderr[-1000:]
-    return run.stderr, after.ru_utime + after.ru_stime - before.ru_utime - before.ru_stime
+def settle(layout, votes):
+    return decode(layout, [copy.hex() for copies in votes for copy in copies], timeout=60)
 
 
 fields = "\n".join(f"  field more{at} 64" for at in range(BITS // 64))
 for checksum in CHECKSUMS:
-    with open("layout", "w") as file:
-        file.write(LAYOUT.format(fields=fields, checksum=checksum))
+    layout = LAYOUT.format(fields=fields, checksum=checksum)
     for tie in two_messages, dropped_bit, few_flips, noise_on_zeros:
         count = VOTES if (checksum, tie) == ("crc 16 poly 0x1021", two_messages) else VOTES // 10
         pairs = [tie(checksum, number) for number in range(count)]
-        account, untied = decode([whole, whole] for whole, _ in pairs)
+        _, account, untied = settle(layout, [[whole, whole] for whole, _ in pairs])
         assert f"messages: {count} recovered" in account
-        account, tied = decode(pairs)
+        _, account, tied = settle(layout, pairs)
         if tie is two_messages:
             assert account.count("the vote is tied") == count
         if (checksum, tie) == ("sum 16 word 8", noise_on_zeros):
